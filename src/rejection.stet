@@ -1,0 +1,4 @@
+// Why a request is refused. The client is sent `ERR` and the name of the case.
+pub type Rejection =
+  | exists    // An open incident already has that name.
+  | too_many  // As many incidents are open as the broker allows.
