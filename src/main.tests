@@ -4,8 +4,15 @@ import server/scenarios { power_loss, start, write_bytes }
 
 with scenarios
 
+const city: [u8] = embed "../examples/city.roads"
+
 fn with_broker(scene: fn()) {
-  scenarios.run(main, settings: ["--operators", "127.0.0.1:8090"], scene)
+  scenarios.run(
+    main,
+    settings: ["--network", "city.roads", "--operators", "127.0.0.1:8090"],
+    files: [("city.roads", city)],
+    scene,
+  )
 }
 
 // Sends text on the named connection, which stays open, and returns what arrives within a second.
@@ -51,5 +58,13 @@ test "a bad request closes an operator's connection, and the lines after it aren
     expect operate("{bad_request}\nPUBLISH fog upper-1 0 0 Fog") == "ERR bad_request\n"
     expect operate("PUBLISH {"x".repeat(2_000)}") == "ERR bad_request\n"
     expect operate("PUBLISH fog upper-1 0 0 Fog") == "OK\n"
+  })
+}
+
+test "an incident has to be on the network" {
+  with_broker(() => {
+    expect operate("PUBLISH crash upper-9 0 0 Crash") == "ERR no_such_road\n"
+    expect operate("PUBLISH crash upper-2 2001 0 Crash") == "ERR past_end_of_road\n"
+    expect operate("PUBLISH crash upper-2 2000 0 Crash") == "OK\n"
   })
 }

@@ -3,6 +3,7 @@ import error
 import net
 import server/listener
 import server/rules
+import ./network { Network, PlaceError }
 import ./rejection { Rejection }
 import ./state { database, Incident }
 import ./words { Message, Name, parse_metres, parse_position }
@@ -35,16 +36,17 @@ fn parse_request(line: [u8]) -> Request? {
   }
 }
 
-pub fn handle_connection(edit connection: listener.Connection) {
+pub fn handle_connection(edit connection: listener.Connection, network: Network) {
   loop {
     connection.mark_idle()  // A shutdown doesn't wait for a connection that is between requests.
     line = connection.read_line(max_line_size)
 
     // The client may be speaking another protocol, so its later lines mustn't run as requests.
     request = parse_request(line) else return connection.send("ERR bad_request\n")
-    reply = respond(request) catch e {
+    reply = respond(request, network) catch e {
       match e {
         Rejection(reason) => "ERR {reason.name}\n"
+        PlaceError(reason) => "ERR {reason.name}\n"
         error.Error(failure) => {
           Log.line("can't save a change: {failure}")
           return connection.send("ERR down\n")
@@ -56,10 +58,10 @@ pub fn handle_connection(edit connection: listener.Connection) {
   }
 }
 
-fn respond(request: Request) -> Text {
+fn respond(request: Request, network: Network) -> Text {
   match request {
     :publish(name, incident) => {
-      database.change(rules.no_caller(), (state, _) => state.publish(name, incident))
+      database.change(rules.no_caller(), (state, _) => state.publish(network, name, incident))
     }
   }
 

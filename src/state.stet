@@ -1,6 +1,7 @@
 // The open incidents, which are saved, and the changes that operators make to them.
 import server/saved_state
 import server/store
+import ./network { Network }
 import ./rejection { Rejection }
 import ./words { Message, Metres, Name, Position }
 
@@ -19,7 +20,8 @@ pub State is saved_state.Stored {
 
 pub const database = saved_state.Database<State>.new()
 
-pub fn State.publish(edit self, name: Name, incident: Incident) {
+pub fn State.publish(edit self, network: Network, name: Name, incident: Incident) {
+  _ = network.locate(incident.position)
   if @incidents.has(name) { fail Rejection.exists }
   if @incidents.size() >= max_incidents { fail Rejection.too_many }
   @incidents.insert(name, incident)

@@ -1,0 +1,63 @@
+// The directed road network. Roads meet only at junctions, so two that cross on different levels
+// have nothing to do with each other, however close they are.
+import ./words { Metres, Name, Position }
+
+// Roads and junctions are numbered in the order in which they're first mentioned.
+pub type RoadId = Size
+pub type JunctionId = Size
+
+pub type Length = Metres where it >= 1
+
+// A one-way stretch of road, such as a carriageway between two junctions, a ramp or a loop.
+pub data Road { from: JunctionId, to: JunctionId, length: Length }
+
+// A Position that has been found in the network.
+pub data Place { road: RoadId, offset: Metres }
+
+pub type PlaceError = no_such_road | past_end_of_road
+pub data DuplicateRoad {}
+
+pub type Network {
+  pub readonly roads: List<Road> = [],
+  pub readonly roads_into: Map<JunctionId, List<RoadId>> = Map(),
+  road_ids: Map<Name, RoadId> = Map(),
+  junction_ids: Map<Name, JunctionId> = Map(),
+}
+  // `roads_into` lists all of the roads that end at a junction, and no others.
+  claim every id, road in @roads { @roads_into.get(road.to) is some(ids) and ids.has(id) }
+  claim every junction, ids in @roads_into {
+    every id in ids { id < @roads.size and @roads[id].to == junction }
+  }
+
+pub fn Network.new() -> Network { Network {} }
+
+pub fn Network.add_road(edit self, name: Name, from: Name, to: Name, length: Length) {
+  if @road_ids.has(name) { fail DuplicateRoad {} }
+  road = Road {
+    from: number_of(edit @junction_ids, from),
+    to: number_of(edit @junction_ids, to),
+    length,
+  }
+
+  id = @roads.size
+  @road_ids[name] = id
+  @roads_into.get_or_insert(road.to, []).push(id)
+  @roads.push(road)
+}
+
+fn number_of(edit ids: Map<Name, JunctionId>, junction: Name) -> JunctionId {
+  next_id = ids.size
+  ids.get_or_insert(junction, next_id)
+}
+
+pub fn Network.contains(self, place: Place) -> Bool {
+  place.road < @roads.size and place.offset <= @roads[place.road].length
+}
+
+pub fn Network.locate(self, position: Position) -> Place fails PlaceError {
+  claim if succeeds { @contains(result) and result.offset == position.offset }
+
+  road = @road_ids.get(position.road) else fail PlaceError.no_such_road
+  if position.offset > @roads[road].length { fail PlaceError.past_end_of_road }
+  Place { road, offset: position.offset }
+}
