@@ -142,6 +142,25 @@ fn Approach.within_limit(self, distance: Size) -> Metres? {
   if distance <= @limit { distance } else { none }
 }
 
+// The roads that may have a place within the limit.
+pub fn Approach.roads(self) -> Set<RoadId> {
+  claim every start: Place {
+    if @network.contains(start) and @distance_from(start) is not none { result.has(start.road) }
+  }
+
+  var roads = Set.of([@target.road])
+  for junction, _ in @turns {
+    invariant roads.has(@target.road)
+    invariant every id, road in @network.roads {
+      if @turns.has(road.to) and not _rest.has(road.to) { roads.has(id) }
+    }
+
+    if @network.roads_into.get(junction) is some(feeders) { roads.extend(feeders) }
+  }
+
+  roads
+}
+
 // The roads that `distance_from` measures along.
 pub fn Approach.route_from(self, start: Place) -> List<RoadId> {
   require @network.contains(start) and @distance_from(start) is not none

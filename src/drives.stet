@@ -12,7 +12,9 @@ pub spec fn is_drive(network: Network, from: Place, route: [RoadId], to: Place) 
     and route[route.size - 1] == to.road
     and (route.size > 1 or from.offset <= to.offset)
     and (every road in route { road < network.roads.size })
-    and every i in 1..route.size { network.roads[route[i - 1]].to == network.roads[route[i]].from }
+    and every i in 1..route.size {
+      network.roads[route[i - 1]].to == network.roads[route[i]].from
+    }
 }
 
 // How far that driver goes.

@@ -7,16 +7,22 @@ import system
 import tasks
 import server/config
 import server/listener
+import server/rules
 import server/saved_state
+import ./incidents { City }
 import ./network { Network }
 import ./network_file
 import ./operators
-import ./state { database }
+import ./signs
+import ./state { database, OffTheNetwork }
+import ./words { Metres }
 
 data Options is cli.Cli {
-  network: cli.File,       // the file that lists the roads
-  operators: net.Address,  // where operators connect
-  data: cli.File?,         // the folder that holds the open incidents (data by default)
+  network: cli.File,                 // the file that lists the roads
+  signs: net.Address,                // where signs connect
+  operators: net.Address,            // where operators connect
+  warning_distance: Metres = 5_000,  // how many metres before an incident a sign is warned
+  data: cli.File?,                   // the folder that holds the open incidents (data by default)
 }
 
 fn load_network(path: Path) -> Network {
@@ -24,16 +30,49 @@ fn load_network(path: Path) -> Network {
   network_file.parse(text) catch e { fail config.exit_error(2, "{e}") }
 }
 
-fn serve_operators(address: net.Address, network: Network) {
+// If the broker started without one of its incidents, the signs would go blank with no one told.
+fn map_saved_incidents(city: City) {
+  database.change(
+    rules.no_caller(),
+    (state, _) => state.map_saved_incidents(city),
+  ) catch OffTheNetwork(lost) {
+    fail config.exit_error(
+      2,
+      "the open incident {lost.name} isn't on this network, so clear it with the old one first",
+    )
+  }
+}
+
+fn serve_signs(address: net.Address, network: Network) {
+  has_listened = listener.serve(
+    address.host,
+    address.port,
+    signs.options,
+    port => Console.line("listening for signs on {address.line_with_port(port)}"),
+    connection => signs.handle_connection(edit connection, network),
+    send_goodbye,
+  )
+  if not has_listened { tasks.quit(1) }
+}
+
+fn serve_operators(address: net.Address, city: City) {
   has_listened = listener.serve(
     address.host,
     address.port,
     operators.options,
     port => Console.line("listening for operators on {address.line_with_port(port)}"),
-    connection => operators.handle_connection(edit connection, network),
-    operators.send_goodbye,
+    connection => operators.handle_connection(edit connection, city),
+    send_goodbye,
   )
   if not has_listened { tasks.quit(1) }
+}
+
+fn send_goodbye(socket: net.Conn, reason: listener.EndReason) {
+  match reason {
+    :full => _ = Net.write(socket, "ERR full\n")
+    :too_long => _ = Net.write(socket, "ERR bad_request\n")
+    :draining | :idle | :stopped(_) | :closed | :aborted => {}
+  }
 }
 
 // The exit code is 2 for a bad setting or network, 3 if the data is in use, 4 if it's damaged, and
@@ -41,9 +80,16 @@ fn serve_operators(address: net.Address, network: Network) {
 fn main() {
   system.private_file_modes()  // so that this machine's other users can't read what it saves
   options = cli.read<Options>("road-warnings")
-  network = load_network(options.network.path())
+  network = Frozen.of(load_network(options.network.path()))
+  city = City { network, warning_distance: options.warning_distance }
   data: Path = options.data?.path() else "data"
   with saved_state.Store = database.open_in(data) {
-    database.upkeep().run(() => serve_operators(options.operators, network))
+    database.upkeep().run(() => {
+      map_saved_incidents(city)
+      _ = tasks.all(
+        () => serve_signs(options.signs, network),
+        () => serve_operators(options.operators, city),
+      )
+    })
   }
 }

@@ -1,11 +1,11 @@
 // Handles an operator's connection. A change gets its reply only once it's on disk.
 import error
-import net
 import server/listener
 import server/rules
-import ./network { Network, PlaceError }
+import ./incidents { City, Incident }
+import ./network { PlaceError }
 import ./rejection { Rejection }
-import ./state { database, Incident }
+import ./state { database }
 import ./words { Message, Name, parse_metres, parse_position }
 
 const max_line_size = 1_024
@@ -36,14 +36,14 @@ fn parse_request(line: [u8]) -> Request? {
   }
 }
 
-pub fn handle_connection(edit connection: listener.Connection, network: Network) {
+pub fn handle_connection(edit connection: listener.Connection, city: City) {
   loop {
     connection.mark_idle()  // A shutdown doesn't wait for a connection that is between requests.
     line = connection.read_line(max_line_size)
 
     // The client may be speaking another protocol, so its later lines mustn't run as requests.
     request = parse_request(line) else return connection.send("ERR bad_request\n")
-    reply = respond(request, network) catch e {
+    reply = respond(request, city) catch e {
       match e {
         Rejection(reason) => "ERR {reason.name}\n"
         PlaceError(reason) => "ERR {reason.name}\n"
@@ -58,20 +58,12 @@ pub fn handle_connection(edit connection: listener.Connection, network: Network)
   }
 }
 
-fn respond(request: Request, network: Network) -> Text {
+fn respond(request: Request, city: City) -> Text {
   match request {
     :publish(name, incident) => {
-      database.change(rules.no_caller(), (state, _) => state.publish(network, name, incident))
+      database.change(rules.no_caller(), (state, _) => state.publish(city, name, incident))
     }
   }
 
   "OK\n"
-}
-
-pub fn send_goodbye(socket: net.Conn, reason: listener.EndReason) {
-  match reason {
-    :full => _ = Net.write(socket, "ERR full\n")
-    :too_long => _ = Net.write(socket, "ERR bad_request\n")
-    :draining | :idle | :stopped(_) | :closed | :aborted => {}
-  }
 }

@@ -1,28 +1,61 @@
-// The open incidents, which are saved, and the changes that operators make to them.
+// The open incidents, and the changes that operators make to them.
 import server/saved_state
 import server/store
-import ./network { Network }
+import ./incidents { City, Incident, Mapped, Warning }
+import ./network { Place, RoadId }
 import ./rejection { Rejection }
-import ./words { Message, Metres, Name, Position }
+import ./words { Name }
 
 const max_incidents = 1_000
 
-// `queue` is the driving distance from the back of the queue to the incident.
-pub data Incident { position: Position, queue: Metres, message: Message }
+// With this index, a sign only has to look at the incidents that are near it.
+data ByRoad { road: store.Index<RoadId> }
 
-pub type State { incidents: store.Table<Name, Incident> = store.Table() }
+ByRoad is store.Indexes<Name, Frozen<Mapped>> {
+  fn add_keys(edit self, _name: Name, mapped: Frozen<Mapped>) {
+    for road in mapped.approach.roads() { @road.add(road) }
+  }
+}
+
+// `mapped` depends on the network, so it isn't saved, and `map_saved_incidents` fills it at
+// startup.
+pub type State {
+  incidents: store.Table<Name, Incident> = store.Table(),
+  mapped: store.Table<Name, Frozen<Mapped>, store.Unsaved, ByRoad> = store.Table(),
+}
 
 pub State is store.Tables
 
 pub State is saved_state.Stored {
-  fn rules(_before: State, _after: State, edit _tx: saved_state.Tx) {}
+  fn rules(_before: State, after: State, edit tx: saved_state.Tx) {
+    tx.guard_rule("every open incident is mapped", after.mapped.size() == after.incidents.size())
+  }
 }
 
 pub const database = saved_state.Database<State>.new()
 
-pub fn State.publish(edit self, network: Network, name: Name, incident: Incident) {
-  _ = network.locate(incident.position)
+// A saved incident is at a place that the network no longer has.
+pub data OffTheNetwork { name: Name }
+
+pub fn State.map_saved_incidents(edit self, city: City) {
+  for (name, incident) in @incidents.all().to_list() {
+    mapped = Mapped(city, name, incident) catch _ { fail OffTheNetwork { name } }
+    @mapped.put(name, Frozen.of(mapped))
+  }
+}
+
+pub fn State.publish(edit self, city: City, name: Name, incident: Incident) {
   if @incidents.has(name) { fail Rejection.exists }
   if @incidents.size() >= max_incidents { fail Rejection.too_many }
-  @incidents.insert(name, incident)
+  @mapped.put(name, Frozen.of(Mapped(city, name, incident)))
+  @incidents.put(name, incident)
+}
+
+// What a sign at this place should be showing, in the order of the incidents' names.
+pub fn State.warnings_for(self, sign: Place) -> List<Warning> {
+  @incidents_near(sign).filter_map(mapped => mapped.warning_for(sign))
+}
+
+fn State.incidents_near(self, place: Place) -> List<Frozen<Mapped>> {
+  @mapped.all_with_key(it => it.road, place.road).values()
 }

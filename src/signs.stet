@@ -1,0 +1,55 @@
+// Handles a sign's connection. Nothing is queued for a sign. Its task compares what the sign should
+// be showing with what it has been sent, so a slow sign skips ahead and holds up nobody.
+import server/listener
+import ./incidents { Warning }
+import ./network { Network, Place }
+import ./state { database }
+import ./words { Position, parse_position }
+
+const max_line_size = 256
+
+pub const options: listener.Options = listener.Options {
+  request_read_timeout: 30s,
+  shutdown_timeout: 4s,
+  files_per_connection: 0,
+}
+
+fn parse_subscription(line: [u8]) -> Position? {
+  ["SIGN", road, offset] = (try line.utf8()).words().list() else return none
+  parse_position(road, offset)
+}
+
+pub fn handle_connection(edit connection: listener.Connection, network: Network) {
+  connection.mark_idle()
+  line = connection.read_line(max_line_size)
+  position = parse_subscription(line) else return connection.send("ERR bad_request\n")
+  sign = network.locate(position) catch reason { return connection.send("ERR {reason.name}\n") }
+
+  connection.idle_timeout = forever  // A sign may only listen. TCP keepalive drops a dead one.
+  var shown = database.state().warnings_for(sign)
+  connection.send("OK {shown.size}\n{shown.map(warning_line).join("")}")
+
+  loop {
+    news = database.watch(state => state.warnings_for(sign) != shown) catch failure {
+      Log.line("can't watch for incidents: {failure}")
+      fail listener.EndReason.aborted
+    }
+
+    connection.mark_idle()
+    if connection.read_line_or(max_line_size, news.key, () => news.is_due()) is some(request) {
+      if request != "PING" { return connection.send("ERR bad_request\n") }
+      connection.send("PONG\n")
+    }
+
+    wanted = database.state().warnings_for(sign)
+    for warning in wanted {
+      if not shown.has(warning) { connection.send(warning_line(warning)) }
+    }
+
+    shown = wanted
+  }
+}
+
+fn warning_line(warning: Warning) -> Text {
+  "WARN {warning.incident} {warning.distance} {warning.queue} {warning.message}\n"
+}
