@@ -4,14 +4,18 @@ import ./drives { drive_length, is_drive }
 import ./network { Network, Place, RoadId }
 import ./words { Message, Metres, Name, Position }
 
-// What an operator reports. `queue` is the driving distance from the back of the queue to the
-// incident.
-pub data Incident { position: Position, queue: Metres, message: Message }
+// A name can be used again once its incident has cleared, but an id never is.
+pub type IncidentId = Text
+
+// `queue` is the driving distance from the back of the queue to the incident.
+pub data Incident { id: IncidentId, position: Position, queue: Metres, message: Message }
 
 // What the broker was started with.
 pub data City { network: Frozen<Network>, warning_distance: Metres }
 
 pub data Warning { incident: Name, distance: Metres, queue: Metres, message: Message }
+
+pub type Warnings = Map<IncidentId, Warning>
 
 // An incident that has been found in the network, along with the ways to drive to it.
 pub type Mapped {

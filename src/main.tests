@@ -1,6 +1,8 @@
 // These tests run the real main on a simulated network, disk and clock.
 import tasks
-import server/scenarios { checkpoint, power_loss, send_sigterm, start, wait, write_bytes }
+import server/scenarios {
+  checkpoint, power_loss, send_sigterm, set_disk_fault, start, wait, write_bytes,
+}
 
 with scenarios
 
@@ -129,5 +131,98 @@ test "a sign that sends a bad line is told why, and disconnected" {
   with_broker(() => {
     reply = write_bytes("sign", "{lines}\n", 1s)
     expect reply.bytes() == "{answer}\n" and reply.is_closed()
+  })
+}
+
+test "a clear goes to the signs that were warned, and only to them" {
+  with_broker(() => {
+    expect subscribe("upper-1 1000") == "OK 0\n" and subscribe("lower-2 0") == "OK 0\n"
+    expect operate("PUBLISH crash upper-2 1500 0 Crash") == "OK\n"
+    expect operate("PUBLISH fog upper-1 2000 0 Fog") == "OK\n"
+    expect receive("upper-1 1000") == "WARN crash 4500 0 Crash\nWARN fog 1000 0 Fog\n"
+    expect subscribe("ramp 0") == "OK 1\nWARN crash 1900 0 Crash\n"
+
+    expect operate("CLEAR crash") == "OK\n"
+    expect receive("upper-1 1000") == "CLEAR crash\n" and receive("ramp 0") == "CLEAR crash\n"
+    expect receive("lower-2 0") == ""
+    expect operate("CLEAR crash") == "ERR no_such_incident\n"
+
+    power_loss()
+    start([])
+    expect subscribe("upper-1 1500") == "OK 1\nWARN fog 500 0 Fog\n"
+  })
+}
+
+test "a sign that's partway through a line still hears a clear" {
+  with_broker(() => {
+    expect operate("PUBLISH crash ramp 100 0 Crash") == "OK\n"
+    expect send("sign", "SIGN ramp 0\nPI") == "OK 1\nWARN crash 100 0 Crash\n"
+    expect operate("CLEAR crash") == "OK\n"
+    expect send("sign", "NG\n") == "CLEAR crash\nPONG\n"
+  })
+}
+
+test "a sign that subscribes during a clear is never left with the warning" {
+  with_broker(() => {
+    expect operate("PUBLISH crash ramp 100 0 Crash") == "OK\n"
+    (first, _) = simulate(only: [], () => {
+      tasks.all(() => subscribe("ramp 0"), () => operate("CLEAR crash"))
+    })
+
+    heard = first + receive("ramp 0")
+    expect heard == "OK 0\n" or heard == "OK 1\nWARN crash 100 0 Crash\nCLEAR crash\n"
+  })
+}
+
+fn lines_about(incident: Str, text: Str) -> List<Text> {
+  text.lines().filter(line => line.words().get(1) == incident).map(line => "{line}")
+}
+
+test "a sign that has stopped reading holds up nobody, and hears each clear when it catches up" {
+  message = "x".repeat(250)
+  with_broker(() => {
+    // These warnings are more than the slow sign's connection can hold.
+    expect subscribe("ramp 0") == "OK 0\n"
+    publish_all = List.filled_by(400, i => "PUBLISH n{i} ramp 100 0 {message}").join("\n")
+    expect operate(publish_all) == "OK\n".repeat(400)
+
+    // The new n0 looks just like the old one.
+    expect subscribe("lower-2 0") == "OK 0\n"
+    expect operate("CLEAR n0\nCLEAR n1\nPUBLISH n0 ramp 100 0 {message}") == "OK\nOK\nOK\n"
+    expect operate("PUBLISH fog lower-2 9 0 Fog") == "OK\n"
+    expect receive("lower-2 0") == "WARN fog 9 0 Fog\n"
+
+    heard = receive("ramp 0")
+    warning = "WARN n0 100 0 {message}"
+    expect lines_about("n0", heard) == [warning, "CLEAR n0", warning]
+    expect lines_about("n1", heard) == ["WARN n1 100 0 {message}", "CLEAR n1"]
+  })
+}
+
+test "signs never hear of a change that couldn't be saved" {
+  with_broker(() => {
+    expect subscribe("ramp 0") == "OK 0\n"
+    set_disk_fault(:full)
+    expect operate("PUBLISH crash ramp 100 0 Crash") == "ERR down\n"
+    expect receive("ramp 0") == ""
+
+    set_disk_fault(:ok)
+    expect operate("PUBLISH crash ramp 200 0 Crash") == "OK\n"
+    expect receive("ramp 0") == "WARN crash 200 0 Crash\n"
+  })
+}
+
+// This runs many times, with a crash, a power loss, a full disk or a failed sync at each step.
+test "whatever fails, a confirmed change is kept" {
+  with_broker(() => {
+    expect operate("PUBLISH old ramp 100 0 Old") == "OK\n"
+    (published, cleared) = simulate(() => {
+      (operate("PUBLISH new ramp 200 0 New"), operate("CLEAR old"))
+    })
+
+    heard = subscribe("ramp 0")
+    expect heard.starts_with("OK")
+    if published == "OK\n" { expect lines_about("new", heard) == ["WARN new 200 0 New"] }
+    if cleared == "OK\n" { expect lines_about("old", heard) == [] }
   })
 }

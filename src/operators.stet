@@ -6,7 +6,7 @@ import ./incidents { City, Incident }
 import ./network { PlaceError }
 import ./rejection { Rejection }
 import ./state { database }
-import ./words { Message, Name, parse_metres, parse_position }
+import ./words { Message, Metres, Name, Position, parse_metres, parse_position }
 
 const max_line_size = 1_024
 
@@ -18,20 +18,23 @@ pub const options: listener.Options = listener.Options {
   files_per_connection: 0,
 }
 
-type Request = publish(name: Name, incident: Incident)
+type Request =
+  | publish(name: Name, position: Position, queue: Metres, message: Message)
+  | clear(name: Name)
 
 fn parse_request(line: [u8]) -> Request? {
   parts = (try line.utf8()).words().list()
   match parts {
     ["PUBLISH", name, road, offset, queue, ..] => {
-      incident = Incident {
-        position: try parse_position(road, offset),
-        queue: try parse_metres(queue),
-        message: try Message.of(parts[5..].join(" ")),
-      }
-
-      :publish(try Name.of(name), incident)
+      message = try Message.of(parts[5..].join(" "))
+      :publish(
+        try Name.of(name),
+        try parse_position(road, offset),
+        try parse_metres(queue),
+        message,
+      )
     }
+    ["CLEAR", name] => :clear(try Name.of(name))
     else => none
   }
 }
@@ -59,11 +62,15 @@ pub fn handle_connection(edit connection: listener.Connection, city: City) {
 }
 
 fn respond(request: Request, city: City) -> Text {
-  match request {
-    :publish(name, incident) => {
-      database.change(rules.no_caller(), (state, _) => state.publish(city, name, incident))
+  database.change(rules.no_caller(), (state, tx) => match request {
+    :publish(name, position, queue, message) => {
+      state.publish(city, name, Incident { id: tx.new_id(), position, queue, message })
     }
-  }
+    :clear(name) => {
+      tx.allow_when_full()
+      state.clear(name)
+    }
+  })
 
   "OK\n"
 }

@@ -1,6 +1,7 @@
 // Handles a sign's connection. Nothing is queued for a sign. Its task compares what the sign should
 // be showing with what it has been sent, so a slow sign skips ahead and holds up nobody.
 import server/listener
+import ./display { Display, News }
 import ./incidents { Warning }
 import ./network { Network, Place }
 import ./state { database }
@@ -26,28 +27,29 @@ pub fn handle_connection(edit connection: listener.Connection, network: Network)
   sign = network.locate(position) catch reason { return connection.send("ERR {reason.name}\n") }
 
   connection.idle_timeout = forever  // A sign may only listen. TCP keepalive drops a dead one.
-  var shown = database.state().warnings_for(sign)
-  connection.send("OK {shown.size}\n{shown.map(warning_line).join("")}")
+  var display = Display()
+  first = display.update(database.state().warnings_for(sign))
+  connection.send("OK {first.warnings.size}\n{news_lines(first)}")
 
   loop {
-    news = database.watch(state => state.warnings_for(sign) != shown) catch failure {
+    watch = database.watch(state => state.warnings_for(sign) != display.shown) catch failure {
       Log.line("can't watch for incidents: {failure}")
       fail listener.EndReason.aborted
     }
 
     connection.mark_idle()
-    if connection.read_line_or(max_line_size, news.key, () => news.is_due()) is some(request) {
+    if connection.read_line_or(max_line_size, watch.key, () => watch.is_due()) is some(request) {
       if request != "PING" { return connection.send("ERR bad_request\n") }
       connection.send("PONG\n")
     }
 
-    wanted = database.state().warnings_for(sign)
-    for warning in wanted {
-      if not shown.has(warning) { connection.send(warning_line(warning)) }
-    }
-
-    shown = wanted
+    news = display.update(database.state().warnings_for(sign))
+    connection.send(news_lines(news))
   }
+}
+
+fn news_lines(news: News) -> Text {
+  (news.cleared.map(name => "CLEAR {name}\n") + news.warnings.map(warning_line)).join("")
 }
 
 fn warning_line(warning: Warning) -> Text {

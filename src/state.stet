@@ -1,7 +1,7 @@
 // The open incidents, and the changes that operators make to them.
 import server/saved_state
 import server/store
-import ./incidents { City, Incident, Mapped, Warning }
+import ./incidents { City, Incident, Mapped, Warnings }
 import ./network { Place, RoadId }
 import ./rejection { Rejection }
 import ./words { Name }
@@ -51,9 +51,20 @@ pub fn State.publish(edit self, city: City, name: Name, incident: Incident) {
   @incidents.put(name, incident)
 }
 
+pub fn State.clear(edit self, name: Name) {
+  if not @incidents.has(name) { fail Rejection.no_such_incident }
+  @mapped.remove(name)
+  @incidents.remove(name)
+}
+
 // What a sign at this place should be showing, in the order of the incidents' names.
-pub fn State.warnings_for(self, sign: Place) -> List<Warning> {
-  @incidents_near(sign).filter_map(mapped => mapped.warning_for(sign))
+pub fn State.warnings_for(self, sign: Place) -> Warnings {
+  var warnings: Warnings = Map()
+  for mapped in @incidents_near(sign) {
+    if mapped.warning_for(sign) is some(warning) { warnings[mapped.incident.id] = warning }
+  }
+
+  warnings
 }
 
 fn State.incidents_near(self, place: Place) -> List<Frozen<Mapped>> {
