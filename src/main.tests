@@ -226,3 +226,43 @@ test "whatever fails, a confirmed change is kept" {
     if cleared == "OK\n" { expect lines_about("old", heard) == [] }
   })
 }
+
+test "signs follow the queue as it grows and shrinks, and hear nothing if it stays the same" {
+  with_broker(() => {
+    expect operate("PUBLISH crash upper-2 1500 0 Crash") == "OK\n"
+    expect subscribe("upper-2 500") == "OK 1\nWARN crash 1000 0 Crash\n"
+    for queue in [300, 2_000, 100] {
+      expect operate("QUEUE crash {queue}") == "OK\n"
+      expect receive("upper-2 500") == "WARN crash 1000 {queue} Crash\n"
+    }
+
+    expect operate("QUEUE crash 100") == "OK\n"
+    expect receive("upper-2 500") == ""
+  })
+}
+
+test "a queue that's reported during a clear doesn't bring the incident back" {
+  with_broker(() => {
+    expect operate("PUBLISH crash ramp 100 0 Crash") == "OK\n"
+    expect subscribe("ramp 0") == "OK 1\nWARN crash 100 0 Crash\n"
+    (queued, cleared) = simulate(only: [], () => {
+      tasks.all(() => operate("QUEUE crash 50", "camera"), () => operate("CLEAR crash"))
+    })
+
+    expect cleared == "OK\n" and (queued == "OK\n" or queued == "ERR no_such_incident\n")
+    expect receive("ramp 0").lines().last() == "CLEAR crash"
+    expect operate("LIST") == "OK 0\n"
+  })
+}
+
+test "an operator can list the open incidents" {
+  with_broker(() => {
+    expect operate("PUBLISH fog ramp 100 0 Thick  fog\nPUBLISH crash upper-2 7 0 事故")
+      == "OK\nOK\n"
+    expect operate("QUEUE fog 80") == "OK\n"
+    power_loss()
+    start([])
+    expect operate("LIST")
+      == "OK 2\nINCIDENT crash upper-2 7 0 事故\nINCIDENT fog ramp 100 80 Thick fog\n"
+  })
+}

@@ -18,12 +18,19 @@ pub const options: listener.Options = listener.Options {
   files_per_connection: 0,
 }
 
-type Request =
+type Request = change(Change) | list
+
+type Change =
   | publish(name: Name, position: Position, queue: Metres, message: Message)
+  | set_queue(name: Name, queue: Metres)
   | clear(name: Name)
 
 fn parse_request(line: [u8]) -> Request? {
   parts = (try line.utf8()).words().list()
+  if parts == ["LIST"] { :list } else { :change(try parse_change(parts)) }
+}
+
+fn parse_change(parts: [Str]) -> Change? {
   match parts {
     ["PUBLISH", name, road, offset, queue, ..] => {
       message = try Message.of(parts[5..].join(" "))
@@ -34,6 +41,7 @@ fn parse_request(line: [u8]) -> Request? {
         message,
       )
     }
+    ["QUEUE", name, queue] => :set_queue(try Name.of(name), try parse_metres(queue))
     ["CLEAR", name] => :clear(try Name.of(name))
     else => none
   }
@@ -62,15 +70,32 @@ pub fn handle_connection(edit connection: listener.Connection, city: City) {
 }
 
 fn respond(request: Request, city: City) -> Text {
-  database.change(rules.no_caller(), (state, tx) => match request {
+  match request {
+    :change(change) => {
+      save(change, city)
+      "OK\n"
+    }
+    :list => {
+      incidents = database.state().open_incidents()
+      "OK {incidents.size}\n{incidents.map(((name, incident)) => incident_line(name, incident)).join("")}"
+    }
+  }
+}
+
+fn incident_line(name: Name, incident: Incident) -> Text {
+  Incident { position, queue, message, .. } = incident
+  "INCIDENT {name} {position.road} {position.offset} {queue} {message}\n"
+}
+
+fn save(change: Change, city: City) {
+  database.change(rules.no_caller(), (state, tx) => match change {
     :publish(name, position, queue, message) => {
       state.publish(city, name, Incident { id: tx.new_id(), position, queue, message })
     }
+    :set_queue(name, queue) => state.set_queue(city, name, queue)
     :clear(name) => {
       tx.allow_when_full()
       state.clear(name)
     }
   })
-
-  "OK\n"
 }

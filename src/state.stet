@@ -4,7 +4,7 @@ import server/store
 import ./incidents { City, Incident, Mapped, Warnings }
 import ./network { Place, RoadId }
 import ./rejection { Rejection }
-import ./words { Name }
+import ./words { Metres, Name }
 
 const max_incidents = 1_000
 
@@ -38,7 +38,7 @@ pub const database = saved_state.Database<State>.new()
 pub data OffTheNetwork { name: Name }
 
 pub fn State.map_saved_incidents(edit self, city: City) {
-  for (name, incident) in @incidents.all().to_list() {
+  for (name, incident) in @open_incidents() {
     mapped = Mapped(city, name, incident) catch _ { fail OffTheNetwork { name } }
     @mapped.put(name, Frozen.of(mapped))
   }
@@ -47,6 +47,15 @@ pub fn State.map_saved_incidents(edit self, city: City) {
 pub fn State.publish(edit self, city: City, name: Name, incident: Incident) {
   if @incidents.has(name) { fail Rejection.exists }
   if @incidents.size() >= max_incidents { fail Rejection.too_many }
+  @put(city, name, incident)
+}
+
+pub fn State.set_queue(edit self, city: City, name: Name, queue: Metres) {
+  incident = @incidents.get(name) else fail Rejection.no_such_incident
+  @put(city, name, Incident { ..incident, queue })
+}
+
+fn State.put(edit self, city: City, name: Name, incident: Incident) {
   @mapped.put(name, Frozen.of(Mapped(city, name, incident)))
   @incidents.put(name, incident)
 }
@@ -56,6 +65,8 @@ pub fn State.clear(edit self, name: Name) {
   @mapped.remove(name)
   @incidents.remove(name)
 }
+
+pub fn State.open_incidents(self) -> List<(Name, Incident)> { @incidents.all().to_list() }
 
 // What a sign at this place should be showing, in the order of the incidents' names.
 pub fn State.warnings_for(self, sign: Place) -> Warnings {
