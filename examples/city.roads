@@ -16,3 +16,10 @@ road lower-2     l1    l2  2000
 road ramp        l1    u1  400
 road ring-north  r0    r1  1500
 road ring-south  r1    r0  1500
+
+#    name     road     offset
+exit Airport  upper-1  1500
+exit Market   upper-1  3000
+exit Stadium  upper-2  800
+exit Docks    lower-1  3500
+exit Station  lower-2  1000

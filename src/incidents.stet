@@ -1,6 +1,7 @@
 // An incident, and the rules for what one sign is told about it.
 import ./approach { Approach, walk_back }
 import ./drives { drive_length, is_drive }
+import ./exits { ExitAhead, exits_along, is_passed }
 import ./network { Network, Place, RoadId }
 import ./words { Message, Metres, Name, Position }
 
@@ -13,7 +14,13 @@ pub data Incident { id: IncidentId, position: Position, queue: Metres, message: 
 // What the broker was started with.
 pub data City { network: Frozen<Network>, warning_distance: Metres }
 
-pub data Warning { incident: Name, distance: Metres, queue: Metres, message: Message }
+pub data Warning {
+  incident: Name,
+  distance: Metres,
+  queue: Metres,
+  exit: ExitAhead?,
+  message: Message,
+}
 
 pub type Warnings = Map<IncidentId, Warning>
 
@@ -24,7 +31,7 @@ pub type Mapped {
   pub readonly warning_distance: Metres,
   pub readonly approach: Approach,
 }
-  claim @approach.limit >= @warning_distance
+  claim @approach.limit >= @warning_distance and @approach.limit >= @incident.queue
 
 pub fn Mapped.new(city: City, name: Name, incident: Incident) -> Mapped {
   claim if succeeds {
@@ -36,8 +43,15 @@ pub fn Mapped.new(city: City, name: Name, incident: Incident) -> Mapped {
   }
 
   place = city.network.locate(incident.position)
-  approach = walk_back(city.network, place, city.warning_distance)
+  approach = walk_back(city.network, place, max(city.warning_distance, incident.queue))
   Mapped { name, incident, warning_distance: city.warning_distance, approach }
+}
+
+// The queue reaches back up every road that feeds it, and includes its last metre.
+pub fn Mapped.is_in_queue(self, place: Place) -> Bool {
+  require @approach.network.contains(place)
+
+  @approach.distance_from(place) is some(distance) and distance <= @incident.queue
 }
 
 pub fn Mapped.warning_for(self, sign: Place) -> Warning? {
@@ -58,9 +72,40 @@ pub fn Mapped.warning_for(self, sign: Place) -> Warning? {
       and warning.message == @incident.message
   }
 
+  claim if result is some(warning) { warning.exit == @last_useful_exit(sign) }
+
   distance = try @approach.distance_from(sign)
   if distance > @warning_distance { return none }
-  Warning { incident: @name, distance, queue: @incident.queue, message: @incident.message }
+  Warning {
+    incident: @name,
+    distance,
+    queue: @incident.queue,
+    exit: @last_useful_exit(sign),
+    message: @incident.message,
+  }
+}
+
+fn Mapped.last_useful_exit(self, sign: Place) -> ExitAhead? {
+  require @approach.network.contains(sign) and @approach.distance_from(sign) is not none
+  spec route = @approach.route_from(sign)
+
+  // **The exit is on the driver's way,** and outside the queue.
+  claim if result is some(exit) {
+    is_passed(@approach.network, sign, route, @approach.target, exit)
+      and not @is_in_queue(exit.place)
+  }
+
+  // If there are any such exits, it's the last of them.
+  claim every other: ExitAhead {
+    if is_passed(@approach.network, sign, route, @approach.target, other)
+        and not @is_in_queue(other.place) {
+      result is some(exit) and exit.distance >= other.distance
+    }
+  }
+
+  exits_along(@approach.network, sign, @approach.route_from(sign), @approach.target)
+    .filter(exit => not @is_in_queue(exit.place))
+    .max_by(exit => exit.distance)
 }
 
 // **All traffic that can get there is warned,** and by no route is it nearer than it's told.
@@ -73,4 +118,38 @@ pub proof fn no_sign_is_missed(mapped: Mapped, sign: Place, route: [RoadId]) {
   claim mapped.warning_for(sign) is some(warning) and warning.distance <= length
 
   approach.no_drive_is_shorter(mapped.approach, sign, route)
+}
+
+// **Nobody is sent to an exit that's in the queue.** By whatever route one drives from a suggested
+// exit to the incident, it's further than the queue is long.
+pub proof fn exit_is_outside_queue(mapped: Mapped, sign: Place, onward: [RoadId]) {
+  require mapped.approach.network.contains(sign)
+  claim if mapped.warning_for(sign) is some(warning)
+      and warning.exit is some(exit)
+      and is_drive(mapped.approach.network, exit.place, onward, mapped.approach.target) {
+    drive_length(mapped.approach.network, exit.place, onward, mapped.approach.target)
+      > mapped.incident.queue
+  }
+
+  if mapped.warning_for(sign) is some(warning)
+      and warning.exit is some(exit)
+      and is_drive(mapped.approach.network, exit.place, onward, mapped.approach.target)
+      and drive_length(mapped.approach.network, exit.place, onward, mapped.approach.target)
+        <= mapped.approach.limit {
+    approach.no_drive_is_shorter(mapped.approach, exit.place, onward)
+  }
+}
+
+// The numbers that a sign is sent agree with that: a driver comes to the exit before the queue.
+pub proof fn exit_comes_before_queue(mapped: Mapped, sign: Place) {
+  require mapped.approach.network.contains(sign)
+  claim if mapped.warning_for(sign) is some(warning) and warning.exit is some(exit) {
+    0 < exit.distance < warning.distance - warning.queue
+  }
+
+  if mapped.warning_for(sign) is some(warning) and warning.exit is some(exit) {
+    route = mapped.approach.route_from(sign)
+    exits.rest_of_drive(mapped.approach.network, sign, route, mapped.approach.target, exit)
+    exit_is_outside_queue(mapped, sign, route[exit.leg..])
+  }
 }

@@ -45,7 +45,7 @@ test "a published incident outlasts a power failure" {
     power_loss()
     start([])
     expect operate("PUBLISH crash upper-1 100 0 Debris") == "ERR exists\n"
-    expect subscribe("upper-2 500") == "OK 1\nWARN crash 1000 0 Two lanes closed\n"
+    expect subscribe("upper-2 500") == "OK 1\nWARN crash 1000 0 Stadium 300 Two lanes closed\n"
   })
 }
 
@@ -90,8 +90,8 @@ test "an incident goes to the signs that lead to it, and not to the nearest one 
 
     wait(1h)  // A sign needn't say anything to stay connected.
     expect operate("PUBLISH crash upper-2 1500 0 Crash") == "OK\n"
-    expect receive("upper-1 1000") == "WARN crash 4500 0 Crash\n"
-    expect receive("lower-1 3000") == "WARN crash 2900 0 Crash\n"
+    expect receive("upper-1 1000") == "WARN crash 4500 0 Stadium 3800 Crash\n"
+    expect receive("lower-1 3000") == "WARN crash 2900 0 Stadium 2200 Crash\n"
     for sign in ["lower-2 1400", "upper-2 1600", "upper-1 499"] {
       expect send(sign, "PING\n") == "PONG\n"
     }
@@ -103,7 +103,7 @@ test "the warning distance is a setting, and applies to incidents that are alrea
     expect operate("PUBLISH crash upper-2 1500 0 Crash") == "OK\n"
     start(arguments() + ["--warning-distance", "1000"])
     expect subscribe("upper-2 499") == "OK 0\n"
-    expect subscribe("upper-2 500") == "OK 1\nWARN crash 1000 0 Crash\n"
+    expect subscribe("upper-2 500") == "OK 1\nWARN crash 1000 0 Stadium 300 Crash\n"
   })
 }
 
@@ -116,7 +116,7 @@ test "the broker won't start on a network that has no place for an open incident
     expect since.exit_codes() == [2]
 
     start(arguments())
-    expect subscribe("upper-2 500") == "OK 1\nWARN crash 1000 0 Crash\n"
+    expect subscribe("upper-2 500") == "OK 1\nWARN crash 1000 0 Stadium 300 Crash\n"
   })
 }
 
@@ -139,8 +139,9 @@ test "a clear goes to the signs that were warned, and only to them" {
     expect subscribe("upper-1 1000") == "OK 0\n" and subscribe("lower-2 0") == "OK 0\n"
     expect operate("PUBLISH crash upper-2 1500 0 Crash") == "OK\n"
     expect operate("PUBLISH fog upper-1 2000 0 Fog") == "OK\n"
-    expect receive("upper-1 1000") == "WARN crash 4500 0 Crash\nWARN fog 1000 0 Fog\n"
-    expect subscribe("ramp 0") == "OK 1\nWARN crash 1900 0 Crash\n"
+    expect receive("upper-1 1000")
+      == "WARN crash 4500 0 Stadium 3800 Crash\nWARN fog 1000 0 Airport 500 Fog\n"
+    expect subscribe("ramp 0") == "OK 1\nWARN crash 1900 0 Stadium 1200 Crash\n"
 
     expect operate("CLEAR crash") == "OK\n"
     expect receive("upper-1 1000") == "CLEAR crash\n" and receive("ramp 0") == "CLEAR crash\n"
@@ -149,14 +150,14 @@ test "a clear goes to the signs that were warned, and only to them" {
 
     power_loss()
     start([])
-    expect subscribe("upper-1 1500") == "OK 1\nWARN fog 500 0 Fog\n"
+    expect subscribe("upper-1 1500") == "OK 1\nWARN fog 500 0 - - Fog\n"
   })
 }
 
 test "a sign that's partway through a line still hears a clear" {
   with_broker(() => {
     expect operate("PUBLISH crash ramp 100 0 Crash") == "OK\n"
-    expect send("sign", "SIGN ramp 0\nPI") == "OK 1\nWARN crash 100 0 Crash\n"
+    expect send("sign", "SIGN ramp 0\nPI") == "OK 1\nWARN crash 100 0 - - Crash\n"
     expect operate("CLEAR crash") == "OK\n"
     expect send("sign", "NG\n") == "CLEAR crash\nPONG\n"
   })
@@ -170,7 +171,7 @@ test "a sign that subscribes during a clear is never left with the warning" {
     })
 
     heard = first + receive("ramp 0")
-    expect heard == "OK 0\n" or heard == "OK 1\nWARN crash 100 0 Crash\nCLEAR crash\n"
+    expect heard == "OK 0\n" or heard == "OK 1\nWARN crash 100 0 - - Crash\nCLEAR crash\n"
   })
 }
 
@@ -190,12 +191,12 @@ test "a sign that has stopped reading holds up nobody, and hears each clear when
     expect subscribe("lower-2 0") == "OK 0\n"
     expect operate("CLEAR n0\nCLEAR n1\nPUBLISH n0 ramp 100 0 {message}") == "OK\nOK\nOK\n"
     expect operate("PUBLISH fog lower-2 9 0 Fog") == "OK\n"
-    expect receive("lower-2 0") == "WARN fog 9 0 Fog\n"
+    expect receive("lower-2 0") == "WARN fog 9 0 - - Fog\n"
 
     heard = receive("ramp 0")
-    warning = "WARN n0 100 0 {message}"
+    warning = "WARN n0 100 0 - - {message}"
     expect lines_about("n0", heard) == [warning, "CLEAR n0", warning]
-    expect lines_about("n1", heard) == ["WARN n1 100 0 {message}", "CLEAR n1"]
+    expect lines_about("n1", heard) == ["WARN n1 100 0 - - {message}", "CLEAR n1"]
   })
 }
 
@@ -208,7 +209,7 @@ test "signs never hear of a change that couldn't be saved" {
 
     set_disk_fault(:ok)
     expect operate("PUBLISH crash ramp 200 0 Crash") == "OK\n"
-    expect receive("ramp 0") == "WARN crash 200 0 Crash\n"
+    expect receive("ramp 0") == "WARN crash 200 0 - - Crash\n"
   })
 }
 
@@ -222,7 +223,10 @@ test "whatever fails, a confirmed change is kept" {
 
     heard = subscribe("ramp 0")
     expect heard.starts_with("OK")
-    if published == "OK\n" { expect lines_about("new", heard) == ["WARN new 200 0 New"] }
+    if published == "OK\n" {
+      expect lines_about("new", heard) == ["WARN new 200 0 - - New"]
+    }
+
     if cleared == "OK\n" { expect lines_about("old", heard) == [] }
   })
 }
@@ -230,10 +234,10 @@ test "whatever fails, a confirmed change is kept" {
 test "signs follow the queue as it grows and shrinks, and hear nothing if it stays the same" {
   with_broker(() => {
     expect operate("PUBLISH crash upper-2 1500 0 Crash") == "OK\n"
-    expect subscribe("upper-2 500") == "OK 1\nWARN crash 1000 0 Crash\n"
-    for queue in [300, 2_000, 100] {
+    expect subscribe("upper-2 500") == "OK 1\nWARN crash 1000 0 Stadium 300 Crash\n"
+    for (queue, exit) in [(300, "Stadium 300"), (2_000, "- -"), (100, "Stadium 300")] {
       expect operate("QUEUE crash {queue}") == "OK\n"
-      expect receive("upper-2 500") == "WARN crash 1000 {queue} Crash\n"
+      expect receive("upper-2 500") == "WARN crash 1000 {queue} {exit} Crash\n"
     }
 
     expect operate("QUEUE crash 100") == "OK\n"
@@ -244,7 +248,7 @@ test "signs follow the queue as it grows and shrinks, and hear nothing if it sta
 test "a queue that's reported during a clear doesn't bring the incident back" {
   with_broker(() => {
     expect operate("PUBLISH crash ramp 100 0 Crash") == "OK\n"
-    expect subscribe("ramp 0") == "OK 1\nWARN crash 100 0 Crash\n"
+    expect subscribe("ramp 0") == "OK 1\nWARN crash 100 0 - - Crash\n"
     (queued, cleared) = simulate(only: [], () => {
       tasks.all(() => operate("QUEUE crash 50", "camera"), () => operate("CLEAR crash"))
     })
@@ -264,5 +268,36 @@ test "an operator can list the open incidents" {
     start([])
     expect operate("LIST")
       == "OK 2\nINCIDENT crash upper-2 7 0 事故\nINCIDENT fog ramp 100 80 Thick fog\n"
+  })
+}
+
+test "as the queue swallows each exit, the signs on each branch move to their own earlier one" {
+  with_broker(() => {
+    expect subscribe("upper-1 1000") == "OK 0\n" and subscribe("lower-1 3000") == "OK 0\n"
+    expect operate("PUBLISH crash upper-2 1500 0 Crash") == "OK\n"
+    _ = receive("upper-1 1000") + receive("lower-1 3000")
+    for (queue, upper_exit, lower_exit) in [
+      (699, "Stadium 3800", "Stadium 2200"),
+      (700, "Market 2000", "Docks 500"),  // The back of the queue is level with Stadium.
+      (2_400, "Market 2000", "- -"),
+      (2_500, "Airport 500", "- -"),
+      (1_000_000, "- -", "- -"),
+    ] {
+      expect operate("QUEUE crash {queue}") == "OK\n"
+      expect receive("upper-1 1000") == "WARN crash 4500 {queue} {upper_exit} Crash\n"
+      expect receive("lower-1 3000") == "WARN crash 2900 {queue} {lower_exit} Crash\n"
+    }
+
+    // However long the queue is, a sign that's out of range isn't warned.
+    expect subscribe("upper-1 499") == "OK 0\n"
+  })
+}
+
+test "an exit that's behind the sign, level with it or past the incident isn't suggested" {
+  with_broker(() => {
+    expect operate("PUBLISH crash upper-1 2900 0 Crash") == "OK\n"
+    expect subscribe("upper-1 1499") == "OK 1\nWARN crash 1401 0 Airport 1 Crash\n"
+    expect subscribe("upper-1 1500") == "OK 1\nWARN crash 1400 0 - - Crash\n"
+    expect subscribe("upper-1 1501") == "OK 1\nWARN crash 1399 0 - - Crash\n"
   })
 }

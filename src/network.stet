@@ -8,8 +8,11 @@ pub type JunctionId = Size
 
 pub type Length = Metres where it >= 1
 
+// A way off a road. Several may have one name, as on the two sides of an expressway.
+pub data Exit { name: Name, offset: Metres }
+
 // A one-way stretch of road, such as a carriageway between two junctions, a ramp or a loop.
-pub data Road { from: JunctionId, to: JunctionId, length: Length }
+pub data Road { from: JunctionId, to: JunctionId, length: Length, exits: List<Exit> = [] }
 
 // A Position that has been found in the network.
 pub data Place { road: RoadId, offset: Metres }
@@ -28,6 +31,9 @@ pub type Network {
   claim every junction, ids in @roads_into {
     every id in ids { id < @roads.size and @roads[id].to == junction }
   }
+  claim every road in @roads {
+    every exit in road.exits { exit.offset <= road.length }
+  }
 
 pub fn Network.new() -> Network { Network {} }
 
@@ -43,6 +49,11 @@ pub fn Network.add_road(edit self, name: Name, from: Name, to: Name, length: Len
   @road_ids[name] = id
   @roads_into.get_or_insert(road.to, []).push(id)
   @roads.push(road)
+}
+
+pub fn Network.add_exit(edit self, name: Name, position: Position) {
+  place = @locate(position)
+  @roads[place.road].exits.push(Exit { name, offset: place.offset })
 }
 
 fn number_of(edit ids: Map<Name, JunctionId>, junction: Name) -> JunctionId {

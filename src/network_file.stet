@@ -1,12 +1,14 @@
 // Reads a network from the text that README.md describes.
-import ./network { DuplicateRoad, Length, Network }
-import ./words { Name, parse_metres }
+import ./network { DuplicateRoad, Length, Network, PlaceError }
+import ./words { Name, Position, parse_metres }
 
 table Problem    | explanation: Str {
-  bad_line       | "expected `road NAME FROM TO METRES`"
+  bad_line       | "expected `road NAME FROM TO METRES` or `exit NAME ROAD OFFSET`"
   bad_name       | "a name has to be 1 to 64 bytes of printable text, and can't be `-`"
   bad_length     | "a road's length has to be a whole number of metres, from 1 to 1000000"
   duplicate_road | "an earlier road has that name"
+  unknown_road   | "no earlier line has that road"
+  bad_offset     | "an exit's offset has to be a whole number of metres, from 0 to its road's length"
 }
 
 pub data InvalidLine { number: Int, problem: Problem }
@@ -37,6 +39,19 @@ fn add_line(edit network: Network, line: Str) fails Problem {
         length,
       ) catch DuplicateRoad(_) {
         fail Problem.duplicate_road
+      }
+    }
+    ["exit", name, road, metres] => {
+      position = Position {
+        road: parse_name(road),
+        offset: parse_metres(metres) else fail Problem.bad_offset,
+      }
+
+      network.add_exit(parse_name(name), position) catch PlaceError(reason) {
+        match reason {
+          :no_such_road => fail Problem.unknown_road
+          :past_end_of_road => fail Problem.bad_offset
+        }
       }
     }
     else => fail Problem.bad_line

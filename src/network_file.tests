@@ -1,5 +1,4 @@
 import ./network { Place }
-import ./words { Position }
 
 test "roads are joined where they name the same junction" {
   network = parse("\u{feff}# A merge\r\n\r\nroad a x z 100\r\n  road b y z 50\r\nroad c z x 1")
@@ -18,6 +17,9 @@ test "a mistake is reported with its line" {
     ("road b y z 0", Problem.bad_length),
     ("road b y z 1000001", Problem.bad_length),
     ("road a y z 5", Problem.duplicate_road),
+    ("exit Park b 5", Problem.unknown_road),
+    ("exit Park a 101", Problem.bad_offset),
+    ("exit Park a -1", Problem.bad_offset),
   )
   expect parse("road a x y 100\n\n{line}\n") fails error
     and error == InvalidLine { number: 3, problem }

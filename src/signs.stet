@@ -53,5 +53,6 @@ fn news_lines(news: News) -> Text {
 }
 
 fn warning_line(warning: Warning) -> Text {
-  "WARN {warning.incident} {warning.distance} {warning.queue} {warning.message}\n"
+  exit: Text = if warning.exit is some(ahead) { "{ahead.name} {ahead.distance}" } else { "- -" }
+  "WARN {warning.incident} {warning.distance} {warning.queue} {exit} {warning.message}\n"
 }
