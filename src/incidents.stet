@@ -54,7 +54,20 @@ pub fn Mapped.is_in_queue(self, place: Place) -> Bool {
   @approach.distance_from(place) is some(distance) and distance <= @incident.queue
 }
 
-pub fn Mapped.warning_for(self, sign: Place) -> Warning? {
+pub fn Mapped.exits_in_queue(self) -> List<Place> {
+  var places = List<Place>()
+  for road in @approach.roads() {
+    for exit in @approach.network.roads[road].exits {
+      place = Place { road, offset: exit.offset }
+      if @is_in_queue(place) { places.push(place) }
+    }
+  }
+
+  places
+}
+
+// `is_jammed` says whether an exit is in some other incident's queue.
+pub fn Mapped.warning_for(self, sign: Place, is_jammed: fn(Place) -> Bool) -> Warning? {
   require @approach.network.contains(sign)
 
   // **Only traffic that can get there is warned.** There's a real drive from the sign to the
@@ -72,7 +85,7 @@ pub fn Mapped.warning_for(self, sign: Place) -> Warning? {
       and warning.message == @incident.message
   }
 
-  claim if result is some(warning) { warning.exit == @last_useful_exit(sign) }
+  claim if result is some(warning) { warning.exit == @last_useful_exit(sign, is_jammed) }
 
   distance = try @approach.distance_from(sign)
   if distance > @warning_distance { return none }
@@ -80,58 +93,70 @@ pub fn Mapped.warning_for(self, sign: Place) -> Warning? {
     incident: @name,
     distance,
     queue: @incident.queue,
-    exit: @last_useful_exit(sign),
+    exit: @last_useful_exit(sign, is_jammed),
     message: @incident.message,
   }
 }
 
-fn Mapped.last_useful_exit(self, sign: Place) -> ExitAhead? {
+fn Mapped.last_useful_exit(self, sign: Place, is_jammed: fn(Place) -> Bool) -> ExitAhead? {
   require @approach.network.contains(sign) and @approach.distance_from(sign) is not none
   spec route = @approach.route_from(sign)
 
-  // **The exit is on the driver's way,** and outside the queue.
+  // **The exit is on the driver's way,** and outside every queue.
   claim if result is some(exit) {
     is_passed(@approach.network, sign, route, @approach.target, exit)
       and not @is_in_queue(exit.place)
+      and not is_jammed(exit.place)
   }
 
   // If there are any such exits, it's the last of them.
   claim every other: ExitAhead {
     if is_passed(@approach.network, sign, route, @approach.target, other)
-        and not @is_in_queue(other.place) {
+        and not @is_in_queue(other.place)
+        and not is_jammed(other.place) {
       result is some(exit) and exit.distance >= other.distance
     }
   }
 
   exits_along(@approach.network, sign, @approach.route_from(sign), @approach.target)
-    .filter(exit => not @is_in_queue(exit.place))
+    .filter(exit => not @is_in_queue(exit.place) and not is_jammed(exit.place))
     .max_by(exit => exit.distance)
 }
 
 // **All traffic that can get there is warned,** and by no route is it nearer than it's told.
-pub proof fn no_sign_is_missed(mapped: Mapped, sign: Place, route: [RoadId]) {
+pub proof fn no_sign_is_missed(
+  mapped: Mapped,
+  sign: Place,
+  is_jammed: fn(Place) -> Bool,
+  route: [RoadId],
+) {
   spec length = drive_length(mapped.approach.network, sign, route, mapped.approach.target)
 
   require is_drive(mapped.approach.network, sign, route, mapped.approach.target)
   require length <= mapped.warning_distance
 
-  claim mapped.warning_for(sign) is some(warning) and warning.distance <= length
+  claim mapped.warning_for(sign, is_jammed) is some(warning) and warning.distance <= length
 
   approach.no_drive_is_shorter(mapped.approach, sign, route)
 }
 
 // **Nobody is sent to an exit that's in the queue.** By whatever route one drives from a suggested
 // exit to the incident, it's further than the queue is long.
-pub proof fn exit_is_outside_queue(mapped: Mapped, sign: Place, onward: [RoadId]) {
+pub proof fn exit_is_outside_queue(
+  mapped: Mapped,
+  sign: Place,
+  is_jammed: fn(Place) -> Bool,
+  onward: [RoadId],
+) {
   require mapped.approach.network.contains(sign)
-  claim if mapped.warning_for(sign) is some(warning)
+  claim if mapped.warning_for(sign, is_jammed) is some(warning)
       and warning.exit is some(exit)
       and is_drive(mapped.approach.network, exit.place, onward, mapped.approach.target) {
     drive_length(mapped.approach.network, exit.place, onward, mapped.approach.target)
       > mapped.incident.queue
   }
 
-  if mapped.warning_for(sign) is some(warning)
+  if mapped.warning_for(sign, is_jammed) is some(warning)
       and warning.exit is some(exit)
       and is_drive(mapped.approach.network, exit.place, onward, mapped.approach.target)
       and drive_length(mapped.approach.network, exit.place, onward, mapped.approach.target)
@@ -141,15 +166,15 @@ pub proof fn exit_is_outside_queue(mapped: Mapped, sign: Place, onward: [RoadId]
 }
 
 // The numbers that a sign is sent agree with that: a driver comes to the exit before the queue.
-pub proof fn exit_comes_before_queue(mapped: Mapped, sign: Place) {
+pub proof fn exit_comes_before_queue(mapped: Mapped, sign: Place, is_jammed: fn(Place) -> Bool) {
   require mapped.approach.network.contains(sign)
-  claim if mapped.warning_for(sign) is some(warning) and warning.exit is some(exit) {
+  claim if mapped.warning_for(sign, is_jammed) is some(warning) and warning.exit is some(exit) {
     0 < exit.distance < warning.distance - warning.queue
   }
 
-  if mapped.warning_for(sign) is some(warning) and warning.exit is some(exit) {
+  if mapped.warning_for(sign, is_jammed) is some(warning) and warning.exit is some(exit) {
     route = mapped.approach.route_from(sign)
     exits.rest_of_drive(mapped.approach.network, sign, route, mapped.approach.target, exit)
-    exit_is_outside_queue(mapped, sign, route[exit.leg..])
+    exit_is_outside_queue(mapped, sign, is_jammed, route[exit.leg..])
   }
 }

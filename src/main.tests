@@ -301,3 +301,18 @@ test "an exit that's behind the sign, level with it or past the incident isn't s
     expect subscribe("upper-1 1501") == "OK 1\nWARN crash 1399 0 - - Crash\n"
   })
 }
+
+test "an exit isn't suggested while it's in the queue of another incident, even one out of range" {
+  with_broker(() => {
+    expect operate("PUBLISH crash upper-2 1500 0 Crash") == "OK\n"
+    expect subscribe("upper-1 1000") == "OK 1\nWARN crash 4500 0 Stadium 3800 Crash\n"
+
+    // This is 7,200 m past Stadium, and its queue runs back through the crash.
+    expect operate("PUBLISH fire upper-3 6000 7199 Fire") == "OK\n"
+    expect receive("upper-1 1000") == ""
+    expect operate("QUEUE fire 7200") == "OK\n"
+    expect receive("upper-1 1000") == "WARN crash 4500 0 Market 2000 Crash\n"
+    expect operate("CLEAR fire") == "OK\n"
+    expect receive("upper-1 1000") == "WARN crash 4500 0 Stadium 3800 Crash\n"
+  })
+}

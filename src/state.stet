@@ -8,12 +8,13 @@ import ./words { Metres, Name }
 
 const max_incidents = 1_000
 
-// With this index, a sign only has to look at the incidents that are near it.
-data ByRoad { road: store.Index<RoadId> }
+// With these, a sign only has to look at the incidents that are near it.
+data ByPlace { road: store.Index<RoadId>, jammed_exit: store.Index<(RoadId, Metres)> }
 
-ByRoad is store.Indexes<Name, Frozen<Mapped>> {
+ByPlace is store.Indexes<Name, Frozen<Mapped>> {
   fn add_keys(edit self, _name: Name, mapped: Frozen<Mapped>) {
     for road in mapped.approach.roads() { @road.add(road) }
+    for exit in mapped.exits_in_queue() { @jammed_exit.add((exit.road, exit.offset)) }
   }
 }
 
@@ -21,7 +22,7 @@ ByRoad is store.Indexes<Name, Frozen<Mapped>> {
 // startup.
 pub type State {
   incidents: store.Table<Name, Incident> = store.Table(),
-  mapped: store.Table<Name, Frozen<Mapped>, store.Unsaved, ByRoad> = store.Table(),
+  mapped: store.Table<Name, Frozen<Mapped>, store.Unsaved, ByPlace> = store.Table(),
 }
 
 pub State is store.Tables
@@ -71,13 +72,15 @@ pub fn State.open_incidents(self) -> List<(Name, Incident)> { @incidents.all().t
 // What a sign at this place should be showing, in the order of the incidents' names.
 pub fn State.warnings_for(self, sign: Place) -> Warnings {
   var warnings: Warnings = Map()
-  for mapped in @incidents_near(sign) {
-    if mapped.warning_for(sign) is some(warning) { warnings[mapped.incident.id] = warning }
+  for mapped in @mapped.all_with_key(it => it.road, sign.road).values() {
+    if mapped.warning_for(sign, exit => @is_jammed(exit)) is some(warning) {
+      warnings[mapped.incident.id] = warning
+    }
   }
 
   warnings
 }
 
-fn State.incidents_near(self, place: Place) -> List<Frozen<Mapped>> {
-  @mapped.all_with_key(it => it.road, place.road).values()
+fn State.is_jammed(self, exit: Place) -> Bool {
+  @mapped.count_by(it => it.jammed_exit, (exit.road, exit.offset)) > 0
 }
