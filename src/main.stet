@@ -55,13 +55,13 @@ fn serve_signs(address: net.Address, network: Network) {
   if not has_listened { tasks.quit(1) }
 }
 
-fn serve_operators(address: net.Address, city: City) {
+fn serve_operators(address: net.Address, city: City, tokens: config.Tokens) {
   has_listened = listener.serve(
     address.host,
     address.port,
     operators.options,
     port => Console.line("listening for operators on {address.line_with_port(port)}"),
-    connection => operators.handle_connection(edit connection, city),
+    connection => operators.handle_connection(edit connection, city, tokens),
     send_goodbye,
   )
   if not has_listened { tasks.quit(1) }
@@ -80,6 +80,7 @@ fn send_goodbye(socket: net.Conn, reason: listener.EndReason) {
 fn main() {
   system.private_file_modes()  // so that this machine's other users can't read what it saves
   options = cli.read<Options>("road-warnings")
+  tokens = config.tokens_from_env("OPERATOR_TOKENS")
   network = Frozen.of(load_network(options.network.path()))
   city = City { network, warning_distance: options.warning_distance }
   data: Path = options.data?.path() else "data"
@@ -88,7 +89,7 @@ fn main() {
       map_saved_incidents(city)
       _ = tasks.all(
         () => serve_signs(options.signs, network),
-        () => serve_operators(options.operators, city),
+        () => serve_operators(options.operators, city, tokens),
       )
     })
   }

@@ -6,6 +6,7 @@ import server/scenarios {
 
 with scenarios
 
+const token = "0123456789abcdef0123456789abcdef"
 const city: [u8] = embed "../examples/city.roads"
 
 fn arguments(network: Str = "city.roads") -> List<Text> {
@@ -15,7 +16,7 @@ fn arguments(network: Str = "city.roads") -> List<Text> {
 fn with_broker(scene: fn()) {
   scenarios.run(
     main,
-    settings: arguments().map(argument => argument[..]),
+    settings: (arguments() + ["OPERATOR_TOKENS=ann:{token}"]).map(argument => argument[..]),
     files: [("city.roads", city), ("village.roads", "road lane a b 100")],
     scene,
   )
@@ -34,9 +35,9 @@ fn subscribe(sign: Str) -> Text { send(sign, "SIGN {sign}\n") }
 // Makes one request as an operator, on a connection of its own.
 fn operate(request: Str, connection: Str = "operator") -> Text {
   scenarios.connect_to(connection, 9000)
-  reply = send(connection, "{request}\n")
+  reply = send(connection, "AUTH {token}\n{request}\n")
   scenarios.close(connection)
-  reply
+  reply.trim_prefix("OK\n")  // That's the answer to AUTH.
 }
 
 test "a published incident outlasts a power failure" {
@@ -314,5 +315,29 @@ test "an exit isn't suggested while it's in the queue of another incident, even 
     expect receive("upper-1 1000") == "WARN crash 4500 0 Market 2000 Crash\n"
     expect operate("CLEAR fire") == "OK\n"
     expect receive("upper-1 1000") == "WARN crash 4500 0 Stadium 3800 Crash\n"
+  })
+}
+
+test "nobody without a token can change or list anything" {
+  opening = each("", "AUTH\n", "AUTH wrong\n", "AUTH ann\n", "AUTH {token}0\n")
+  request = each("CLEAR crash", "QUEUE crash 5", "PUBLISH fog ramp 0 0 Fog", "LIST")
+  with_broker(() => {
+    expect operate("PUBLISH crash ramp 100 0 Crash") == "OK\n"
+    scenarios.connect_to("stranger", 9000)
+    reply = write_bytes("stranger", "{opening}{request}\n", 1s)
+    expect reply.bytes() == "ERR denied\n" and reply.is_closed()
+    expect operate("LIST") == "OK 1\nINCIDENT crash ramp 100 0 Crash\n"
+  })
+}
+
+test "a shutdown doesn't wait for signs or idle operators" {
+  with_broker(() => {
+    expect subscribe("ramp 0") == "OK 0\n"
+    scenarios.connect_to("operator", 9000)
+    expect send("operator", "AUTH {token}\n") == "OK\n"
+    since = checkpoint()
+    send_sigterm()
+    expect since.exit_codes() == [0]
+    expect checkpoint().at - since.at < 1_000
   })
 }

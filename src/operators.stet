@@ -1,5 +1,7 @@
 // Handles an operator's connection. A change gets its reply only once it's on disk.
 import error
+import server/auth_throttle
+import server/config
 import server/listener
 import server/rules
 import ./incidents { City, Incident }
@@ -47,14 +49,39 @@ fn parse_change(parts: [Str]) -> Change? {
   }
 }
 
-pub fn handle_connection(edit connection: listener.Connection, city: City) {
+// Returns the operator's name. If there's none, the client has been told why.
+fn sign_in(edit connection: listener.Connection, tokens: config.Tokens) -> Text? {
+  connection.mark_idle()
+  line = connection.read_line(max_line_size).utf8_lossy()
+  ["AUTH", token] = line.words().list() else {
+    connection.send("ERR denied\n")
+    return none
+  }
+
+  match auth_throttle.verify_token_text(connection.socket, token, tokens) {
+    :valid(operator) => {
+      connection.send("OK\n")
+      return operator
+    }
+    :invalid => connection.send("ERR denied\n")
+    :try_later => connection.send("ERR try_later\n")
+  }
+
+  none
+}
+
+pub fn handle_connection(edit connection: listener.Connection, city: City, tokens: config.Tokens) {
+  // **Only operators make changes.** Nothing is saved until this connection's token is accepted.
+  claim before save(_, _, _) { auth_throttle.verify_token_text returned :valid(_) }
+
+  operator = sign_in(edit connection, tokens) else return
   loop {
     connection.mark_idle()  // A shutdown doesn't wait for a connection that is between requests.
     line = connection.read_line(max_line_size)
 
     // The client may be speaking another protocol, so its later lines mustn't run as requests.
     request = parse_request(line) else return connection.send("ERR bad_request\n")
-    reply = respond(request, city) catch e {
+    reply = respond(request, city, operator) catch e {
       match e {
         Rejection(reason) => "ERR {reason.name}\n"
         PlaceError(reason) => "ERR {reason.name}\n"
@@ -69,10 +96,10 @@ pub fn handle_connection(edit connection: listener.Connection, city: City) {
   }
 }
 
-fn respond(request: Request, city: City) -> Text {
+fn respond(request: Request, city: City, operator: Str) -> Text {
   match request {
     :change(change) => {
-      save(change, city)
+      save(change, city, operator)
       "OK\n"
     }
     :list => {
@@ -87,15 +114,17 @@ fn incident_line(name: Name, incident: Incident) -> Text {
   "INCIDENT {name} {position.road} {position.offset} {queue} {message}\n"
 }
 
-fn save(change: Change, city: City) {
+fn save(change: Change, city: City, operator: Str) {
   database.change(rules.no_caller(), (state, tx) => match change {
     :publish(name, position, queue, message) => {
       state.publish(city, name, Incident { id: tx.new_id(), position, queue, message })
+      tx.log_after_commit("{operator} published {name} at {position.road} {position.offset}")
     }
     :set_queue(name, queue) => state.set_queue(city, name, queue)
     :clear(name) => {
       tx.allow_when_full()
       state.clear(name)
+      tx.log_after_commit("{operator} cleared {name}")
     }
   })
 }
