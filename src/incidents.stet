@@ -120,7 +120,7 @@ fn Mapped.last_useful_exit(self, sign: Place, is_jammed: fn(Place) -> Bool) -> E
 
   exits_along(@approach.network, sign, @approach.route_from(sign), @approach.target)
     .filter(exit => not @is_in_queue(exit.place) and not is_jammed(exit.place))
-    .max_by(exit => exit.distance)
+    .max_by(exit => (exit.distance, exit.leg))
 }
 
 // **All traffic that can get there is warned,** and by no route is it nearer than it's told.

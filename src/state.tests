@@ -1,0 +1,202 @@
+// Compares the broker with a model on small, tangled networks. The model treats every metre of road
+// as a point, and drives forward from each one. It calls none of the broker's code.
+import ./display { Display }
+import ./network_file
+import ./words { Position }
+
+type Few = Int where 0 <= it <= 3
+type Short = Int where 0 <= it <= 12
+
+// The road is `size + 1` metres long. Exits that would be past its end are left out.
+data ModelRoad { from: Few, to: Few, size: Few, exits: [Bool; 5] }
+data Point { road: Size, offset: Size }
+data ModelIncident { point: Size, queue: Int }
+
+type Step =
+  | publish(name: Few, point: u8, queue: Short)
+  | queue(name: Few, queue: Short)
+  | clear(name: Few)
+
+const unreachable = 1_000
+
+type Model {
+  roads: List<ModelRoad>,
+  points: List<Point>,
+  distances: List<List<Int>> = [],
+  incidents: Map<Int, ModelIncident> = Map(),
+}
+
+fn Model.new(roads: [ModelRoad]) -> Model {
+  var model = Model { roads, points: [] }
+  for road, stretch in roads {
+    for offset in 0..=stretch.size + 1 { model.points.push(Point { road, offset }) }
+  }
+
+  // This is the Floyd-Warshall algorithm.
+  count = model.points.size
+  var matrix = List.filled_by(count, a => List.filled_by(count, b => if a == b {
+    0
+  } else {
+    model.step(a, b)
+  }))
+
+  for via in 0..count {
+    for a in 0..count {
+      for b in 0..count {
+        matrix[a][b] = min(matrix[a][b], matrix[a][via] + matrix[via][b])
+      }
+    }
+  }
+
+  model.distances = matrix
+  model
+}
+
+// Traffic goes a metre along a road, or from the end of one road to the start of the next.
+fn Model.step(self, a: Size, b: Size) -> Int {
+  from = @points[a]
+  to = @points[b]
+  if from.road == to.road and to.offset == from.offset + 1 { return 1 }
+  is_at_end = from.offset == @roads[from.road].size + 1
+  if is_at_end and to.offset == 0 and @roads[from.road].to == @roads[to.road].from {
+    0
+  } else {
+    unreachable
+  }
+}
+
+fn Model.has_exit(self, point: Size) -> Bool {
+  @roads[@points[point].road].exits[@points[point].offset]
+}
+
+fn Model.position(self, point: Size) -> Position {
+  Position { road: "r{@points[point].road}", offset: @points[point].offset }
+}
+
+fn Model.network_text(self) -> Text {
+  var text = ""
+  for id, road in @roads {
+    text.add("road r{id} j{road.from} j{road.to} {road.size + 1}\n")
+  }
+
+  for id, point in @points {
+    if @has_exit(id) { text.add("exit e{id} r{point.road} {point.offset}\n") }
+  }
+
+  text
+}
+
+// The last useful exit on each shortest route from the sign, as its name and distance. The driver
+// has got to `at`, and `last` is the last one so far.
+fn Model.last_exits(self, sign: Size, at: Size, incident: Size, last: Text) -> List<Text> {
+  is_queued = @incidents.any((_, other) => @distances[at][other.point] <= other.queue)
+  is_useful = @has_exit(at) and @distances[sign][at] > 0 and not is_queued
+  latest: Text = if is_useful { "e{at} {@distances[sign][at]}" } else { last }
+  if at == incident { return [latest] }
+
+  var found = List<Text>()
+  for next in 0..@points.size {
+    if @step(at, next) + @distances[next][incident] == @distances[at][incident] {
+      found.append(@last_exits(sign, next, incident, latest))
+    }
+  }
+
+  found
+}
+
+// Takes the step in both, and expects the broker to refuse just what the model does.
+fn take_step(edit model: Model, edit state: State, city: City, step: Step, id: Text) {
+  match step {
+    :publish(name, choice, queue) => {
+      point = Int(choice) % model.points.size
+      incident = Incident { id, position: model.position(point), queue, message: "Crash" }
+      if model.incidents.has(name) {
+        expect state.publish(city, "n{name}", incident) fails Rejection.exists
+      } else {
+        state.publish(city, "n{name}", incident)
+        model.incidents[name] = ModelIncident { point, queue }
+      }
+    }
+    :queue(name, queue) => if edit model.incidents.get(name) is some(incident) {
+      state.set_queue(city, "n{name}", queue)
+      incident.queue = queue
+    } else {
+      expect state.set_queue(city, "n{name}", queue) fails Rejection.no_such_incident
+    }
+    :clear(name) => if model.incidents.swap_remove(name) is not none {
+      state.clear("n{name}")
+    } else {
+      expect state.clear("n{name}") fails Rejection.no_such_incident
+    }
+  }
+}
+
+// A sign, which knows only what it has been sent.
+type Sign { display: Display = Display(), face: Map<Text, incidents.Warning> = Map() }
+
+fn Sign.catch_up(edit self, wanted: Warnings) {
+  news = @display.update(wanted)
+  for name in news.cleared { expect @face.swap_remove(name) is not none }
+  for warning in news.warnings { @face[warning.incident] = warning }
+}
+
+fn Model.check_sign(self, point: Size, sign: Sign, warning_distance: Int) {
+  in_range =
+    @incidents.filter((_, incident) => @distances[point][incident.point] <= warning_distance)
+  expect sign.face.size == in_range.size
+  for name, incident in in_range {
+    warning = sign.face.get("n{name}") else panic("a sign in range wasn't warned")
+    expect warning.distance == @distances[point][incident.point] and warning.queue == incident.queue
+
+    exit: Text = if warning.exit is some(ahead) { "{ahead.name} {ahead.distance}" } else { "none" }
+    expect @last_exits(point, point, incident.point, "none").has(exit)
+  }
+}
+
+// Signs only catch up after each batch, as slow ones would.
+test "every sign shows what the model says" (
+  roads: [ModelRoad; 7],
+  warning_distance: Short,
+  batches: [[Step; 3]; 5],
+) {
+  var model = Model(roads), state = State {}
+  city = City { network: Frozen.of(network_file.parse(model.network_text())), warning_distance }
+  var signs = model.points.map(_ => Sign {})
+  for batch, steps in batches {
+    for at, step in steps {
+      take_step(edit model, edit state, city, step, "{batch}.{at}")
+    }
+
+    for point, edit sign in signs {
+      sign.catch_up(state.warnings_for(city.network.locate(model.position(point))))
+      model.check_sign(point, sign, warning_distance)
+    }
+  }
+}
+
+test "there's room for another incident once one has cleared" {
+  city = City { network: Frozen.of(network_file.parse("road r a b 9")), warning_distance: 5 }
+  incident = Incident {
+    id: "",
+    position: Position { road: "r", offset: 0 },
+    queue: 0,
+    message: "Crash",
+  }
+
+  var state = State {}
+  for i in 0..1_000 { state.publish(city, "n{i}", incident) }
+  expect state.publish(city, "extra", incident) fails Rejection.too_many
+
+  state.set_queue(city, "n7", 3)
+  state.clear("n7")
+  state.publish(city, "extra", incident)
+}
+
+test "of two exits at one junction, the one on the later road is the last" {
+  roads = "road a x y 10\nroad b y z 10\nexit Early a 10\nexit Late b 0"
+  city = City { network: Frozen.of(network_file.parse(roads)), warning_distance: 20 }
+  position = Position { road: "b", offset: 5 }
+  var state = State {}
+  state.publish(city, "crash", Incident { id: "1", position, queue: 0, message: "Crash" })
+  expect state.warnings_for(Place { road: 0, offset: 0 })["1"].exit?.name == "Late"
+}
