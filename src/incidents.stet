@@ -28,36 +28,38 @@ pub type Warnings = Map<IncidentId, Warning>
 pub type Mapped {
   pub readonly name: Name,
   pub readonly incident: Incident,
-  pub readonly warning_distance: Metres,
-  pub readonly approach: Approach,
+  pub readonly approach: Approach,  // Its limit is the warning distance.
+  queued: Approach,                 // The queue reaches back up every road that feeds it.
 }
-  claim @approach.limit >= @warning_distance and @approach.limit >= @incident.queue
+  claim identical(@queued.network, @approach.network) and @queued.target == @approach.target
+  claim @queued.limit == @incident.queue
 
 pub fn Mapped.new(city: City, name: Name, incident: Incident) -> Mapped {
   claim if succeeds {
     result.name == name
       and result.incident == incident
-      and result.warning_distance == city.warning_distance
+      and result.approach.limit == city.warning_distance
       and identical(result.approach.network, city.network)
       and result.approach.target == city.network.locate(incident.position)
   }
 
   place = city.network.locate(incident.position)
-  approach = walk_back(city.network, place, max(city.warning_distance, incident.queue))
-  Mapped { name, incident, warning_distance: city.warning_distance, approach }
+  approach = walk_back(city.network, place, city.warning_distance)
+  queued = walk_back(city.network, place, incident.queue)
+  Mapped { name, incident, approach, queued }
 }
 
-// The queue reaches back up every road that feeds it, and includes its last metre.
+// A place that's level with the back of the queue is in it.
 pub fn Mapped.is_in_queue(self, place: Place) -> Bool {
   require @approach.network.contains(place)
 
-  @approach.distance_from(place) is some(distance) and distance <= @incident.queue
+  @queued.distance_from(place) is not none
 }
 
 pub fn Mapped.exits_in_queue(self) -> List<Place> {
   var places = List<Place>()
-  for road in @approach.roads() {
-    for exit in @approach.network.roads[road].exits {
+  for road in @queued.roads() {
+    for exit in @queued.network.roads[road].exits {
       place = Place { road, offset: exit.offset }
       if @is_in_queue(place) { places.push(place) }
     }
@@ -76,7 +78,7 @@ pub fn Mapped.warning_for(self, sign: Place, is_jammed: fn(Place) -> Bool) -> Wa
     route = @approach.route_from(sign)
     is_drive(@approach.network, sign, route, @approach.target)
       and warning.distance == drive_length(@approach.network, sign, route, @approach.target)
-      and warning.distance <= @warning_distance
+      and warning.distance <= @approach.limit
   }
 
   claim if result is some(warning) {
@@ -88,7 +90,6 @@ pub fn Mapped.warning_for(self, sign: Place, is_jammed: fn(Place) -> Bool) -> Wa
   claim if result is some(warning) { warning.exit == @last_useful_exit(sign, is_jammed) }
 
   distance = try @approach.distance_from(sign)
-  if distance > @warning_distance { return none }
   Warning {
     incident: @name,
     distance,
@@ -133,7 +134,7 @@ pub proof fn no_sign_is_missed(
   spec length = drive_length(mapped.approach.network, sign, route, mapped.approach.target)
 
   require is_drive(mapped.approach.network, sign, route, mapped.approach.target)
-  require length <= mapped.warning_distance
+  require length <= mapped.approach.limit
 
   claim mapped.warning_for(sign, is_jammed) is some(warning) and warning.distance <= length
 
@@ -160,8 +161,8 @@ pub proof fn exit_is_outside_queue(
       and warning.exit is some(exit)
       and is_drive(mapped.approach.network, exit.place, onward, mapped.approach.target)
       and drive_length(mapped.approach.network, exit.place, onward, mapped.approach.target)
-        <= mapped.approach.limit {
-    approach.no_drive_is_shorter(mapped.approach, exit.place, onward)
+        <= mapped.queued.limit {
+    approach.no_drive_is_shorter(mapped.queued, exit.place, onward)
   }
 }
 
