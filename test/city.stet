@@ -1,0 +1,134 @@
+// Runs the built broker on a very large city: 100,000 roads, 2,000 signs and 1,000 incidents.
+// It starts in an empty folder, with the program's path in PROGRAM and a free port in PORT.
+import exec
+import io
+import net
+import settings
+import streams
+
+// The city is a stack of rings. Each road is 200 m long, and every fifth has an exit halfway along.
+const decks = 20
+const roads_per_deck = 5_000
+
+// Each site has an incident on its 20th road, a sign 3 km before that, and a sign just past it.
+const sites_per_deck = 50
+const roads_per_site = roads_per_deck / sites_per_deck
+
+fn network_text() -> Text {
+  var text = ""
+  for deck in 0..decks {
+    for road in 0..roads_per_deck {
+      next = (road + 1) % roads_per_deck
+      text.add("road r{deck}-{road} j{deck}-{road} j{deck}-{next} 200\n")
+      if road % 5 == 0 { text.add("exit e{deck}-{road} r{deck}-{road} 100\n") }
+      if road % roads_per_site == 60 {
+        text.add("road ramp{deck}-{road} j{deck}-{road} j{(deck + 1) % decks}-{road} 300\n")
+      }
+    }
+  }
+
+  text
+}
+
+type Client { socket: net.Conn, lines: streams.LineReader }
+
+fn Client.new(port: net.Port, first_line: Str, answer: Str) -> Client {
+  var client = Client {
+    socket: net.connect("127.0.0.1", port),
+    lines: streams.LineReader.new(1_024),
+  }
+
+  client.ask(first_line, answer)
+  client
+}
+
+fn Client.ask(edit self, request: Str, answer: Str) {
+  @socket.add("{request}\n".bytes)
+  @hear(answer)
+}
+
+fn Client.hear(edit self, expected: Str) {
+  if not @socket.next_line(edit @lines) { panic("the connection closed before `{expected}`") }
+  line = @lines.line().utf8_lossy()
+  if line != expected { panic("expected `{expected}`, but got `{line}`") }
+}
+
+type Site { name: Text, deck: Int, first_road: Int, before: Client, past: Client }
+
+fn Site.new(port: net.Port, deck: Int, first_road: Int) -> Site {
+  Site {
+    name: "crash{deck}-{first_road}",
+    deck,
+    first_road,
+    before: Client(port, "SIGN r{deck}-{first_road + 5} 0", "OK 0"),
+    past: Client(port, "SIGN r{deck}-{first_road + 20} 1", "OK 0"),
+  }
+}
+
+fn start_broker(sign_port: net.Port, operator_port: net.Port) -> exec.Child {
+  program = Env.get("PROGRAM") else panic("PROGRAM isn't set")
+  command = exec.any_program(program, [
+    "--network",
+    "city.roads",
+    "--signs",
+    "127.0.0.1:{sign_port}",
+    "--operators",
+    "127.0.0.1:{operator_port}",
+  ])
+  tokens = exec.EnvVar { name: "OPERATOR_TOKENS", value: "ann:0123456789abcdef" }
+  :started(broker) = exec.start(command, exec.Start {
+    output: :pipe,
+    error: :inherit,
+    settings: [tokens],
+  }) else panic("the broker didn't start")
+
+  // It prints a line for each of its ports.
+  output = Exec.stream(broker, :output) else panic("the broker has no output")
+  var lines = streams.LineReader.new(1_024)
+  for _ in 0..2 {
+    if not output.next_line(edit lines) { panic("the broker didn't listen") }
+  }
+
+  broker
+}
+
+fn main() {
+  sign_port = settings.port("PORT") else panic("PORT isn't set")
+  operator_port: net.Port = sign_port + 1
+  io.save("city.roads", network_text())
+  broker = start_broker(sign_port, operator_port)
+
+  var sites = List<Site>()
+  for deck in 0..decks {
+    for road in 0..roads_per_deck by roads_per_site { sites.push(Site(sign_port, deck, road)) }
+  }
+
+  var operator = Client(operator_port, "AUTH 0123456789abcdef", "OK")
+  for edit site in sites {
+    operator.ask("PUBLISH {site.name} r{site.deck}-{site.first_road + 20} 0 0 Crash", "OK")
+    site.before.hear("WARN {site.name} 3000 0 e{site.deck}-{site.first_road + 15} 2100 Crash")
+  }
+
+  operator.ask("PUBLISH extra r0-0 0 0 Crash", "ERR too_many")
+  for edit site in sites {
+    operator.ask("QUEUE {site.name} 900", "OK")
+    site.before.hear("WARN {site.name} 3000 900 e{site.deck}-{site.first_road + 10} 1100 Crash")
+  }
+
+  // Every site but the first is cleared. The signs past the incidents have heard nothing.
+  for edit site in sites[1..] {
+    operator.ask("CLEAR {site.name}", "OK")
+    site.before.hear("CLEAR {site.name}")
+    site.past.ask("PING", "PONG")
+  }
+
+  // The longest queue allowed reaches almost every road, and it outlasts a kill.
+  operator.ask("QUEUE crash0-0 1000000", "OK")
+  sites[0].before.hear("WARN crash0-0 3000 1000000 - - Crash")
+  _ = exec.stop(broker, :kill, 10s)
+  restarted = start_broker(sign_port, operator_port)
+  var sign = Client(sign_port, "SIGN r0-5 0", "OK 1")
+  sign.hear("WARN crash0-0 3000 1000000 - - Crash")
+
+  if exec.stop(restarted, :term, 10s) is not :exited(0) { panic("the broker didn't stop cleanly") }
+}
