@@ -2,7 +2,7 @@
 import ./network { DuplicateRoad, Length, Network, PlaceError }
 import ./words { Name, Position, parse_metres }
 
-table Problem    | explanation: Str {
+table Problem    | explanation: Literal {
   bad_line       | "expected `road NAME FROM TO METRES` or `exit NAME ROAD OFFSET`"
   bad_name       | "a name has to be 1 to 64 bytes of printable text, and can't be `-`"
   bad_length     | "a road's length has to be a whole number of metres, from 1 to 1000000"
