@@ -39,13 +39,8 @@ pub fn exits_along(network: Network, start: Place, route: [RoadId], end: Place) 
   var found = List<ExitAhead>(), to_road: Int = -start.offset
   for leg, road in route {
     invariant to_road == total_length(network, route[..leg]) - start.offset
-    invariant every exit in found { is_passed(network, start, route, end, exit) }
-    invariant every exit: ExitAhead {
-      if is_passed(network, start, route, end, exit) and exit.leg < leg { found.has(exit) }
-    }
 
     for at, Exit { name, offset } in network.roads[road].exits {
-      invariant every exit in found { is_passed(network, start, route, end, exit) }
       invariant every exit: ExitAhead {
         if is_passed(network, start, route, end, exit)
             and (exit.leg < leg

@@ -175,6 +175,8 @@ pub proof fn exit_comes_before_queue(mapped: Mapped, sign: Place, is_jammed: fn(
 
   if mapped.warning_for(sign, is_jammed) is some(warning) and warning.exit is some(exit) {
     route = mapped.approach.route_from(sign)
+
+    // The rest of the route is one of the drives from the exit, so it's longer than the queue.
     exits.rest_of_drive(mapped.approach.network, sign, route, mapped.approach.target, exit)
     exit_is_outside_queue(mapped, sign, is_jammed, route[exit.leg..])
   }
