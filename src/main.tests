@@ -341,3 +341,13 @@ test "a shutdown doesn't wait for signs or idle operators" {
     expect checkpoint().at - since.at < 1_000
   })
 }
+
+test "a broker that restarts with a full disk still warns signs" {
+  with_broker(() => {
+    expect operate("PUBLISH crash ramp 100 0 Crash") == "OK\n"
+    set_disk_fault(:full)
+    scenarios.kill()
+    start([])
+    expect subscribe("ramp 0") == "OK 1\nWARN crash 100 0 - - Crash\n"
+  })
+}

@@ -115,6 +115,16 @@ fn main() {
     site.before.hear("WARN {site.name} 3000 900 e{site.deck}-{site.first_road + 10} 1100 Crash")
   }
 
+  // The second site's queue takes the first one's exit, 21.9 km back, and then gives it up.
+  for (queue, first_exit, second_exit) in [
+    (21_900, "e0-5 100", "- -"),
+    (900, "e0-10 1100", "e0-110 1100"),
+  ] {
+    operator.ask("QUEUE crash0-100 {queue}", "OK")
+    sites[0].before.hear("WARN crash0-0 3000 900 {first_exit} Crash")
+    sites[1].before.hear("WARN crash0-100 3000 {queue} {second_exit} Crash")
+  }
+
   // Every site but the first is cleared. The signs past the incidents have heard nothing.
   for edit site in sites[1..] {
     operator.ask("CLEAR {site.name}", "OK")
