@@ -19,3 +19,24 @@
 4. Every connected sign that was warned hears when the incident clears.
 5. What an operator has been told is done stays done, even after a crash.
 6. Only an operator can publish, change or clear an incident.
+
+## Other rules
+- A sign that's level with an incident is warned, at distance 0. One that's past it is warned only if
+  a loop leads back within the warning distance. A sign at exactly that distance is warned.
+- An exit that's level with the sign, or with the back of a queue, isn't suggested.
+- The exit comes from one shortest route. If several tie, the broker picks one, and doesn't look at
+  the others' exits.
+- A sign gets a warning for each incident in range, and chooses which to show. The exit for a far
+  incident may lie beyond a nearer one, which has its own warning and exit.
+- A sign that reads slowly skips to the latest warnings. It may never hear of a short incident, but
+  it always gets the clear for one that it was sent. If it reads nothing of what's waiting for a
+  minute, it's disconnected.
+- A queue may shrink. An incident's place and message are fixed, so to change them, publish a new
+  incident and clear the old one. A name is free again once its incident has cleared.
+- Incidents never expire, and any operator may change or clear any of them.
+- To change the network, restart the broker. It won't start (exit code 2) if an open incident's road
+  is gone or is too short for it.
+- A subscribed sign may stay silent forever. An operator is disconnected after 10 silent minutes.
+- There may be 1,000 open incidents and 256 operators' connections. A distance is at most 1,000 km.
+  A name is at most 64 bytes and isn't `-`, and a message is 1 to 256 bytes, with runs of spaces
+  closed up. Neither may have control characters.
