@@ -351,3 +351,81 @@ test "a broker that restarts with a full disk still warns signs" {
     expect subscribe("ramp 0") == "OK 1\nWARN crash 100 0 - - Crash\n"
   })
 }
+
+test "a name may have 64 bytes and a message 256, however few characters that is" {
+  (name, message) = each(
+    ("n", "m"),
+    ("n".repeat(64), "m".repeat(256)),
+    ("環".repeat(21) + "n", "事".repeat(85) + "m"),
+  )
+  with_broker(() => {
+    // The spaces are closed up before the message is measured.
+    expect operate("PUBLISH {name} ramp 100 0    {message}   ") == "OK\n"
+    expect operate("QUEUE {name} 7") == "OK\n"
+    power_loss()
+    start([])
+    expect operate("LIST") == "OK 1\nINCIDENT {name} ramp 100 7 {message}\n"
+    expect subscribe("ramp 0") == "OK 1\nWARN {name} 100 7 - - {message}\n"
+    expect operate("CLEAR {name}") == "OK\n"
+    expect receive("ramp 0") == "CLEAR {name}\n"
+  })
+}
+
+test "a name or a message that's a byte too long, or can't be shown, is refused" {
+  (name, message) = each<(Text, Text)>(
+    ("n".repeat(65), "m"),
+    ("環".repeat(21) + "nn", "m"),
+    ("-", "m"),
+    ("a\u{7f}b", "m"),
+    ("n", "m".repeat(257)),
+    ("n", "事".repeat(85) + "mm"),
+    ("n", "m".repeat(128) + " " + "m".repeat(128)),
+    ("n", "Fog\u{2028}CLEAR crash"),
+  )
+  with_broker(() => {
+    expect operate("PUBLISH {name} ramp 100 0 {message}") == "ERR bad_request\n"
+    expect operate("LIST") == "OK 0\n"
+  })
+}
+
+test "the longest request and the longest subscription fit in a line" {
+  (road, exit, name, message) = ("r".repeat(64), "e".repeat(64), "n".repeat(64), "m".repeat(256))
+  with_broker(() => {
+    scenarios.write_file("long.roads", "road {road} a b 1000000\nexit {exit} {road} 999999")
+    start(arguments("long.roads"))
+    expect operate("PUBLISH {name} {road} 1000000 1000000 {message}") == "OK\n"
+    expect subscribe("{road} 1000000") == "OK 1\nWARN {name} 0 1000000 - - {message}\n"
+    expect operate("QUEUE {name} 0") == "OK\n"
+    expect subscribe("{road} 995000") == "OK 1\nWARN {name} 5000 0 {exit} 4999 {message}\n"
+  })
+}
+
+test "the broker won't start if an open incident's road has become a metre too short" {
+  with_broker(() => {
+    expect operate("PUBLISH crash ramp 300 0 Crash") == "OK\n"
+    send_sigterm()
+    scenarios.write_file("new.roads", "road ramp a b 299")
+    since = checkpoint()
+    start(arguments("new.roads"))
+    expect since.exit_codes() == [2] and since.was_logged("crash")
+
+    // The road also has another number now, so the incident has to be found by the road's name.
+    scenarios.write_file("new.roads", "road ramp a b 300\nroad feeder z a 50\nexit Park feeder 20")
+    start(arguments("new.roads"))
+    expect subscribe("feeder 0") == "OK 1\nWARN crash 350 0 Park 20 Crash\n"
+  })
+}
+
+test "the broker won't start without a network that it can read, and says why" {
+  (file, reason) = each(
+    ("missing.roads", "can't read the network"),
+    ("wrong.roads", "line 2 of the network: an earlier road has that name"),
+  )
+  with_broker(() => {
+    send_sigterm()
+    scenarios.write_file("wrong.roads", "road a x y 1\nroad a y z 1")
+    since = checkpoint()
+    start(arguments(file))
+    expect since.exit_codes() == [2] and since.was_logged(reason)
+  })
+}
