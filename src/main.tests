@@ -1,4 +1,5 @@
 // These tests run the real main on a simulated network, disk and clock.
+import net
 import tasks
 import server/scenarios {
   checkpoint, power_loss, send_sigterm, set_disk_fault, start, wait, write_bytes,
@@ -428,4 +429,118 @@ test "the broker won't start without a network that it can read, and says why" {
     start(arguments(file))
     expect since.exit_codes() == [2] and since.was_logged(reason)
   })
+}
+
+// Signs in on a connection that stays open.
+fn sign_in(connection: Str, given: Str = token) -> Text {
+  scenarios.connect_to(connection, 9000)
+  send(connection, "AUTH {given}\n")
+}
+
+test "a sign is dropped once it has read nothing for a minute, and not before" {
+  (pause, is_dropped) = each((55s, false), (65s, true))
+  with_broker(() => {
+    // These warnings are more than the sign's connection can hold.
+    expect subscribe("ramp 0") == "OK 0\n"
+    publish_all = List.filled_by(400, i => "PUBLISH n{i} ramp 100 0 {"x".repeat(250)}").join("\n")
+    expect operate(publish_all) == "OK\n".repeat(400)
+    expect operate("CLEAR n0") == "OK\n"
+
+    // It's never left connected without the clear.
+    wait(pause)
+    reply = write_bytes("ramp 0", "", 1s)
+    expect reply.is_closed() == is_dropped
+    expect reply.bytes().contains("CLEAR n0\n") == not is_dropped
+    expect subscribe("ramp 1").starts_with("OK 399\n")
+  })
+}
+
+test "an operator is dropped after ten silent minutes, counted from the last request" {
+  with_broker(() => {
+    expect sign_in("operator") == "OK\n"
+    for _ in 0..2 {
+      wait(9m + 55s)
+      expect send("operator", "LIST\n") == "OK 0\n"
+    }
+
+    wait(10m + 5s)
+    reply = write_bytes("operator", "", 1s)
+    expect reply.bytes() == "" and reply.is_closed()
+  })
+}
+
+test "the 257th operator is told that the port is full, and signs are still served" {
+  with_broker(() => {
+    expect tasks.map_index(256, i => sign_in("operator-{i}")) == List.filled(256, Text("OK\n"))
+    scenarios.connect_to("late", 9000)
+    reply = write_bytes("late", "AUTH {token}\nPUBLISH late ramp 0 0 Late\n", 10s)
+    expect reply.bytes() == "ERR full\n" and reply.is_closed()
+
+    expect subscribe("ramp 0") == "OK 0\n"
+    expect send("operator-0", "PUBLISH crash ramp 100 0 Crash\n") == "OK\n"
+    expect receive("ramp 0") == "WARN crash 100 0 - - Crash\n"
+
+    scenarios.close("operator-0")
+    wait(1s)
+    expect operate("LIST") == "OK 1\nINCIDENT crash ramp 100 0 Crash\n"
+  })
+}
+
+// Guesses are only limited for a public address, and a scene's clients are all local.
+type FromTheInternet {}
+
+FromTheInternet is Net {
+  fn peer_key(self, _connection: net.Conn) -> net.PeerKey? {
+    net.PeerKey { network: 1, subnet: 1, is_public: true }
+  }
+
+  forward listen,
+    listen_as,
+    accept,
+    connect,
+    connect_public,
+    read,
+    read_some,
+    peek,
+    write,
+    write_pieces,
+    write_counted,
+    write_some,
+    wait_for_any,
+    wait_for_close,
+    bytes_written,
+    unacked_bytes,
+    cancel_on_close,
+    shutdown,
+    cancel_holder,
+    close,
+    reset_on_close,
+    is_open,
+    keep_open,
+    attach_to_task
+}
+
+fn main_on_the_internet() -> u8 {
+  with Net = FromTheInternet {} { main() }
+}
+
+test "a stranger who keeps guessing is told to try later, and doesn't lock an operator out" {
+  settings = arguments() + ["OPERATOR_TOKENS=ann:{token}"]
+  scenarios.run(
+    main_on_the_internet,
+    settings: settings.map(setting => setting[..]),
+    files: [("city.roads", city)],
+    () => {
+      guesses = tasks.map_index(30, i => sign_in("guess-{i}", "wrong-{i}"))
+      expect guesses.all(reply => reply == "ERR denied\n")
+
+      scenarios.connect_to("stranger", 9000)
+      reply = write_bytes("stranger", "AUTH wrong\nPUBLISH fog ramp 0 0 Fog\n", 1s)
+      expect reply.bytes() == "ERR try_later\n" and reply.is_closed()
+      expect operate("LIST") == "OK 0\n"
+
+      wait(5s)
+      expect sign_in("patient", "wrong") == "ERR denied\n"
+    },
+  )
 }
