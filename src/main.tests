@@ -215,21 +215,58 @@ test "signs never hear of a change that couldn't be saved" {
   })
 }
 
+// The lines that a sign is left showing once it has acted on these in order, sorted by name.
+fn face_after(heard: Str) -> List<Text> {
+  var face = Map<Text, Text>()
+  for line in heard.lines() {
+    match line.words().list() {
+      ["WARN", name, ..] => face[name] = line
+      ["CLEAR", name] => expect face.swap_remove(name) is not none
+      else => expect line.starts_with("OK ")
+    }
+  }
+
+  face.values().sorted()
+}
+
 // This runs many times, with a crash, a power loss, a full disk or a failed sync at each step.
-test "whatever fails, a confirmed change is kept" {
+test "whatever fails, a confirmed change is kept, and signs show what's saved" {
   with_broker(() => {
-    expect operate("PUBLISH old ramp 100 0 Old") == "OK\n"
-    (published, cleared) = simulate(() => {
-      (operate("PUBLISH new ramp 200 0 New"), operate("CLEAR old"))
+    expect operate("PUBLISH old ramp 100 0 Old\nPUBLISH jam upper-2 1500 0 Jam") == "OK\nOK\n"
+    at_first = send("early", "SIGN ramp 0\n")
+    (published, queued, cleared) = simulate(() => {
+      (operate("PUBLISH new ramp 200 0 New"), operate("QUEUE jam 700"), operate("CLEAR old"))
     })
 
-    heard = subscribe("ramp 0")
-    expect heard.starts_with("OK")
-    if published == "OK\n" {
-      expect lines_about("new", heard) == ["WARN new 200 0 - - New"]
+    // A change that wasn't confirmed may have been saved or not, or may still be on a slow disk.
+    wait(10s)
+    listed = operate("LIST")
+    has_new = listed.contains("INCIDENT new ramp 200 0 New\n")
+    has_queue = listed.contains("INCIDENT jam upper-2 1500 700 Jam\n")
+    has_old = listed.contains("INCIDENT old ramp 100 0 Old\n")
+    if published == "OK\n" { expect has_new }
+    if queued == "OK\n" { expect has_queue }
+    if cleared == "OK\n" { expect not has_old }
+
+    var wanted: List<Text> = [
+      if has_queue { "WARN jam 1900 700 - - Jam" } else { "WARN jam 1900 0 Stadium 1200 Jam" },
+    ]
+    if has_new { wanted.push("WARN new 200 0 - - New") }
+    if has_old { wanted.push("WARN old 100 0 - - Old") }
+    expect subscribe("ramp 0") == "OK {wanted.size}\n{wanted.join("\n")}\n"
+
+    // A sign that has stayed connected through it all shows the same.
+    since_then = write_bytes("early", "", 1s)
+    if not since_then.is_closed() {
+      expect face_after(at_first + since_then.bytes().utf8_lossy()) == wanted
     }
 
-    if cleared == "OK\n" { expect lines_about("old", heard) == [] }
+    // After a failed sync, a later change mustn't build on bytes that never reached the disk.
+    expect operate("PUBLISH fog lower-2 9 0 Fog") == "OK\n"
+    before_outage = operate("LIST")
+    power_loss()
+    start([])
+    expect operate("LIST") == before_outage
   })
 }
 
@@ -543,4 +580,28 @@ test "a stranger who keeps guessing is told to try later, and doesn't lock an op
       expect sign_in("patient", "wrong") == "ERR denied\n"
     },
   )
+}
+
+test "with several operators at work on the same names, each sign ends up showing what's open" {
+  with_broker(() => {
+    expect operate("PUBLISH crash upper-2 1500 0 First") == "OK\n"
+    signs = ["upper-1 1000", "lower-1 3000"]
+    at_first = signs.map(sign => subscribe(sign))
+    work = [
+      "QUEUE crash 700\nCLEAR crash",
+      "CLEAR crash\nPUBLISH crash upper-1 3500 0 Second",
+      "PUBLISH fog upper-2 900 100 Fog\nQUEUE crash 500",
+    ]
+    replies = simulate(only: [], () => tasks.map_index(3, i => operate(work[i], "operator-{i}")))
+    expect replies[0].lines().size == 2
+      and replies[1].ends_with("\nOK\n")
+      and replies[2].starts_with("OK\n")
+
+    for at, sign in signs {
+      face = face_after(at_first[at] + receive(sign))
+      expect face == face_after(send("new {sign}", "SIGN {sign}\n"))
+      expect lines_about("fog", face.join("\n")).size == 1
+      expect not face.any(line => line.ends_with("First"))
+    }
+  })
 }
