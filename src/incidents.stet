@@ -56,10 +56,32 @@ pub fn Mapped.is_in_queue(self, place: Place) -> Bool {
   @queued.distance_from(place) is not none
 }
 
+// Whether there's an exit at that place, and it's in this incident's queue.
+pub spec fn Mapped.jams(self, place: Place) -> Bool {
+  @approach.network.has_exit_at(place) and @is_in_queue(place)
+}
+
 pub fn Mapped.exits_in_queue(self) -> List<Place> {
+  claim every place in result { @jams(place) }
+  claim every place: Place {
+    if @jams(place) { result.has(place) }
+  }
+
   var places = List<Place>()
-  for road in @queued.roads() {
-    for exit in @queued.network.roads[road].exits {
+  roads = @queued.roads()
+  for road in roads {
+    invariant every place: Place {
+      if @jams(place) { places.has(place) or _rest.has(place.road) }
+    }
+
+    spec earlier = places
+    for at, exit in @queued.network.roads[road].exits {
+      invariant every place in earlier { places.has(place) }
+      invariant every passed in @queued.network.roads[road].exits[..at] {
+        not @is_in_queue(Place { road, offset: passed.offset })
+          or places.has(Place { road, offset: passed.offset })
+      }
+
       place = Place { road, offset: exit.offset }
       if @is_in_queue(place) { places.push(place) }
     }

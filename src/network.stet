@@ -65,6 +65,10 @@ pub fn Network.contains(self, place: Place) -> Bool {
   place.road < @roads.size and place.offset <= @roads[place.road].length
 }
 
+pub spec fn Network.has_exit_at(self, place: Place) -> Bool {
+  @contains(place) and any exit in @roads[place.road].exits { exit.offset == place.offset }
+}
+
 pub fn Network.locate(self, position: Position) -> Place fails PlaceError {
   claim if succeeds { @contains(result) and result.offset == position.offset }
 

@@ -13,8 +13,25 @@ data ByPlace { road: store.Index<RoadId>, jammed_exit: store.Index<(RoadId, Metr
 
 ByPlace is store.Indexes<Name, Frozen<Mapped>> {
   fn add_keys(edit self, _name: Name, mapped: Frozen<Mapped>) {
+    claim every road: RoadId {
+      @road.has(road) == ((old @road).has(road) or mapped.approach.roads().has(road))
+    }
+
+    claim every key: (RoadId, Metres) {
+      @jammed_exit.has(key)
+        == ((old @jammed_exit).has(key) or mapped.jams(Place { road: key.0, offset: key.1 }))
+    }
+
     for road in mapped.approach.roads() { @road.add(road) }
-    for exit in mapped.exits_in_queue() { @jammed_exit.add((exit.road, exit.offset)) }
+    exits = mapped.exits_in_queue()
+    for at, exit in exits {
+      invariant every key: (RoadId, Metres) {
+        @jammed_exit.has(key)
+          == ((old @jammed_exit).has(key) or exits[..at].has(Place { road: key.0, offset: key.1 }))
+      }
+
+      @jammed_exit.add((exit.road, exit.offset))
+    }
   }
 }
 
@@ -82,5 +99,7 @@ pub fn State.warnings_for(self, sign: Place) -> Warnings {
 }
 
 fn State.is_jammed(self, exit: Place) -> Bool {
+  claim result == any name: Name { @mapped.row(name) is some(mapped) and mapped.jams(exit) }
+
   @mapped.count_by(it => it.jammed_exit, (exit.road, exit.offset)) > 0
 }
