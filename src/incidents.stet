@@ -15,18 +15,18 @@ pub data Incident { id: IncidentId, position: Position, queue: Metres, message: 
 pub data City { network: Frozen<Network>, warning_distance: Metres }
 
 pub data Warning {
-  incident: Name,
+  id: IncidentId,
   distance: Metres,
   queue: Metres,
   exit: ExitAhead?,
   message: Message,
 }
 
-pub type Warnings = Map<IncidentId, Warning>
+// They're kept under their incidents' names, as a sign keeps them.
+pub type Warnings = Map<Name, Warning>
 
 // An incident that has been found in the network, along with the ways to drive to it.
 pub type Mapped {
-  pub readonly name: Name,
   pub readonly incident: Incident,
   pub readonly approach: Approach,  // Its limit is the warning distance.
   queued: Approach,                 // The queue reaches back up every road that feeds it.
@@ -34,10 +34,9 @@ pub type Mapped {
   claim identical(@queued.network, @approach.network) and @queued.target == @approach.target
   claim @queued.limit == @incident.queue
 
-pub fn Mapped.new(city: City, name: Name, incident: Incident) -> Mapped {
+pub fn Mapped.new(city: City, incident: Incident) -> Mapped {
   claim if succeeds {
-    result.name == name
-      and result.incident == incident
+    result.incident == incident
       and result.approach.limit == city.warning_distance
       and identical(result.approach.network, city.network)
       and result.approach.target == city.network.locate(incident.position)
@@ -46,7 +45,7 @@ pub fn Mapped.new(city: City, name: Name, incident: Incident) -> Mapped {
   place = city.network.locate(incident.position)
   approach = walk_back(city.network, place, city.warning_distance)
   queued = walk_back(city.network, place, incident.queue)
-  Mapped { name, incident, approach, queued }
+  Mapped { incident, approach, queued }
 }
 
 // A place that's level with the back of the queue is in it.
@@ -104,7 +103,7 @@ pub fn Mapped.warning_for(self, sign: Place, is_jammed: fn(Place) -> Bool) -> Wa
   }
 
   claim if result is some(warning) {
-    warning.incident == @name
+    warning.id == @incident.id
       and warning.queue == @incident.queue
       and warning.message == @incident.message
   }
@@ -113,7 +112,7 @@ pub fn Mapped.warning_for(self, sign: Place, is_jammed: fn(Place) -> Bool) -> Wa
 
   distance = try @approach.distance_from(sign)
   Warning {
-    incident: @name,
+    id: @incident.id,
     distance,
     queue: @incident.queue,
     exit: @last_useful_exit(sign, is_jammed),

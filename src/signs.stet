@@ -5,7 +5,7 @@ import ./display { Display, News }
 import ./incidents { Warning }
 import ./network { Network, Place }
 import ./state { database }
-import ./words { Position, parse_position }
+import ./words { Name, Position, parse_position }
 
 const max_line_size = 256
 
@@ -49,10 +49,13 @@ pub fn handle_connection(edit connection: listener.Connection, network: Network)
 }
 
 fn news_lines(news: News) -> Text {
-  (news.cleared.map(name => "CLEAR {name}\n") + news.warnings.map(warning_line)).join("")
+  (
+    news.cleared.map(name => "CLEAR {name}\n")
+      + news.warnings.map(((name, warning)) => warning_line(name, warning))
+  ).join("")
 }
 
-fn warning_line(warning: Warning) -> Text {
+fn warning_line(name: Name, warning: Warning) -> Text {
   exit: Text = if warning.exit is some(ahead) { "{ahead.name} {ahead.distance}" } else { "- -" }
-  "WARN {warning.incident} {warning.distance} {warning.queue} {exit} {warning.message}\n"
+  "WARN {name} {warning.distance} {warning.queue} {exit} {warning.message}\n"
 }

@@ -57,7 +57,7 @@ pub data OffTheNetwork { name: Name }
 
 pub fn State.map_saved_incidents(edit self, city: City) {
   for (name, incident) in @open_incidents() {
-    mapped = Mapped(city, name, incident) catch _ { fail OffTheNetwork { name } }
+    mapped = Mapped(city, incident) catch _ { fail OffTheNetwork { name } }
     @mapped.put(name, Frozen.of(mapped))
   }
 }
@@ -74,7 +74,7 @@ pub fn State.set_queue(edit self, city: City, name: Name, queue: Metres) {
 }
 
 fn State.put(edit self, city: City, name: Name, incident: Incident) {
-  @mapped.put(name, Frozen.of(Mapped(city, name, incident)))
+  @mapped.put(name, Frozen.of(Mapped(city, incident)))
   @incidents.put(name, incident)
 }
 
@@ -89,9 +89,9 @@ pub fn State.open_incidents(self) -> List<(Name, Incident)> { @incidents.all().t
 // What a sign at this place should be showing, in the order of the incidents' names.
 pub fn State.warnings_for(self, sign: Place) -> Warnings {
   var warnings: Warnings = Map()
-  for mapped in @mapped.all_with_key(it => it.road, sign.road).values() {
+  for (name, mapped) in @mapped.all_with_key(it => it.road, sign.road).to_list() {
     if mapped.warning_for(sign, exit => @is_jammed(exit)) is some(warning) {
-      warnings[mapped.incident.id] = warning
+      warnings[name] = warning
     }
   }
 

@@ -137,7 +137,7 @@ type Sign { display: Display = Display(), face: Map<Text, incidents.Warning> = M
 fn Sign.catch_up(edit self, wanted: Warnings) {
   news = @display.update(wanted)
   for name in news.cleared { expect @face.swap_remove(name) is not none }
-  for warning in news.warnings { @face[warning.incident] = warning }
+  for (name, warning) in news.warnings { @face[name] = warning }
 }
 
 fn Model.check_sign(self, point: Size, sign: Sign, warning_distance: Int) {
@@ -186,6 +186,7 @@ test "there's room for another incident once one has cleared" {
   var state = State {}
   for i in 0..1_000 { state.publish(city, "n{i}", incident) }
   expect state.publish(city, "extra", incident) fails Rejection.too_many
+  expect state.warnings_for(Place { road: 0, offset: 0 }).size == 1_000  // They all have one id.
 
   state.set_queue(city, "n7", 3)
   state.clear("n7")
@@ -198,5 +199,5 @@ test "of two exits at one junction, the one on the later road is the last" {
   position = Position { road: "b", offset: 5 }
   var state = State {}
   state.publish(city, "crash", Incident { id: "1", position, queue: 0, message: "Crash" })
-  expect state.warnings_for(Place { road: 0, offset: 0 })["1"].exit?.name == "Late"
+  expect state.warnings_for(Place { road: 0, offset: 0 })["crash"].exit?.name == "Late"
 }
