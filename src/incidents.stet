@@ -33,14 +33,15 @@ pub type Mapped {
 }
   claim identical(@queued.network, @approach.network) and @queued.target == @approach.target
   claim @queued.limit == @incident.queue
+  claim @approach.network.place_of(@incident.position) == @approach.target
+
+pub spec fn Mapped.is_in(self, city: City) -> Bool {
+  identical(@approach.network, city.network) and @approach.limit == city.warning_distance
+}
 
 pub fn Mapped.new(city: City, incident: Incident) -> Mapped {
-  claim if succeeds {
-    result.incident == incident
-      and result.approach.limit == city.warning_distance
-      and identical(result.approach.network, city.network)
-      and result.approach.target == city.network.locate(incident.position)
-  }
+  claim if succeeds { result.incident == incident and result.is_in(city) }
+  claim succeeds == (city.network.place_of(incident.position) is not none)
 
   place = city.network.locate(incident.position)
   approach = walk_back(city.network, place, city.warning_distance)

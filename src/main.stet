@@ -9,7 +9,7 @@ import server/config
 import server/listener
 import server/rules
 import server/saved_state
-import ./incidents { City }
+import ./incidents { City, Mapped }
 import ./network { Network }
 import ./network_file
 import ./operators
@@ -30,8 +30,15 @@ fn load_network(path: Path) -> Network {
   network_file.parse(text) catch e { fail config.exit_error(2, "{e}") }
 }
 
+fn load_city(options: Options) -> City {
+  network = Frozen.of(load_network(options.network.path()))
+  City { network, warning_distance: options.warning_distance }
+}
+
 // If the broker started without one of its incidents, the signs would go blank with no one told.
 fn map_saved_incidents(city: City) {
+  claim before Mapped.new(used, _) { identical(used, city) }
+
   database.change(
     rules.no_caller(),
     (state, _) => state.map_saved_incidents(city),
@@ -56,6 +63,8 @@ fn serve_signs(address: net.Address, network: Network) {
 }
 
 fn serve_operators(address: net.Address, city: City, tokens: config.Tokens) {
+  claim before Mapped.new(used, _) { identical(used, city) }
+
   has_listened = listener.serve(
     address.host,
     address.port,
@@ -78,17 +87,32 @@ fn send_goodbye(socket: net.Conn, reason: listener.EndReason) {
 // The exit code is 2 for a bad setting or network, 3 if the data is in use, 4 if it's damaged, and
 // 1 for any other failure.
 fn main() {
+  // There's one city, and every incident is mapped in it before any sign is served.
+  claim load_city.calls.size <= 1
+  claim before map_saved_incidents(used) {
+    last load_city returned loaded and identical(used, loaded)
+  }
+
+  claim before serve_operators(_, used, _) {
+    last load_city returned loaded and identical(used, loaded)
+  }
+
+  claim before serve_signs(_, used) {
+    map_saved_incidents returned _
+      and last load_city returned loaded
+      and identical(used, loaded.network)
+  }
+
   system.private_file_modes()  // so that this machine's other users can't read what it saves
   options = cli.read<Options>("road-warnings")
   tokens = config.tokens_from_env("OPERATOR_TOKENS")
-  network = Frozen.of(load_network(options.network.path()))
-  city = City { network, warning_distance: options.warning_distance }
+  city = load_city(options)
   data: Path = options.data?.path() else "data"
   with saved_state.Store = database.open_in(data) {
     database.upkeep().run(() => {
       map_saved_incidents(city)
       _ = tasks.all(
-        () => serve_signs(options.signs, network),
+        () => serve_signs(options.signs, city.network),
         () => serve_operators(options.operators, city, tokens),
       )
     })

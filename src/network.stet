@@ -69,7 +69,15 @@ pub spec fn Network.has_exit_at(self, place: Place) -> Bool {
   @contains(place) and any exit in @roads[place.road].exits { exit.offset == place.offset }
 }
 
+// The place that `position` names, if the network has it.
+pub spec fn Network.place_of(self, position: Position) -> Place? {
+  place = Place { road: try @road_ids.get(position.road), offset: position.offset }
+  if @contains(place) { place } else { none }
+}
+
 pub fn Network.locate(self, position: Position) -> Place fails PlaceError {
+  claim succeeds == (@place_of(position) is not none)
+  claim if succeeds { @place_of(position) == result }
   claim if succeeds { @contains(result) and result.offset == position.offset }
 
   road = @road_ids.get(position.road) else fail PlaceError.no_such_road

@@ -45,9 +45,39 @@ pub type State {
 pub State is store.Tables
 
 pub State is saved_state.Stored {
-  fn rules(_before: State, after: State, edit tx: saved_state.Tx) {
+  fn rules(before: State, after: State, edit tx: saved_state.Tx) {
     tx.guard_rule("every open incident is mapped", after.mapped.size() == after.incidents.size())
+
+    is_as_saved =
+      after.incidents.all_changes(before.incidents, (name, _, _) => after.is_mapped_as_saved(name))
+    kept_as_saved = tx.keeps_rule("an incident is mapped just as it's saved", is_as_saved)
+    proved require kept_as_saved
+
+    // This also covers an edit of the map alone. It isn't guarded, since `all_changes` on `mapped`
+    // would compare the whole network whenever a queue is reported unchanged.
+    if not tx.skips_proof {
+      proved require every name: Name {
+        if before.is_mapped_as_saved(name) { after.is_mapped_as_saved(name) }
+      }
+    }
   }
+}
+
+fn State.is_mapped_as_saved(self, name: Name) -> Bool {
+  @mapped.get(name)?.incident == @incidents.get(name)
+}
+
+// The map has each saved incident as it's saved, on this city's roads, and has no others.
+pub spec fn State.is_mapped_in(self, city: City) -> Bool {
+  every name: Name {
+    @has_mapped(city, name) or (@mapped.row(name) is none and @incidents.row(name) is none)
+  }
+}
+
+spec fn State.has_mapped(self, city: City, name: Name) -> Bool {
+  @mapped.row(name) is some(mapped)
+    and mapped.is_in(city)
+    and @incidents.row(name) == mapped.incident
 }
 
 pub const database = saved_state.Database<State>.new()
@@ -56,19 +86,54 @@ pub const database = saved_state.Database<State>.new()
 pub data OffTheNetwork { name: Name }
 
 pub fn State.map_saved_incidents(edit self, city: City) {
-  for (name, incident) in @open_incidents() {
+  claim identical(@incidents, old @incidents)
+  claim if succeeds and (old @mapped).contents().is_empty() { @is_mapped_in(city) }
+  claim if succeeds {
+    every name: Name {
+      @has_mapped(city, name) or identical(@mapped.row(name), (old @mapped).row(name))
+    }
+  }
+
+  saved = @open_incidents()
+  for done, (name, incident) in saved {
+    invariant identical(@incidents, old @incidents)
+    invariant every i in 0..done { @has_mapped(city, saved[i].0) }
+    invariant every other: Name {
+      @has_mapped(city, other) or identical(@mapped.row(other), (old @mapped).row(other))
+    }
+
     mapped = Mapped(city, incident) catch _ { fail OffTheNetwork { name } }
     @mapped.put(name, Frozen.of(mapped))
   }
 }
 
 pub fn State.publish(edit self, city: City, name: Name, incident: Incident) {
+  claim if succeeds {
+    (old @incidents).row(name) is none and @incidents.row(name) == incident
+  }
+
+  claim succeeds
+    == ((old @incidents).row(name) is none
+      and (old @incidents).size() < 1_000
+      and city.network.place_of(incident.position) is not none)
+  claim if succeeds { @incidents.differs_only_at(old @incidents, name) }
+  claim if (old self).is_mapped_in(city) { @is_mapped_in(city) }
+
   if @incidents.has(name) { fail Rejection.exists }
   if @incidents.size() >= max_incidents { fail Rejection.too_many }
   @put(city, name, incident)
 }
 
 pub fn State.set_queue(edit self, city: City, name: Name, queue: Metres) {
+  claim if succeeds {
+    (old @incidents).row(name) is some(was) and @incidents.row(name) == Incident { ..was, queue }
+  }
+
+  claim if succeeds { @incidents.differs_only_at(old @incidents, name) }
+  claim if (old self).is_mapped_in(city) {
+    @is_mapped_in(city) and succeeds == ((old @incidents).row(name) is not none)
+  }
+
   incident = @incidents.get(name) else fail Rejection.no_such_incident
   @put(city, name, Incident { ..incident, queue })
 }
@@ -79,6 +144,15 @@ fn State.put(edit self, city: City, name: Name, incident: Incident) {
 }
 
 pub fn State.clear(edit self, name: Name) {
+  claim succeeds == ((old @incidents).row(name) is not none)
+  claim if succeeds {
+    @incidents.row(name) is none and @incidents.differs_only_at(old @incidents, name)
+  }
+
+  claim every city: City {
+    if (old self).is_mapped_in(city) { @is_mapped_in(city) }
+  }
+
   if not @incidents.has(name) { fail Rejection.no_such_incident }
   @mapped.remove(name)
   @incidents.remove(name)

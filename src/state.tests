@@ -201,3 +201,40 @@ test "of two exits at one junction, the one on the later road is the last" {
   state.publish(city, "crash", Incident { id: "1", position, queue: 0, message: "Crash" })
   expect state.warnings_for(Place { road: 0, offset: 0 })["crash"].exit?.name == "Late"
 }
+
+// Whether the store's rules allow this edit of a state that has one incident, named "crash".
+fn is_allowed(make_edit: fn(edit State, City, Incident)) -> Bool {
+  city = City { network: Frozen.of(network_file.parse("road r a b 9")), warning_distance: 5 }
+  position = Position { road: "r", offset: 5 }
+  crash = Incident { id: "1", position, queue: 0, message: "Crash" }
+  var before = State {}
+  before.publish(city, "crash", crash)
+
+  var after = copy before, tx = saved_state.fake_tx("", Moment.epoch())
+  make_edit(edit after, city, crash)
+  saved_state.run_rules(before, after, edit tx)
+  tx.broken_rule is none
+}
+
+// No request breaks these rules, so nothing else would notice if they allowed too much.
+test "a change is refused if it leaves the map different from what's saved" {
+  expect is_allowed((state, city, _) => state.set_queue(city, "crash", 3))
+  expect is_allowed((state, city, crash) => state.publish(city, "fog", crash))
+  expect is_allowed((state, _, _) => state.clear("crash"))
+
+  expect not is_allowed((state, _, _) => state.incidents.remove("crash"))
+  expect not is_allowed((state, _, _) => state.mapped.remove("crash"))
+  expect not is_allowed((state, _, crash) => state.incidents.put("crash", Incident {
+    ..crash,
+    queue: 3,
+  }))
+
+  expect not is_allowed((state, _, crash) => {
+    state.incidents.put("crash", Incident { ..crash, position: Position { road: "r", offset: 6 } })
+  })
+
+  expect not is_allowed((state, _, crash) => {
+    state.incidents.remove("crash")
+    state.incidents.put("fog", crash)
+  })
+}
