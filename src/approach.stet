@@ -142,8 +142,13 @@ fn Approach.within_limit(self, distance: Size) -> Metres? {
   if distance <= @limit { distance } else { none }
 }
 
+pub spec fn Approach.touches(self, road: RoadId) -> Bool {
+  road == @target.road or (@network.roads.get(road) is some(stretch) and @turns.has(stretch.to))
+}
+
 // The roads that may have a place within the limit.
 pub fn Approach.roads(self) -> Set<RoadId> {
+  claim every road: RoadId { result.has(road) == @touches(road) }
   claim every start: Place {
     if @network.contains(start) and @distance_from(start) is not none { result.has(start.road) }
   }
@@ -151,6 +156,7 @@ pub fn Approach.roads(self) -> Set<RoadId> {
   var roads = Set.of([@target.road])
   for junction, _ in @turns {
     invariant roads.has(@target.road)
+    invariant every road in roads { @touches(road) }
     invariant every id, road in @network.roads {
       if @turns.has(road.to) and not _rest.has(road.to) { roads.has(id) }
     }

@@ -90,6 +90,10 @@ pub fn Mapped.exits_in_queue(self) -> List<Place> {
   places
 }
 
+pub spec fn Mapped.warns(self, sign: Place) -> Bool {
+  @approach.network.contains(sign) and @approach.distance_from(sign) is not none
+}
+
 // `is_jammed` says whether an exit is in some other incident's queue.
 pub fn Mapped.warning_for(self, sign: Place, is_jammed: fn(Place) -> Bool) -> Warning? {
   require @approach.network.contains(sign)

@@ -1,7 +1,7 @@
 // The open incidents, and the changes that operators make to them.
 import server/saved_state
 import server/store
-import ./incidents { City, Incident, Mapped, Warnings }
+import ./incidents { City, Incident, Mapped, Warning, Warnings }
 import ./network { Place, RoadId }
 import ./rejection { Rejection }
 import ./words { Metres, Name }
@@ -14,7 +14,7 @@ data ByPlace { road: store.Index<RoadId>, jammed_exit: store.Index<(RoadId, Metr
 ByPlace is store.Indexes<Name, Frozen<Mapped>> {
   fn add_keys(edit self, _name: Name, mapped: Frozen<Mapped>) {
     claim every road: RoadId {
-      @road.has(road) == ((old @road).has(road) or mapped.approach.roads().has(road))
+      @road.has(road) == ((old @road).has(road) or mapped.approach.touches(road))
     }
 
     claim every key: (RoadId, Metres) {
@@ -162,14 +162,46 @@ pub fn State.open_incidents(self) -> List<(Name, Incident)> { @incidents.all().t
 
 // What a sign at this place should be showing, in the order of the incidents' names.
 pub fn State.warnings_for(self, sign: Place) -> Warnings {
-  var warnings: Warnings = Map()
-  for (name, mapped) in @mapped.all_with_key(it => it.road, sign.road).to_list() {
-    if mapped.warning_for(sign, exit => @is_jammed(exit)) is some(warning) {
-      warnings[name] = warning
+  // Each warning is for an incident that's on the map now.
+  claim every name, warning in result {
+    @mapped.row(name) is some(mapped)
+      and mapped.approach.network.contains(sign)
+      and @warning_about(mapped, sign) == warning
+  }
+
+  // The index leaves out none that's in range.
+  claim every name: Name {
+    if @mapped.row(name) is some(mapped) and mapped.warns(sign) { result.has(name) }
+  }
+
+  near = @mapped.all_with_key(it => it.road, sign.road).to_list()
+  prove every name: Name {
+    if @mapped.row(name) is some(mapped) and mapped.warns(sign) {
+      any row in near { row.0 == name }
+    }
+  } by {
+    if @mapped.row(name) is some(mapped) and mapped.warns(sign) {
+      prove mapped.approach.touches(sign.road)
+      prove @mapped.rows_with(it => it.road, sign.road).has(name)
+      prove near.map(row => row.0).has(name)
     }
   }
 
+  var warnings: Warnings = Map()
+  for done, (name, mapped) in near {
+    invariant every i in 0..done { not near[i].1.warns(sign) or warnings.has(near[i].0) }
+
+    if @warning_about(mapped, sign) is some(warning) { warnings[name] = warning }
+  }
+
   warnings
+}
+
+fn State.warning_about(self, mapped: Mapped, sign: Place) -> Warning? {
+  require mapped.approach.network.contains(sign)
+  claim (result is not none) == mapped.warns(sign)
+
+  mapped.warning_for(sign, exit => @is_jammed(exit))
 }
 
 fn State.is_jammed(self, exit: Place) -> Bool {
