@@ -29,7 +29,7 @@ pub type Warnings = Map<Name, Warning>
 pub type Mapped {
   pub readonly incident: Incident,
   pub readonly approach: Approach,  // Its limit is the warning distance.
-  queued: Approach,                 // The queue reaches back up every road that feeds it.
+  pub readonly queued: Approach,    // The queue reaches back up every road that feeds it.
 }
   claim identical(@queued.network, @approach.network) and @queued.target == @approach.target
   claim @queued.limit == @incident.queue

@@ -1,6 +1,11 @@
 // The open incidents, and the changes that operators make to them.
+part promises
+
 import server/saved_state
 import server/store
+import ./approach
+import ./drives { drive_length, is_drive }
+import ./exits { ExitAhead, is_passed }
 import ./incidents { City, Incident, Mapped, Warning, Warnings }
 import ./network { Place, RoadId }
 import ./rejection { Rejection }
@@ -200,6 +205,29 @@ pub fn State.warnings_for(self, sign: Place) -> Warnings {
 fn State.warning_about(self, mapped: Mapped, sign: Place) -> Warning? {
   require mapped.approach.network.contains(sign)
   claim (result is not none) == mapped.warns(sign)
+  claim if result is some(warning) and warning.exit is some(exit) {
+    is_passed(
+      mapped.approach.network,
+      sign,
+      mapped.approach.route_from(sign),
+      mapped.approach.target,
+      exit,
+    ) and not @is_jammed(exit.place)
+  }
+
+  claim every later: ExitAhead {
+    if result is some(warning)
+        and is_passed(
+          mapped.approach.network,
+          sign,
+          mapped.approach.route_from(sign),
+          mapped.approach.target,
+          later,
+        )
+        and later.distance > (warning.exit?.distance else 0) {
+      mapped.jams(later.place) or @is_jammed(later.place)
+    }
+  }
 
   mapped.warning_for(sign, exit => @is_jammed(exit))
 }
