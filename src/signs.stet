@@ -29,7 +29,7 @@ pub fn handle_connection(edit connection: listener.Connection, network: Network)
   connection.idle_timeout = forever  // A sign may only listen. TCP keepalive drops a dead one.
   var display = Display()
   first = display.update(database.state().warnings_for(sign))
-  connection.send("OK {first.warnings.size}\n{news_lines(first)}")
+  connection.send("OK {first.warnings.size}\n{first.lines().join("")}")
 
   loop {
     watch = database.watch(state => state.warnings_for(sign) != display.shown) catch failure {
@@ -44,18 +44,6 @@ pub fn handle_connection(edit connection: listener.Connection, network: Network)
     }
 
     news = display.update(database.state().warnings_for(sign))
-    connection.send(news_lines(news))
+    connection.send(news.lines().join(""))
   }
-}
-
-fn news_lines(news: News) -> Text {
-  (
-    news.cleared.map(name => "CLEAR {name}\n")
-      + news.warnings.map(((name, warning)) => warning_line(name, warning))
-  ).join("")
-}
-
-fn warning_line(name: Name, warning: Warning) -> Text {
-  exit: Text = if warning.exit is some(ahead) { "{ahead.name} {ahead.distance}" } else { "- -" }
-  "WARN {name} {warning.distance} {warning.queue} {exit} {warning.message}\n"
 }

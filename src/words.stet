@@ -17,6 +17,17 @@ pub data Position { road: Name, offset: Metres }
 // A control character could make part of one line pass for another line.
 fn is_printable(text: Str) -> Bool { not text.chars.any(char => char.is_unsafe_to_print()) }
 
+pub proof fn has_no_line_feed(text: Str) {
+  require is_printable(text)
+  claim not text.has('\n')
+
+  if text.find('\n') is some(at) {
+    utf8_chars_cut(text, at)
+    prove utf8_chars(text[at..])[0] == '\n'
+    prove utf8_chars(text).has('\n')
+  }
+}
+
 pub fn parse_metres(word: Str) -> Metres? { Metres.of(try word.parse_digits(10)) }
 
 pub fn parse_position(road: Str, offset: Str) -> Position? {
