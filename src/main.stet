@@ -25,6 +25,14 @@ data Options is cli.Cli {
   data: cli.File?,                   // the folder that holds the open incidents (data by default)
 }
 
+// Apart from the mapping at startup, every change comes through an operator's connection.
+claim never uses saved_state.Database.change except [
+  operators.handle_connection,
+  map_saved_incidents,
+]
+
+claim never uses saved_state.Database.write
+
 fn load_network(path: Path) -> Network {
   text = io.read_text(path) catch e { fail config.exit_error(2, "can't read the network: {e}") }
   network_file.parse(text) catch e { fail config.exit_error(2, "{e}") }

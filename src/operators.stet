@@ -4,6 +4,7 @@ import server/auth_throttle
 import server/config
 import server/listener
 import server/rules
+import server/saved_state
 import ./incidents { City, Incident }
 import ./network { PlaceError }
 import ./rejection { Rejection }
@@ -73,6 +74,14 @@ fn sign_in(edit connection: listener.Connection, tokens: config.Tokens) -> Text?
 pub fn handle_connection(edit connection: listener.Connection, city: City, tokens: config.Tokens) {
   // **Only operators make changes.** Nothing is saved until this connection's token is accepted.
   claim before save(_, _, _) { auth_throttle.verify_token_text returned :valid(_) }
+  claim never uses saved_state.Database.change except [save]
+
+  // Until then it's only sent a fixed refusal, so a stranger learns nothing of any token.
+  claim before listener.Connection.send(_, bytes) {
+    bytes == "ERR denied\n"
+      or bytes == "ERR try_later\n"
+      or auth_throttle.verify_token_text returned :valid(_)
+  }
 
   operator = sign_in(edit connection, tokens) else return
   loop {
@@ -97,6 +106,9 @@ pub fn handle_connection(edit connection: listener.Connection, city: City, token
 }
 
 fn respond(request: Request, city: City, operator: Str) -> Text {
+  // **A change is only confirmed once the store has it on disk.**
+  claim if succeeds and request is :change(_) { saved_state.Database.change returned _ }
+
   match request {
     :change(change) => {
       save(change, city, operator)

@@ -21,6 +21,20 @@ fn parse_subscription(line: [u8]) -> Position? {
 }
 
 pub fn handle_connection(edit connection: listener.Connection, network: Network) {
+  // **No news is dropped.** Unless the connection fails, each update's lines are sent.
+  claim if succeeds {
+    after Display.update returned news {
+      any listener.Connection.send(_, bytes) returned _ { bytes.ends_with(news.lines().join("")) }
+    }
+  }
+
+  // That happens before it waits for the next change.
+  claim before listener.Connection.read_line_or(_, _, _, _) {
+    last Display.update returned news
+      and last listener.Connection.send(_, bytes) returned _
+      and bytes.ends_with(news.lines().join(""))
+  }
+
   connection.mark_idle()
   line = connection.read_line(max_line_size)
   position = parse_subscription(line) else return connection.send("ERR bad_request\n")
