@@ -605,3 +605,21 @@ test "with several operators at work on the same names, each sign ends up showin
     }
   })
 }
+
+test "a token is never logged, saved or sent back, even if it's mistyped or sent to the wrong port" {
+  with_broker(() => {
+    since = checkpoint()
+    start([])
+    expect operate("PUBLISH crash ramp 100 0 Crash\nCLEAR crash\nAUTH {token}")
+      == "OK\nOK\nERR bad_request\n"
+    expect sign_in("typo", "{token}x") == "ERR denied\n"
+    expect send("wrong port", "AUTH {token}\n") == "ERR bad_request\n"
+    send_sigterm()
+
+    expect since.places_reached(token) == [] and not since.output().contains(token)
+    expect scenarios.count_writes_containing(token) == 0
+
+    // The same searches do find what should be there.
+    expect since.places_reached("ann") == [:log] and scenarios.count_writes_containing("Crash") > 0
+  })
+}
