@@ -623,3 +623,36 @@ test "a token is never logged, saved or sent back, even if it's mistyped or sent
     expect since.places_reached("ann") == [:log] and scenarios.count_writes_containing("Crash") > 0
   })
 }
+
+type Few = Int where 0 <= it <= 2
+type Spot = Int where 0 <= it <= 4
+type Queue = Int where 0 <= it <= 12  // in steps of 700 m
+type Step = publish(Few, Spot, Queue) | queue(Few, Queue) | clear(Few)
+
+const spots: List<Text> = [
+  "upper-1 3500", "upper-2 1500", "upper-3 6000", "ramp 100", "lower-2 1500",
+]
+
+fn request_for(step: Step) -> Text {
+  match step {
+    :publish(name, spot, queue) => "PUBLISH n{name} {spots[spot]} {queue * 700} Crash"
+    :queue(name, queue) => "QUEUE n{name} {queue * 700}"
+    :clear(name) => "CLEAR n{name}"
+  }
+}
+
+// What a sign is told when it subscribes is proved right, but waking it for each change isn't.
+test "after each change, a connected sign shows just what a new one would" (steps: [Step; 10]) {
+  with_broker(() => {
+    signs = ["upper-1 1000", "lower-1 3000", "upper-2 0"]
+    var heard = signs.map(sign => subscribe(sign))
+    for step in steps {
+      expect operate(request_for(step)) is "OK\n" | "ERR exists\n" | "ERR no_such_incident\n"
+      for at, sign in signs {
+        heard[at].add(receive(sign))
+        expect face_after(heard[at]) == face_after(send("new", "SIGN {sign}\n"))
+        scenarios.close("new")
+      }
+    }
+  })
+}
