@@ -85,9 +85,7 @@ fn warning_line(name: Name, warning: Warning) -> Text {
 
   proof words.has_no_line_feed(name)
   proof words.has_no_line_feed(warning.message)
-  prove if warning.exit is some(ahead) { not ahead.name.has('\n') } by {
-    if warning.exit is some(ahead) { words.has_no_line_feed(ahead.name) }
-  }
+  prove if warning.exit is some(ahead) { not ahead.name.has('\n') }
 
   exit: Text = if warning.exit is some(ahead) { "{ahead.name} {ahead.distance}" } else { "- -" }
   "WARN {name} {warning.distance} {warning.queue} {exit} {warning.message}\n"
@@ -110,11 +108,6 @@ proof fn lines_lead_there(was: Warnings, now: Warnings, news: News, name: Name) 
   lines = news.lines()
   first = lines[..news.cleared.size]
   rest = lines[news.cleared.size..]
-  prove lines == first + rest
-  prove every i in 0..first.size { first[i] == clear_line(news.cleared[i]) }
-  prove every i in 0..rest.size {
-    rest[i] == warning_line(news.warnings[i].0, news.warnings[i].1)
-  }
 
   faces.any_clear_wins(line_for(was, name), first, name)
   faces.last_warning_wins(line_for(was, name), first, rest, name, line_for(now, name))

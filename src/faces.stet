@@ -39,7 +39,6 @@ pub proof fn last_warning_wins(
 
   if rest.size > 0 {
     last_warning_wins(before, first, rest[..rest.size - 1], name, wanted)
-    prove (first + rest)[..(first + rest).size - 1] == first + rest[..rest.size - 1]
   }
 }
 

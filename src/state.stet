@@ -101,7 +101,6 @@ pub fn State.map_saved_incidents(edit self, city: City) {
 
   saved = @open_incidents()
   for done, (name, incident) in saved {
-    invariant identical(@incidents, old @incidents)
     invariant every i in 0..done { @has_mapped(city, saved[i].0) }
     invariant every other: Name {
       @has_mapped(city, other) or identical(@mapped.row(other), (old @mapped).row(other))
@@ -183,12 +182,6 @@ pub fn State.warnings_for(self, sign: Place) -> Warnings {
   prove every name: Name {
     if @mapped.row(name) is some(mapped) and mapped.warns(sign) {
       any row in near { row.0 == name }
-    }
-  } by {
-    if @mapped.row(name) is some(mapped) and mapped.warns(sign) {
-      prove mapped.approach.touches(sign.road)
-      prove @mapped.rows_with(it => it.road, sign.road).has(name)
-      prove near.map(row => row.0).has(name)
     }
   }
 
