@@ -202,6 +202,28 @@ test "a sign that has stopped reading holds up nobody, and hears each clear when
   })
 }
 
+test "a sign hears of the changes made while its line was blocked, even with as many warnings" {
+  message = "x".repeat(250)
+  with_broker(() => {
+    publish_all = List.filled_by(400, i => "PUBLISH n{i} ramp 100 0 {message}").join("\n")
+    expect operate(publish_all) == "OK\n".repeat(400)
+    expect subscribe("ramp 0").lines().size == 401
+
+    // These updates are more than the sign's connection can hold.
+    expect sign_in("camera") == "OK\n"
+    queue_all = List.filled_by(400, i => "QUEUE n{i} 5\n").join("")
+    replies =
+      scenarios.write_bytes_until("camera", queue_all, 10s, reply => reply.bytes().size >= 1_200)
+    expect replies.bytes() == "OK\n".repeat(400)
+    expect operate("CLEAR n0\nPUBLISH fog ramp 9 0 Fog\nQUEUE n1 6") == "OK\nOK\nOK\n"
+
+    heard = receive("ramp 0")
+    expect lines_about("n0", heard) == ["WARN n0 100 5 - - {message}", "CLEAR n0"]
+    expect lines_about("n1", heard).last() == "WARN n1 100 6 - - {message}"
+    expect lines_about("fog", heard) == ["WARN fog 9 0 - - Fog"]
+  })
+}
+
 test "signs never hear of a change that couldn't be saved" {
   with_broker(() => {
     expect subscribe("ramp 0") == "OK 0\n"
