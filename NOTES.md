@@ -29,14 +29,16 @@
 - A sign gets a warning for each incident in range, and chooses which to show. The exit for a far
   incident may lie beyond a nearer one, which has its own warning and exit.
 - A sign that reads slowly skips to the latest warnings. It may never hear of a short incident, but
-  it always gets the clear for one that it was sent. If it reads nothing of what's waiting for a
-  minute, it's disconnected.
+  it always gets the clear for one that it was sent. Once its connection can hold no more, it's
+  disconnected if it reads nothing for a minute.
 - A queue may shrink. An incident's place and message are fixed, so to change them, publish a new
   incident and clear the old one. A name is free again once its incident has cleared.
 - Incidents never expire, and any operator may change or clear any of them.
 - To change the network, restart the broker. It won't start (exit code 2) if an open incident's road
   is gone or is too short for it.
 - A subscribed sign may stay silent forever. An operator is disconnected after 10 silent minutes.
+- A public address that has sent 30 wrong tokens gets `try_later`, and one more try every 2 seconds.
+  A token of 16 bytes or more is always checked. Local and private addresses aren't limited.
 - There may be 1,000 open incidents and 256 operators' connections. A distance is at most 1,000 km.
   A name is at most 64 bytes and isn't `-`, and a message is 1 to 256 bytes, with runs of spaces
   closed up. Neither may have control characters.

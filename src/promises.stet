@@ -1,5 +1,6 @@
 // The rules of NOTES.md about warnings, proved of what a sign's connection looks up. They're stated
-// in terms of the saved incidents and real drives, so they don't trust the map or its indexes.
+// in terms of the saved incidents and real drives. The map only says which drive a warning is
+// about.
 part of state
 
 // How far it is to the incident by that route, or none if traffic can't get there that way.
