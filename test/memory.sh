@@ -1,0 +1,47 @@
+#!/bin/bash
+# Runs the built broker with little memory. In a scene, memory has no limit.
+set -eu
+
+# A ring of 20,000 roads, each 50 m long, with an exit halfway along.
+awk 'BEGIN {
+  for (i = 0; i < 20000; i++) {
+    print "road r" i, "j" i, "j" (i + 1) % 20000, 50
+    print "exit e" i, "r" i, 25
+  }
+}' > city.roads
+mkfifo output
+broker=
+trap 'if [ $? != 0 ]; then tail -n 5 log >&2; stop; fi' EXIT
+
+# Starts the broker with these options, and signs in as an operator.
+start() {
+  STET_MEMORY=64M OPERATOR_TOKENS=ann:0123456789abcdef "$PROGRAM" --network city.roads \
+    --signs "127.0.0.1:$PORT" --operators "127.0.0.1:$((PORT + 1))" "$@" > output 2> log &
+  broker=$!
+  exec {output}< output
+  for _ in signs operators; do
+    read -r -t 60 -u "$output" _ || { echo "the broker didn't start" >&2; exit 1; }
+  done
+
+  exec {operator}<> "/dev/tcp/127.0.0.1/$((PORT + 1))"
+  expect "AUTH 0123456789abcdef" "OK"
+}
+
+stop() { kill "$broker" && wait "$broker"; }
+
+ask() {
+  echo "$1" >&"$operator"
+  read -r -t 30 -u "$operator" reply || reply="nothing"
+}
+
+expect() {
+  ask "$1"
+  if [ "$reply" != "$2" ]; then echo "'$1' got '$reply', and not '$2'" >&2; exit 1; fi
+}
+
+start
+for i in $(seq 22); do expect "PUBLISH n$i r$i 0 1000000 Crash" "OK"; done
+stop
+start
+expect "LIST" "OK 22"
+stop
