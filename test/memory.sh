@@ -39,9 +39,29 @@ expect() {
   if [ "$reply" != "$2" ]; then echo "'$1' got '$reply', and not '$2'" >&2; exit 1; fi
 }
 
-start
-for i in $(seq 22); do expect "PUBLISH n$i r$i 0 1000000 Crash" "OK"; done
-stop
-start
-expect "LIST" "OK 22"
-stop
+# Publishes incidents with this queue until the broker refuses one, and sets `count`.
+fill() {
+  for count in $(seq 0 1000); do
+    ask "PUBLISH n$count r$count 0 $1 Crash"
+    if [ "$reply" != "OK" ]; then break; fi
+  done
+
+  if [ "$count" -lt 5 ]; then
+    echo "after $count incidents, the reply was '$reply'" >&2
+    exit 1
+  fi
+}
+
+# Whatever the broker has accepted, it can start again with, be that many small incidents or a few
+# large ones.
+for sizes in "5000 1000000" "50000 20000" "1000000 0" "1000000 1000000"; do
+  read -r distance queue <<< "$sizes"
+  rm -rf data
+  start --warning-distance "$distance"
+  fill "$queue"
+  stop
+
+  start --warning-distance "$distance"
+  expect "LIST" "OK $count"
+  stop
+done
