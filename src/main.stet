@@ -14,7 +14,7 @@ import ./network { Network }
 import ./network_file
 import ./operators
 import ./signs
-import ./state { database, OffTheNetwork }
+import ./state { database, OffTheNetwork, State }
 import ./words { Metres }
 
 data Options is cli.Cli {
@@ -44,12 +44,18 @@ fn load_city(options: Options) -> City {
 }
 
 // If the broker started without one of its incidents, the signs would go blank with no one told.
+// Each gets a change of its own, as when it was published, since a change's size is limited.
 fn map_saved_incidents(city: City) {
   claim before Mapped.new(used, _) { identical(used, city) }
+  claim if succeeds { State.map_next_incident returned false }
 
+  while map_next_incident(city) {}
+}
+
+fn map_next_incident(city: City) -> Bool {
   database.change(
     rules.no_caller(),
-    (state, _) => state.map_saved_incidents(city),
+    (state, _) => state.map_next_incident(city),
   ) catch OffTheNetwork(lost) {
     fail config.exit_error(
       2,

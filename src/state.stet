@@ -40,8 +40,7 @@ ByPlace is store.Indexes<Name, Frozen<Mapped>> {
   }
 }
 
-// `mapped` depends on the network, so it isn't saved, and `map_saved_incidents` fills it at
-// startup.
+// `mapped` depends on the network, so it isn't saved, and `map_next_incident` fills it at startup.
 pub type State {
   incidents: store.Table<Name, Incident> = store.Table(),
   mapped: store.Table<Name, Frozen<Mapped>, store.Unsaved, ByPlace> = store.Table(),
@@ -51,7 +50,7 @@ pub State is store.Tables
 
 pub State is saved_state.Stored {
   fn rules(before: State, after: State, edit tx: saved_state.Tx) {
-    tx.guard_rule("every open incident is mapped", after.mapped.size() == after.incidents.size())
+    tx.guard_rule("no incident drops off the map", after.unmapped() <= before.unmapped())
 
     is_as_saved =
       after.incidents.all_changes(before.incidents, (name, _, _) => after.is_mapped_as_saved(name))
@@ -68,6 +67,9 @@ pub State is saved_state.Stored {
   }
 }
 
+// This is 0 once the broker has started.
+fn State.unmapped(self) -> Int { @incidents.size() - @mapped.size() }
+
 fn State.is_mapped_as_saved(self, name: Name) -> Bool {
   @mapped.get(name)?.incident == @incidents.get(name)
 }
@@ -77,6 +79,11 @@ pub spec fn State.is_mapped_in(self, city: City) -> Bool {
   every name: Name {
     @has_mapped(city, name) or (@mapped.row(name) is none and @incidents.row(name) is none)
   }
+}
+
+// The same, except that some saved incidents may not be on the map yet.
+pub spec fn State.is_partly_mapped_in(self, city: City) -> Bool {
+  every name: Name { @has_mapped(city, name) or @mapped.row(name) is none }
 }
 
 spec fn State.has_mapped(self, city: City, name: Name) -> Bool {
@@ -90,25 +97,19 @@ pub const database = saved_state.Database<State>.new()
 // A saved incident is at a place that the network no longer has.
 pub data OffTheNetwork { name: Name }
 
-pub fn State.map_saved_incidents(edit self, city: City) {
+// Maps one more of the saved incidents, or returns false if none is left.
+pub fn State.map_next_incident(edit self, city: City) -> Bool {
   claim identical(@incidents, old @incidents)
-  claim if succeeds and (old @mapped).contents().is_empty() { @is_mapped_in(city) }
-  claim if succeeds {
-    every name: Name {
-      @has_mapped(city, name) or identical(@mapped.row(name), (old @mapped).row(name))
-    }
+  claim if (old @mapped).contents().is_empty() or (old self).is_partly_mapped_in(city) {
+    @is_partly_mapped_in(city) and (fails or result or @is_mapped_in(city))
   }
 
-  saved = @open_incidents()
-  for done, (name, incident) in saved {
-    invariant every i in 0..done { @has_mapped(city, saved[i].0) }
-    invariant every other: Name {
-      @has_mapped(city, other) or identical(@mapped.row(other), (old @mapped).row(other))
-    }
-
-    mapped = Mapped(city, incident) catch _ { fail OffTheNetwork { name } }
-    @mapped.put(name, Frozen.of(mapped))
-  }
+  names = @incidents.all().keys()
+  name = names.first_where(saved => not @mapped.has(saved)) else return false
+  incident = @incidents.get(name) else panic("its name was just listed")
+  mapped = Mapped(city, incident) catch _ { fail OffTheNetwork { name } }
+  @mapped.put(name, Frozen.of(mapped))
+  true
 }
 
 pub fn State.publish(edit self, city: City, name: Name, incident: Incident) {
