@@ -52,6 +52,13 @@ fill() {
   fi
 }
 
+start
+fill 1000000
+exec {operator}<> "/dev/tcp/127.0.0.1/$((PORT + 1))"
+expect "AUTH 0123456789abcdef" "OK"
+expect "CLEAR n0" "OK"
+stop
+
 # Whatever the broker has accepted, it can start again with, be that many small incidents or a few
 # large ones.
 for sizes in "5000 1000000" "50000 20000" "1000000 0" "1000000 1000000"; do
