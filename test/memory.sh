@@ -23,6 +23,10 @@ start() {
     read -r -t 60 -u "$output" _ || { echo "the broker didn't start" >&2; exit 1; }
   done
 
+  sign_in
+}
+
+sign_in() {
   exec {operator}<> "/dev/tcp/127.0.0.1/$((PORT + 1))"
   expect "AUTH 0123456789abcdef" "OK"
 }
@@ -46,29 +50,42 @@ fill() {
     if [ "$reply" != "OK" ]; then break; fi
   done
 
-  if [ "$count" -lt 5 ]; then
+  if [ "$reply" != "ERR down" ] || [ "$count" -lt 5 ]; then
     echo "after $count incidents, the reply was '$reply'" >&2
     exit 1
   fi
 }
 
-start
-fill 1000000
-exec {operator}<> "/dev/tcp/127.0.0.1/$((PORT + 1))"
-expect "AUTH 0123456789abcdef" "OK"
-expect "CLEAR n0" "OK"
-stop
-
-# Whatever the broker has accepted, it can start again with, be that many small incidents or a few
-# large ones.
+# Whatever the broker has accepted, be that many small incidents or a few large ones, it can start
+# again with them, shorten their queues and clear them.
 for sizes in "5000 1000000" "50000 20000" "1000000 0" "1000000 1000000"; do
   read -r distance queue <<< "$sizes"
   rm -rf data
   start --warning-distance "$distance"
   fill "$queue"
+  sign_in
+  expect "QUEUE n0 $queue" "OK"
   stop
 
   start --warning-distance "$distance"
-  expect "LIST" "OK $count"
+  expect "QUEUE n0 $((queue / 2))" "OK"
+  for i in $(seq 0 $((count - 1))); do expect "CLEAR n$i" "OK"; done
+  expect "LIST" "OK 0"
+  expect "PUBLISH n0 r0 0 $queue Crash" "OK"
   stop
 done
+
+# Queues that grow can fill memory too.
+rm -rf data
+start
+for i in $(seq 50); do expect "PUBLISH n$i r$i 0 0 Crash" "OK"; done
+for i in $(seq 50); do
+  ask "QUEUE n$i 1000000"
+  if [ "$reply" != "OK" ]; then break; fi
+done
+
+sign_in
+expect "QUEUE n50 1000000" "ERR down"
+sign_in
+expect "CLEAR n1" "OK"
+stop
