@@ -3,6 +3,7 @@
 import cli
 import io
 import net
+import semaphore
 import system
 import tasks
 import server/config
@@ -122,7 +123,7 @@ fn main() {
   tokens = config.tokens_from_env("OPERATOR_TOKENS")
   city = load_city(options)
   data: Path = options.data?.path() else "data"
-  with saved_state.Store = database.open_in(data) {
+  with saved_state.Store = database.open_in(data), operators.Turns = semaphore.Semaphore.new(1) {
     database.upkeep().run(() => {
       map_saved_incidents(city)
       _ = tasks.all(

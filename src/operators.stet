@@ -1,5 +1,8 @@
 // Handles an operator's connection. A change gets its reply only once it's on disk.
 import error
+import runtime
+import semaphore
+import tasks
 import server/auth_throttle
 import server/config
 import server/listener
@@ -12,6 +15,10 @@ import ./state { database }
 import ./words { Message, Metres, Name, Position, parse_metres, parse_position }
 
 const max_line_size = 1_024
+const max_wait = 1m  // for a turn
+
+// About what it takes to change an incident that reaches every road.
+const spare_bytes_per_road = 400
 
 pub const options: listener.Options = listener.Options {
   max_connections: 256,
@@ -20,6 +27,9 @@ pub const options: listener.Options = listener.Options {
   shutdown_timeout: 4s,
   files_per_connection: 0,
 }
+
+// Requests take turns, or many could pass the check on memory before any of them had used it.
+pub shared port Turns = semaphore.Semaphore
 
 type Request = change(Change) | list
 
@@ -90,10 +100,11 @@ pub fn handle_connection(edit connection: listener.Connection, city: City, token
 
     // The client may be speaking another protocol, so its later lines mustn't run as requests.
     request = parse_request(line) else return connection.send("ERR bad_request\n")
-    reply = respond(request, city, operator) catch e {
+    reply = semaphore.with_permit(Turns, max_wait, () => respond(request, city, operator)) catch e {
       match e {
         Rejection(reason) => "ERR {reason.name}\n"
         PlaceError(reason) => "ERR {reason.name}\n"
+        tasks.CancelReason(_) => return connection.send("ERR down\n")
         error.Error(failure) => {
           Log.line("can't save a change: {failure}")
           return connection.send("ERR down\n")
@@ -126,7 +137,29 @@ fn incident_line(name: Name, incident: Incident) -> Text {
   "INCIDENT {name} {position.road} {position.offset} {queue} {message}\n"
 }
 
+fn needs_more_memory(change: Change) -> Bool {
+  match change {
+    :publish(_, _, _, _) => true
+    :set_queue(name, queue) => database.state().queue_of(name) is some(was) and queue > was
+    :clear(_) => false
+  }
+}
+
+// The store's own limit, at three quarters of memory, leaves too little room to clear a large
+// incident, or to restart, which may pack the indexes less tightly. So this stops at half.
+fn has_memory_to_spare(city: City) -> Bool {
+  spare = spare_bytes_per_road * city.network.roads.size
+  match (runtime.read(:memory_long_lived), runtime.read(:memory_limit)) {
+    (some(used), some(limit)) => used + spare <= limit / 2
+    else => config.has_memory_for_growth(spare)
+  }
+}
+
 fn save(change: Change, city: City, operator: Str) {
+  if needs_more_memory(change) and not has_memory_to_spare(city) {
+    fail error.new(507, "memory is nearly full")
+  }
+
   database.change(rules.no_caller(), (state, tx) => match change {
     :publish(name, position, queue, message) => {
       state.publish(city, name, Incident { id: tx.new_id(), position, queue, message })

@@ -108,7 +108,7 @@ pub fn State.map_next_incident(edit self, city: City) -> Bool {
   name = names.first_where(saved => not @mapped.has(saved)) else return false
   incident = @incidents.get(name) else panic("its name was just listed")
   mapped = Mapped(city, incident) catch _ { fail OffTheNetwork { name } }
-  @mapped.put(name, Frozen.of(mapped))
+  @mapped.put(name, Frozen.of(copy mapped))  // A copy has no spare capacity in its maps.
   true
 }
 
@@ -162,6 +162,8 @@ pub fn State.clear(edit self, name: Name) {
   @mapped.remove(name)
   @incidents.remove(name)
 }
+
+pub fn State.queue_of(self, name: Name) -> Metres? { @incidents.get(name)?.queue }
 
 pub fn State.open_incidents(self) -> List<(Name, Incident)> { @incidents.all().to_list() }
 

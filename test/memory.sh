@@ -89,3 +89,25 @@ expect "QUEUE n50 1000000" "ERR down"
 sign_in
 expect "CLEAR n1" "OK"
 stop
+
+# So can many operators at once.
+rm -rf data
+start
+operators=()
+for _ in $(seq 50); do
+  sign_in
+  operators+=("$operator")
+done
+
+for operator in "${operators[@]}"; do echo "PUBLISH n$operator r0 0 1000000 Crash" >&"$operator"; done
+published=()
+for operator in "${operators[@]}"; do
+  read -r -t 60 -u "$operator" reply
+  if [ "$reply" = "OK" ]; then published+=("n$operator"); else [ "$reply" = "ERR down" ]; fi
+done
+
+sign_in
+[ "${#published[@]}" -ge 5 ]
+for name in "${published[@]}"; do expect "CLEAR $name" "OK"; done
+expect "LIST" "OK 0"
+stop
