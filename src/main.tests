@@ -678,3 +678,19 @@ test "after each change, a connected sign shows just what a new one would" (step
     }
   })
 }
+
+test "after a lost reply, LIST waits for the change that's still on its way to a slow disk" {
+  (request, wanted) = each(
+    ("PUBLISH new ramp 9 0 New", "OK 2\nINCIDENT new ramp 9 0 New\nINCIDENT old ramp 5 0 Old\n"),
+    ("QUEUE old 70", "OK 1\nINCIDENT old ramp 5 70 Old\n"),
+    ("CLEAR old", "OK 0\n"),
+  )
+  with_broker(() => {
+    expect operate("PUBLISH old ramp 5 0 Old") == "OK\n"
+    expect sign_in("lost") == "OK\n" and sign_in("again") == "OK\n"
+    set_disk_fault(:slow(5s))
+    expect send("lost", "{request}\n") == ""
+    scenarios.close("lost")
+    expect write_bytes("again", "LIST\n", 20s).bytes().utf8_lossy() == wanted
+  })
+}
