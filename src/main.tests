@@ -694,3 +694,11 @@ test "after a lost reply, LIST waits for the change that's still on its way to a
     expect write_bytes("again", "LIST\n", 20s).bytes().utf8_lossy() == wanted
   })
 }
+
+test "an operator can sign in with any token that the broker starts with" {
+  given = "correct horse battery staple"
+  with_broker(() => {
+    start(["OPERATOR_TOKENS=ann:{given}"])
+    expect sign_in("operator", given) == "OK\n"
+  })
+}
