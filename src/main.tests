@@ -696,9 +696,16 @@ test "after a lost reply, LIST waits for the change that's still on its way to a
 }
 
 test "an operator can sign in with any token that the broker starts with" {
-  given = "correct horse battery staple"
+  // The longest is 16,384 bytes.
+  middle = each<Text>("", " ", "  ", "\t", ":", "/+=", " AUTH ", "合言葉", "x".repeat(16_352))
+  given = "{token[..16]}{middle}{token[16..]}"
   with_broker(() => {
     start(["OPERATOR_TOKENS=ann:{given}"])
     expect sign_in("operator", given) == "OK\n"
+    expect sign_in("untidy", " {given} \r") == "OK\n"
+    for wrong in ["{token[..16]}", "{given} x", "{token[..16]} {middle}{token[16..]}"] {
+      expect sign_in("stranger", wrong) == "ERR denied\n"
+      scenarios.close("stranger")
+    }
   })
 }
