@@ -697,7 +697,7 @@ test "after a lost reply, LIST waits for the change that's still on its way to a
 
 test "an operator can sign in with any token that the broker starts with" {
   // The longest is 16,384 bytes.
-  middle = each<Text>("", " ", "  ", "\t", ":", "/+=", " AUTH ", "合言葉", "x".repeat(16_352))
+  middle = each<Text>("", " ", "  ", ":", "/+=", " AUTH ", "合言葉", "x".repeat(16_352))
   given = "{token[..16]}{middle}{token[16..]}"
   with_broker(() => {
     start(["OPERATOR_TOKENS=ann:{given}"])

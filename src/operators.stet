@@ -15,7 +15,8 @@ import ./state { database }
 import ./words { Message, Metres, Name, Position, parse_metres, parse_position }
 
 const max_line_size = 1_024
-const max_wait = 1m  // for a turn
+const max_token_size = 16_384  // the longest that OPERATOR_TOKENS may hold
+const max_wait = 1m            // for a turn
 
 // About what it takes to change an incident that reaches every road.
 const spare_bytes_per_road = 400
@@ -63,12 +64,13 @@ fn parse_change(parts: [Str]) -> Change? {
 // Returns the operator's name. If there's none, the client has been told why.
 fn sign_in(edit connection: listener.Connection, tokens: config.Tokens) -> Text? {
   connection.mark_idle()
-  line = connection.read_line(max_line_size).utf8_lossy()
-  ["AUTH", token] = line.words().list() else {
+  line = connection.read_line(max_line_size + max_token_size).utf8_lossy()
+  ["AUTH", _, ..] = line.words().list() else {
     connection.send("ERR denied\n")
     return none
   }
 
+  token = line.trim().trim_prefix("AUTH").trim()  // It may have spaces inside it.
   match auth_throttle.verify_token_text(connection.socket, token, tokens) {
     :valid(operator) => {
       connection.send("OK\n")
