@@ -40,6 +40,8 @@ fn load_network(path: Path) -> Network {
 }
 
 fn load_city(options: Options) -> City {
+  claim if succeeds { result.warning_distance == options.warning_distance }
+
   network = Frozen.of(load_network(options.network.path()))
   City { network, warning_distance: options.warning_distance }
 }

@@ -95,6 +95,13 @@ pub fn handle_connection(edit connection: listener.Connection, city: City, token
       or auth_throttle.verify_token_text returned :valid(_)
   }
 
+  // A request that has failed is never answered with `OK`.
+  claim before listener.Connection.send(_, bytes) {
+    bytes.starts_with("ERR ")
+      or parse_request never called
+      or (last respond returned answer and bytes == answer)
+  }
+
   operator = sign_in(edit connection, tokens) else return
   loop {
     connection.mark_idle()  // A shutdown doesn't wait for a connection that is between requests.

@@ -35,6 +35,9 @@ pub fn handle_connection(edit connection: listener.Connection, network: Network)
       and bytes.ends_with(news.lines().join(""))
   }
 
+  // A new display would forget what the sign was sent, and so leave out its clears.
+  claim Display.new.calls.size <= 1
+
   connection.mark_idle()
   line = connection.read_line(max_line_size)
   position = parse_subscription(line) else return connection.send("ERR bad_request\n")
