@@ -10,6 +10,20 @@
   really free, but it never suggests one that's stuck.
 - **Is an exit useful if it's inside another incident's queue?** SPEC.md speaks of one queue. The
   broker says no, and suggests an earlier exit.
+- **Is an exit useful if drivers have to get past a nearer incident to reach it?** The broker says
+  yes, and the nearer incident has its own warning and exit. A sign that shows only the far warning
+  would send them through that queue. The alternative is an exit before the first queue on the way.
+- **Should an exit on another route count?** The exit comes from one shortest route. If express and
+  local lanes tie, and only the local ones have an exit, the order of the network file decides whether
+  a sign gets that exit or `- -`. Looking at every route would find it, but a sign can't say which
+  lanes to take.
+- **Should signs need a token?** They don't, so anyone who can reach their port can fill it and keep
+  real signs out for as long as they like.
+- **Should a network that looks incomplete be refused?** Dead ends are allowed, so a misspelled
+  junction or a file that's cut short loads without a word, and signs before the break aren't warned.
+- **Should each request in a batch be answered as soon as it's saved?** Replies are held while more
+  requests are waiting, so a crash can lose the `OK`s of saved changes. Answering each at once would
+  cut short the batch of a script that hangs up without reading.
 
 ## Rules that must always hold
 1. A sign is warned only if its traffic can reach the incident within the warning distance.
@@ -24,10 +38,7 @@
 - A sign that's level with an incident is warned, at distance 0. One that's past it is warned only if
   a loop leads back within the warning distance. A sign at exactly that distance is warned.
 - An exit that's level with the sign, or with the back of a queue, isn't suggested.
-- The exit comes from one shortest route. If several tie, the broker picks one, and doesn't look at
-  the others' exits.
-- A sign gets a warning for each incident in range, and chooses which to show. The exit for a far
-  incident may lie beyond a nearer one, which has its own warning and exit.
+- A sign gets a warning for each incident in range, and chooses which to show.
 - A sign that reads slowly skips to the latest warnings. It may never hear of a short incident, but
   it always gets the clear for one that it was sent. Once its connection can hold no more, it's
   disconnected if it reads nothing for a minute.
@@ -37,8 +48,9 @@
 - To change the network, restart the broker. It won't start (exit code 2) if an open incident's road
   is gone or is too short for it.
 - A subscribed sign may stay silent forever. An operator is disconnected after 10 silent minutes.
+- A request that has waited a minute behind other operators' requests gets `ERR down`.
 - A public address that has sent 30 wrong tokens gets `try_later`, and one more try every 2 seconds.
   A token of 16 bytes or more is always checked. Local and private addresses aren't limited.
 - There may be 1,000 open incidents and 256 operators' connections. A distance is at most 1,000 km.
   A name is at most 64 bytes and isn't `-`, and a message is 1 to 256 bytes, with runs of spaces
-  closed up. Neither may have control characters.
+  closed up. Neither may have control characters, or marks that change the direction of text.

@@ -30,6 +30,7 @@ pub const options: listener.Options = listener.Options {
 }
 
 // Requests take turns, or many could pass the check on memory before any of them had used it.
+// That also makes LIST wait for a change whose reply was lost.
 pub shared port Turns = semaphore.Semaphore
 
 type Request = change(Change) | list
