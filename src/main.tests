@@ -709,3 +709,93 @@ test "an operator can sign in with any token that the broker starts with" {
     }
   })
 }
+
+// Starts the broker again, on a network file with these lines.
+fn start_on(lines: [Text]) {
+  scenarios.write_file("other.roads", lines.join("\n"))
+  start(arguments("other.roads"))
+}
+
+// Express and local lanes run side by side, and only the local ones have an exit. A test that calls
+// this runs once with each of them first in the file.
+fn lanes(local_length: Int = 2_000) -> List<Text> {
+  side_by_side: List<Text> = ["road express a b 2000", "road local a b {local_length}"]
+  in_order = each(side_by_side, side_by_side.reversed())
+  ["road in s a 1000", in_order[0], in_order[1], "road out b c 1000", "exit Park local 1500"]
+}
+
+test "an exit on either of two equally short routes is suggested, if the sign can still take it" {
+  roads = lanes()
+  with_broker(() => {
+    start_on(roads)
+    expect subscribe("in 0") == "OK 0\n" and subscribe("express 0") == "OK 0\n"
+    expect operate("PUBLISH c out 500 0 Crash") == "OK\n"
+    expect receive("in 0") == "WARN c 3500 0 Park 2500 Crash\n"
+    expect receive("express 0") == "WARN c 2500 0 - - Crash\n"
+  })
+}
+
+test "as the queue grows, the advice moves back from one route's exit to the other's" {
+  roads = lanes() + ["exit Early in 400", "exit Zoo express 1200"]
+  with_broker(() => {
+    start_on(roads)
+    expect operate("PUBLISH c out 500 0 Crash") == "OK\n"
+    expect subscribe("in 0") == "OK 1\nWARN c 3500 0 Park 2500 Crash\n"
+    for (queue, exit) in [
+      (999, "Park 2500"),
+      (1_000, "Zoo 2200"),
+      (1_300, "Early 400"),
+      (3_100, "- -"),
+    ] {
+      expect operate("QUEUE c {queue}") == "OK\n"
+      expect receive("in 0") == "WARN c 3500 {queue} {exit} Crash\n"
+    }
+  })
+}
+
+test "of two exits that are equally far, the first by name is suggested unless it's in a queue" {
+  roads = lanes() + ["exit Zoo express 1500"]
+  with_broker(() => {
+    start_on(roads)
+    expect operate("PUBLISH c out 500 0 Crash") == "OK\n"
+    expect subscribe("in 0") == "OK 1\nWARN c 3500 0 Park 2500 Crash\n"
+    expect operate("PUBLISH d local 1600 100 Stall") == "OK\n"
+    expect receive("in 0") == "WARN c 3500 0 Zoo 2500 Crash\nWARN d 2600 100 - - Stall\n"
+    expect operate("CLEAR d") == "OK\n"
+    expect receive("in 0") == "CLEAR d\nWARN c 3500 0 Park 2500 Crash\n"
+  })
+}
+
+test "a warning isn't repeated when its exit is only left open from the other lanes" {
+  roads = lanes() + ["exit Park express 1500"]
+  with_broker(() => {
+    start_on(roads)
+    expect operate("PUBLISH c out 500 0 Crash") == "OK\n"
+    expect subscribe("in 0") == "OK 1\nWARN c 3500 0 Park 2500 Crash\n"
+    for road in ["local", "express"] {
+      expect operate("PUBLISH d {road} 1600 100 Stall") == "OK\n"
+      expect receive("in 0") == "WARN d 2600 100 - - Stall\n"
+      expect operate("CLEAR d") == "OK\n"
+      expect receive("in 0") == "CLEAR d\n"
+    }
+  })
+}
+
+test "an exit that's only on a longer route isn't suggested" {
+  roads = lanes(local_length: 2_001)
+  with_broker(() => {
+    start_on(roads)
+    expect operate("PUBLISH c out 500 0 Crash") == "OK\n"
+    expect subscribe("in 0") == "OK 1\nWARN c 3500 0 - - Crash\n"
+  })
+}
+
+test "the one exit is found among a million million equally short routes" {
+  pairs = List.filled_by(40, i => "road p{i} j{i} j{i + 1} 100\nroad q{i} j{i} j{i + 1} 100")
+  with_broker(() => {
+    start_on(pairs + ["road in s j0 100", "road out j40 z 100", "exit Far q20 50"])
+    expect subscribe("in 0") == "OK 0\n"
+    expect operate("PUBLISH c out 0 0 Crash") == "OK\n"
+    expect receive("in 0") == "WARN c 4100 0 Far 2150 Crash\n"
+  })
+}
