@@ -1,5 +1,6 @@
 // Compares the broker with a model on small, tangled networks. The model treats every metre of road
 // as a point, and drives forward from each one. It calls none of the broker's code.
+import random
 import ./display { Display }
 import ./network_file
 import ./words { Position }
@@ -7,8 +8,12 @@ import ./words { Position }
 type Few = Int where 0 <= it <= 3
 type Short = Int where 0 <= it <= 12
 
-// The road is `size + 1` metres long. Exits that would be past its end are left out.
-data ModelRoad { from: Few, to: Few, size: Few, exits: [Bool; 5] }
+// There are few, so that exits often share one. They're in the order of their bytes.
+const exit_names: List<Text> = ["Park", "Zoo", "airport", "Öst"]
+
+// The road is `size + 1` metres long, and each metre has up to two exits. Those that would be past
+// its end are left out.
+data ModelRoad { from: Few, to: Few, size: Few, exits: [[Few?; 2]; 5] }
 data Point { road: Size, offset: Size }
 data ModelIncident { point: Size, queue: Int }
 
@@ -65,43 +70,48 @@ fn Model.step(self, a: Size, b: Size) -> Int {
   }
 }
 
-fn Model.has_exit(self, point: Size) -> Bool {
-  @roads[@points[point].road].exits[@points[point].offset]
+fn Model.exits_at(self, point: Size) -> List<Few> {
+  @roads[@points[point].road].exits[@points[point].offset].filter_map(name => name)
 }
 
 fn Model.position(self, point: Size) -> Position {
   Position { road: "r{@points[point].road}", offset: @points[point].offset }
 }
 
-fn Model.network_text(self) -> Text {
-  var text = ""
+// The lines come in an order that the rest of the model knows nothing of.
+fn Model.network_text(self, order: u64) -> Text {
+  var road_lines = List<Text>(), exit_lines = List<Text>(), rng = random.new(order)
   for id, road in @roads {
-    text.add("road r{id} j{road.from} j{road.to} {road.size + 1}\n")
+    road_lines.push("road r{id} j{road.from} j{road.to} {road.size + 1}")
   }
 
   for id, point in @points {
-    if @has_exit(id) { text.add("exit e{id} r{point.road} {point.offset}\n") }
-  }
-
-  text
-}
-
-// The last useful exit on each shortest route from the sign, as its name and distance. The driver
-// has got to `at`, and `last` is the last one so far.
-fn Model.last_exits(self, sign: Size, at: Size, incident: Size, last: Text) -> List<Text> {
-  is_queued = @incidents.any((_, other) => @distances[at][other.point] <= other.queue)
-  is_useful = @has_exit(at) and @distances[sign][at] > 0 and not is_queued
-  latest: Text = if is_useful { "e{at} {@distances[sign][at]}" } else { last }
-  if at == incident { return [latest] }
-
-  var found = List<Text>()
-  for next in 0..@points.size {
-    if @step(at, next) + @distances[next][incident] == @distances[at][incident] {
-      found.append(@last_exits(sign, next, incident, latest))
+    for name in @exits_at(id) {
+      exit_lines.push("exit {exit_names[name]} r{point.road} {point.offset}")
     }
   }
 
-  found
+  rng.shuffle(edit road_lines)
+  rng.shuffle(edit exit_lines)
+  (road_lines + exit_lines).join("\n")
+}
+
+// The name and distance of the one exit that the sign should be told of.
+fn Model.best_exit(self, sign: Size, incident: Size) -> Text {
+  for distance in reverse 1..=@distances[sign][incident] {
+    for name in 0..exit_names.size {
+      for at in 0..@points.size {
+        if @distances[sign][at] == distance
+            and distance + @distances[at][incident] == @distances[sign][incident]
+            and @exits_at(at).has(name)
+            and not @incidents.any((_, other) => @distances[at][other.point] <= other.queue) {
+          return "{exit_names[name]} {distance}"
+        }
+      }
+    }
+  }
+
+  "none"
 }
 
 // Takes the step in both, and expects the broker to refuse just what the model does.
@@ -137,7 +147,17 @@ type Sign { display: Display = Display(), face: Map<Text, incidents.Warning> = M
 fn Sign.catch_up(edit self, wanted: Warnings) {
   news = @display.update(wanted)
   for name in news.cleared { expect @face.swap_remove(name) is not none }
-  for (name, warning) in news.warnings { @face[name] = warning }
+  for (name, warning) in news.warnings {
+    if @face.get(name) is some(was) {
+      expect was.queue != warning.queue or exit_words(was) != exit_words(warning)  // It's news.
+    }
+
+    @face[name] = warning
+  }
+}
+
+fn exit_words(warning: Warning) -> Text {
+  if warning.exit is some(ahead) { "{ahead.name} {ahead.distance}" } else { "none" }
 }
 
 fn Model.check_sign(self, point: Size, sign: Sign, warning_distance: Int) {
@@ -147,20 +167,23 @@ fn Model.check_sign(self, point: Size, sign: Sign, warning_distance: Int) {
   for name, incident in in_range {
     warning = sign.face.get("n{name}") else panic("a sign in range wasn't warned")
     expect warning.distance == @distances[point][incident.point] and warning.queue == incident.queue
-
-    exit: Text = if warning.exit is some(ahead) { "{ahead.name} {ahead.distance}" } else { "none" }
-    expect @last_exits(point, point, incident.point, "none").has(exit)
+    expect exit_words(warning) == @best_exit(point, incident.point)
   }
 }
 
 // Signs only catch up after each batch, as slow ones would.
-test "every sign shows what the model says" (
+test "every sign shows what the model says, whatever the order of the network's lines" (
   roads: [ModelRoad; 7],
+  order: u64,
   warning_distance: Short,
   batches: [[Step; 3]; 5],
 ) {
   var model = Model(roads), state = State {}
-  city = City { network: Frozen.of(network_file.parse(model.network_text())), warning_distance }
+  city = City {
+    network: Frozen.of(network_file.parse(model.network_text(order))),
+    warning_distance,
+  }
+
   var signs = model.points.map(_ => Sign {})
   for batch, steps in batches {
     for at, step in steps {
@@ -193,13 +216,20 @@ test "there's room for another incident once one has cleared" {
   state.publish(city, "extra", incident)
 }
 
-test "of two exits at one junction, the one on the later road is the last" {
-  roads = "road a x y 10\nroad b y z 10\nexit Early a 10\nexit Late b 0"
+test "of two exits that are equally far, on one road or at a junction, the first by bytes wins" {
+  (first, second) =
+    each(("Early", "Late"), ("Zoo", "airport"), ("10", "9"), ("A", "A1"), ("z", "Ö"))
+  (place, other) = each(("a 10", "b 0"), ("b 0", "a 10"), ("a 7", "a 7"))
+  lines = each(
+    "exit {first} {place}\nexit {second} {other}",
+    "exit {second} {other}\nexit {first} {place}",
+  )
+  roads = "road a x y 10\nroad b y z 10\n{lines}"
   city = City { network: Frozen.of(network_file.parse(roads)), warning_distance: 20 }
   position = Position { road: "b", offset: 5 }
   var state = State {}
   state.publish(city, "crash", Incident { id: "1", position, queue: 0, message: "Crash" })
-  expect state.warnings_for(Place { road: 0, offset: 0 })["crash"].exit?.name == "Late"
+  expect state.warnings_for(Place { road: 0, offset: 0 })["crash"].exit?.name == first
 }
 
 // Whether the store's rules allow this edit of a state that has one incident, named "crash".
