@@ -13,10 +13,6 @@
 - **Is an exit useful if drivers have to get past a nearer incident to reach it?** The broker says
   yes, and the nearer incident has its own warning and exit. A sign that shows only the far warning
   would send them through that queue. The alternative is an exit before the first queue on the way.
-- **Should an exit on another route count?** The exit comes from one shortest route. If express and
-  local lanes tie, and only the local ones have an exit, the order of the network file decides whether
-  a sign gets that exit or `- -`. Looking at every route would find it, but a sign can't say which
-  lanes to take.
 - **Should signs need a token?** They don't, so anyone who can reach their port can fill it and keep
   real signs out for as long as they like.
 - **Should a network that looks incomplete be refused?** Dead ends are allowed, so a misspelled
@@ -28,11 +24,12 @@
 ## Rules that must always hold
 1. A sign is warned only if its traffic can reach the incident within the warning distance.
 2. Every connected sign whose traffic can do so is warned, and is told the shortest driving distance.
-3. A suggested exit is ahead of the sign, on the way to the incident, and before the back of the
-   queue. It's the last such exit that isn't inside any queue.
+3. A suggested exit is ahead of the sign, on a shortest drive to the incident, and outside every
+   queue. No such exit is further on, and of those that are as far, its name is the first by bytes.
 4. Every connected sign that was warned hears when the incident clears.
 5. What an operator has been told is done stays done, even after a crash.
 6. Only an operator can publish, change or clear an incident.
+7. The order of the network file's lines never changes what a sign is told.
 
 ## Other rules
 - A sign that's level with an incident is warned, at distance 0. One that's past it is warned only if

@@ -1,10 +1,11 @@
 // The walk backward from an incident, against the traffic, and the routes that it finds.
-import ./drives { drive_length, is_drive, total_length }
+import ./drives { Route, drive_length, has_drive, is_drive, total_length }
 import ./network { JunctionId, Network, Place, RoadId }
 import ./words { Metres }
 
 // From a junction, the target is `distance` away, and the way there begins with `road`.
-data Turn { road: RoadId, distance: Metres }
+// If it `is_tied`, other roads from there are as good.
+data Turn { road: RoadId, distance: Metres, is_tied: Bool = false }
 
 // All the ways to drive to `target` in at most `limit` metres.
 pub type Approach {
@@ -17,6 +18,7 @@ pub type Approach {
   claim every junction, turn in @turns {
     leads_to_target(@network, @target, @turns, junction, turn)
   }
+  claim every _, turn in @turns { turn.distance <= @limit }
   claim every road in 0..@network.roads.size {
     is_no_shortcut(@network, @target, @limit, @turns, road)
   }
@@ -46,7 +48,8 @@ spec fn leads_to_target(
     and distance <= turn.distance
 }
 
-// Whether the turn at the start of this road is at least as good as taking the road.
+// Whether the turn at the start of this road is at least as good as taking the road, and knows of
+// any tie with it.
 spec fn is_no_shortcut(
   network: Network,
   target: Place,
@@ -57,7 +60,9 @@ spec fn is_no_shortcut(
   if network.roads.get(road) is some(stretch)
       and distance_along(network, target, turns, road) is some(distance)
       and distance <= limit {
-    turns.get(stretch.from) is some(turn) and turn.distance <= distance
+    turns.get(stretch.from) is some(turn)
+      and turn.distance <= distance
+      and (turn.distance < distance or turn.road == road or turn.is_tied)
   } else {
     true
   }
@@ -108,7 +113,11 @@ pub fn walk_back(network: Frozen<Network>, target: Place, limit: Metres) -> Appr
       junction = network.roads[road].from
       distance = visit.distance + network.roads[road].length
       if distance > limit { continue }
-      if turns.get(junction) is some(known) and known.distance <= distance { continue }
+      if edit turns.get(junction) is some(known) and known.distance <= distance {
+        if known.distance == distance { known.is_tied = true }
+        continue
+      }
+
       turns[junction] = Turn { road, distance }
       frontier.push(Visit { junction, distance }, is_nearer)
     }
@@ -167,7 +176,24 @@ pub fn Approach.roads(self) -> Set<RoadId> {
   roads
 }
 
-// The roads that `distance_from` measures along.
+// Whether a shortest drive from that junction begins with that road.
+pub spec fn Approach.is_best_road(self, junction: JunctionId, road: RoadId) -> Bool {
+  @network.roads.get(road)?.from == junction
+    and @turns.get(junction) is some(turn)
+    and @distance_from(Place { road, offset: 0 }) == turn.distance
+}
+
+pub fn Approach.best_roads_from(self, junction: JunctionId) -> List<RoadId> {
+  claim every road: RoadId { result.has(road) == @is_best_road(junction, road) }
+
+  turn = @turns.get(junction) else return []
+  if not turn.is_tied { return [turn.road] }
+  @network.roads_out_of[junction].filter(
+    road => @distance_from(Place { road, offset: 0 }) == turn.distance
+  )
+}
+
+// One of the shortest drives. Only proofs use this, to show that there is one.
 pub fn Approach.route_from(self, start: Place) -> List<RoadId> {
   require @network.contains(start) and @distance_from(start) is not none
 
@@ -208,5 +234,32 @@ pub proof fn no_drive_is_shorter(approach: Approach, start: Place, route: [RoadI
 
   if route.size > 1 {
     no_drive_is_shorter(approach, Place { road: route[1], offset: 0 }, route[1..])
+  }
+}
+
+// The distance that's reported is that of a real drive.
+pub proof fn distance_is_real(approach: Approach, start: Place) {
+  require approach.network.contains(start)
+  claim if approach.distance_from(start) is some(distance) {
+    has_drive(approach.network, start, approach.target, distance)
+  }
+
+  if approach.distance_from(start) is some(distance) and approach.route_from(start) returns route {
+    drives.drive_of(approach.network, start, route, approach.target, distance)
+  }
+}
+
+// This is `no_drive_is_shorter`, for a drive of which only the length is known.
+pub proof fn distance_is_least(approach: Approach, start: Place, length: Int) {
+  require has_drive(approach.network, start, approach.target, length) and length <= approach.limit
+  claim approach.distance_from(start) is some(distance) and distance <= length
+
+  prove every route: Route {
+    if is_drive(approach.network, start, route.roads, approach.target)
+        and drive_length(approach.network, start, route.roads, approach.target) == length {
+      approach.distance_from(start) is some(distance) and distance <= length
+    }
+  } by {
+    no_drive_is_shorter(approach, start, route.roads)
   }
 }

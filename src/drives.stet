@@ -27,3 +27,51 @@ pub spec fn total_length(network: Network, roads: [RoadId]) -> Int {
 
   roads.sum(road => if road < network.roads.size { Int(network.roads[road].length) } else { 0 })
 }
+
+// Unlike a list in the code, this may be of any length.
+pub spec data Route { roads: List<RoadId> }
+
+// Whether some drive from one place to the other is exactly that long.
+pub spec fn has_drive(network: Network, from: Place, to: Place, length: Int) -> Bool {
+  any route: Route {
+    is_drive(network, from, route.roads, to)
+      and drive_length(network, from, route.roads, to) == length
+  }
+}
+
+pub proof fn drive_of(network: Network, from: Place, route: [RoadId], to: Place, length: Int) {
+  require is_drive(network, from, route, to) and drive_length(network, from, route, to) == length
+  claim has_drive(network, from, to, length)
+
+  witness = Route { roads: route }
+  prove is_drive(network, from, witness.roads, to)
+}
+
+// A drive can go on along its last road, or onto any road that follows that one.
+pub proof fn drive_on(
+  network: Network,
+  from: Place,
+  to: Place,
+  length: Int,
+  next: Place,
+  more: Int,
+) {
+  require has_drive(network, from, to, length) and network.contains(to) and network.contains(next)
+  require (next.road == to.road and more == next.offset - to.offset and more >= 0)
+    or (network.roads[next.road].from == network.roads[to.road].to
+      and more == network.roads[to.road].length - to.offset + next.offset)
+  claim has_drive(network, from, next, length + more)
+
+  prove every route: Route {
+    if is_drive(network, from, route.roads, to)
+        and drive_length(network, from, route.roads, to) == length {
+      has_drive(network, from, next, length + more)
+    }
+  } by {
+    if next.road == to.road and more == next.offset - to.offset and more >= 0 {
+      drive_of(network, from, route.roads, next, length + more)
+    } else {
+      drive_of(network, from, route.roads + [next.road], next, length + more)
+    }
+  }
+}

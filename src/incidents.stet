@@ -1,7 +1,7 @@
 // An incident, and the rules for what one sign is told about it.
 import ./approach { Approach, walk_back }
-import ./drives { drive_length, is_drive }
-import ./exits { ExitAhead, exits_along, is_passed }
+import ./drives { drive_length, has_drive, is_drive }
+import ./exits { ExitAhead, exits_ahead, is_passed }
 import ./network { Network, Place, RoadId }
 import ./words { Message, Metres, Name, Position }
 
@@ -14,11 +14,18 @@ pub data Incident { id: IncidentId, position: Position, queue: Metres, message: 
 // What the broker was started with.
 pub data City { network: Frozen<Network>, warning_distance: Metres }
 
+// All that a sign is told of an exit. It may be reached from several roads.
+pub data Advice { name: Name, distance: Int }
+
+pub spec fn Advice.is_of(self, exit: ExitAhead) -> Bool {
+  @name == exit.name and @distance == exit.distance
+}
+
 pub data Warning {
   id: IncidentId,
   distance: Metres,
   queue: Metres,
-  exit: ExitAhead?,
+  exit: Advice?,
   message: Message,
 }
 
@@ -113,41 +120,73 @@ pub fn Mapped.warning_for(self, sign: Place, is_jammed: fn(Place) -> Bool) -> Wa
       and warning.message == @incident.message
   }
 
-  claim if result is some(warning) { warning.exit == @last_useful_exit(sign, is_jammed) }
+  claim if result is some(warning) {
+    warning.exit == advice_for(@last_useful_exit(sign, warning.distance, is_jammed))
+  }
 
   distance = try @approach.distance_from(sign)
   Warning {
     id: @incident.id,
     distance,
     queue: @incident.queue,
-    exit: @last_useful_exit(sign, is_jammed),
+    exit: advice_for(@last_useful_exit(sign, distance, is_jammed)),
     message: @incident.message,
   }
 }
 
-fn Mapped.last_useful_exit(self, sign: Place, is_jammed: fn(Place) -> Bool) -> ExitAhead? {
-  require @approach.network.contains(sign) and @approach.distance_from(sign) is not none
-  spec route = @approach.route_from(sign)
+fn advice_for(take exit: ExitAhead?) -> Advice? {
+  ExitAhead { name, distance, .. } = try exit
+  Advice { name, distance }
+}
 
-  // **The exit is on the driver's way,** and outside every queue.
+// The incident is `length` metres from the sign.
+fn Mapped.last_useful_exit(
+  self,
+  sign: Place,
+  length: Metres,
+  is_jammed: fn(Place) -> Bool,
+) -> ExitAhead? {
+  require @approach.network.contains(sign) and @approach.distance_from(sign) == length
+
+  // **The exit is on a shortest drive,** and outside every queue.
   claim if result is some(exit) {
-    is_passed(@approach.network, sign, route, @approach.target, exit)
+    is_passed(@approach.network, sign, @approach.target, length, exit)
       and not @is_in_queue(exit.place)
       and not is_jammed(exit.place)
   }
 
-  // If there are any such exits, it's the last of them.
+  // If there are any such exits, it's the best of them.
   claim every other: ExitAhead {
-    if is_passed(@approach.network, sign, route, @approach.target, other)
+    if is_passed(@approach.network, sign, @approach.target, length, other)
         and not @is_in_queue(other.place)
         and not is_jammed(other.place) {
-      result is some(exit) and exit.distance >= other.distance
+      result is some(exit) and not is_better(other, exit)
     }
   }
 
-  exits_along(@approach.network, sign, @approach.route_from(sign), @approach.target)
-    .filter(exit => not @is_in_queue(exit.place) and not is_jammed(exit.place))
-    .max_by(exit => (exit.distance, exit.leg))
+  // The far ones mostly come last, so going backward saves looking the rest up in the queues.
+  exits = exits_ahead(@approach, sign, length)
+  var best: ExitAhead? = none
+  for at, exit in reverse exits {
+    invariant if best is some(known) {
+      exits.has(known) and not @is_in_queue(known.place) and not is_jammed(known.place)
+    }
+
+    invariant every other in exits[at..] {
+      @is_in_queue(other.place)
+        or is_jammed(other.place)
+        or (best is some(known) and not is_better(other, known))
+    }
+
+    if best is some(known) and not is_better(exit, known) { continue }
+    if not @is_in_queue(exit.place) and not is_jammed(exit.place) { best = exit }
+  }
+
+  best
+}
+
+fn is_better(a: ExitAhead, b: ExitAhead) -> Bool {
+  a.distance > b.distance or (a.distance == b.distance and a.name < b.name)
 }
 
 // **All traffic that can get there is warned,** and by no route is it nearer than it's told.
@@ -172,23 +211,20 @@ pub proof fn no_sign_is_missed(
 pub proof fn exit_is_outside_queue(
   mapped: Mapped,
   sign: Place,
+  length: Metres,
   is_jammed: fn(Place) -> Bool,
-  onward: [RoadId],
+  onward: Int,
 ) {
-  require mapped.approach.network.contains(sign)
-  claim if mapped.warning_for(sign, is_jammed) is some(warning)
-      and warning.exit is some(exit)
-      and is_drive(mapped.approach.network, exit.place, onward, mapped.approach.target) {
-    drive_length(mapped.approach.network, exit.place, onward, mapped.approach.target)
-      > mapped.incident.queue
+  require mapped.approach.network.contains(sign) and mapped.approach.distance_from(sign) == length
+  claim if mapped.last_useful_exit(sign, length, is_jammed) is some(exit)
+      and has_drive(mapped.approach.network, exit.place, mapped.approach.target, onward) {
+    onward > mapped.incident.queue
   }
 
-  if mapped.warning_for(sign, is_jammed) is some(warning)
-      and warning.exit is some(exit)
-      and is_drive(mapped.approach.network, exit.place, onward, mapped.approach.target)
-      and drive_length(mapped.approach.network, exit.place, onward, mapped.approach.target)
-        <= mapped.queued.limit {
-    approach.no_drive_is_shorter(mapped.queued, exit.place, onward)
+  if mapped.last_useful_exit(sign, length, is_jammed) is some(exit)
+      and has_drive(mapped.approach.network, exit.place, mapped.approach.target, onward)
+      and onward <= mapped.queued.limit {
+    approach.distance_is_least(mapped.queued, exit.place, onward)
   }
 }
 
@@ -200,10 +236,13 @@ pub proof fn exit_comes_before_queue(mapped: Mapped, sign: Place, is_jammed: fn(
   }
 
   if mapped.warning_for(sign, is_jammed) is some(warning) and warning.exit is some(exit) {
-    route = mapped.approach.route_from(sign)
-
-    // The rest of the route is one of the drives from the exit, so it's longer than the queue.
-    exits.rest_of_drive(mapped.approach.network, sign, route, mapped.approach.target, exit)
-    exit_is_outside_queue(mapped, sign, is_jammed, route[exit.leg..])
+    // The rest of the way is one of the drives from the exit, so it's longer than the queue.
+    exit_is_outside_queue(
+      mapped,
+      sign,
+      warning.distance,
+      is_jammed,
+      warning.distance - exit.distance,
+    )
   }
 }

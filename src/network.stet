@@ -23,6 +23,7 @@ pub data DuplicateRoad {}
 pub type Network {
   pub readonly roads: List<Road> = [],
   pub readonly roads_into: Map<JunctionId, List<RoadId>> = Map(),
+  pub readonly roads_out_of: Map<JunctionId, List<RoadId>> = Map(),
   road_ids: Map<Name, RoadId> = Map(),
   junction_ids: Map<Name, JunctionId> = Map(),
 }
@@ -31,6 +32,13 @@ pub type Network {
   claim every junction, ids in @roads_into {
     every id in ids { id < @roads.size and @roads[id].to == junction }
   }
+
+  // `roads_out_of` does the same for those that start there.
+  claim every id, road in @roads { @roads_out_of.get(road.from) is some(ids) and ids.has(id) }
+  claim every junction, ids in @roads_out_of {
+    every id in ids { id < @roads.size and @roads[id].from == junction }
+  }
+
   claim every road in @roads {
     every exit in road.exits { exit.offset <= road.length }
   }
@@ -48,6 +56,7 @@ pub fn Network.add_road(edit self, name: Name, from: Name, to: Name, length: Len
   id = @roads.size
   @road_ids[name] = id
   @roads_into.get_or_insert(road.to, []).push(id)
+  @roads_out_of.get_or_insert(road.from, []).push(id)
   @roads.push(road)
 }
 

@@ -13,14 +13,40 @@ spec fn distance_by(city: City, from: Place, route: [RoadId], incident: Incident
   }
 }
 
-spec fn State.is_queued_by(self, city: City, place: Place, name: Name, onward: [RoadId]) -> Bool {
+// Whether some drive from that place to the incident is `onward` metres long, and within its queue.
+spec fn State.is_queued_by(self, city: City, place: Place, name: Name, onward: Int) -> Bool {
   @incidents.row(name) is some(incident)
-    and distance_by(city, place, onward, incident) is some(distance)
-    and distance <= incident.queue
+    and city.network.place_of(incident.position) is some(to)
+    and has_drive(city.network, place, to, onward)
+    and onward <= incident.queue
 }
 
 spec fn State.is_in_some_queue(self, city: City, place: Place) -> Bool {
-  any name: Name, onward: List<RoadId> { @is_queued_by(city, place, name, onward) }
+  any name: Name, onward: Int { @is_queued_by(city, place, name, onward) }
+}
+
+// Whether the exit is ahead of the sign on a drive of `length` metres to the incident, and by no
+// route is it in any queue. A warning's distance is the shortest, so with that it's a shortest
+// drive.
+spec fn State.is_useful(
+  self,
+  city: City,
+  sign: Place,
+  name: Name,
+  length: Int,
+  exit: ExitAhead,
+) -> Bool {
+  @incidents.row(name) is some(incident)
+    and city.network.place_of(incident.position) is some(to)
+    and is_passed(city.network, sign, to, length, exit)
+    and not @is_in_some_queue(city, exit.place)
+}
+
+// Whether an exit is suggested that's further on than the other, or as far and no later by name.
+spec fn is_no_worse(suggested: Advice?, other: ExitAhead) -> Bool {
+  suggested is some(advice)
+    and advice.distance >= other.distance
+    and (advice.distance > other.distance or advice.name <= other.name)
 }
 
 // **A sign is only warned of an open incident that its traffic can reach** within the warning
@@ -61,102 +87,91 @@ pub proof fn no_incident_is_missed(
   }
 }
 
-// **Nobody is sent to an exit that's in any queue.** By whatever route one drives from a suggested
-// exit to any open incident, it's further than that incident's queue is long.
-pub proof fn no_exit_is_in_a_queue(
-  state: State,
-  city: City,
-  sign: Place,
-  name: Name,
-  other: Name,
-  onward: [RoadId],
-) {
+// **The suggested exit is on a shortest drive and outside every queue.** By whatever route one
+// drives from it to any open incident, it's further than that incident's queue is long.
+pub proof fn the_exit_is_useful(state: State, city: City, sign: Place, name: Name) {
   require state.is_mapped_in(city)
-  claim if state.warnings_for(sign).get(name) is some(warning)
-      and warning.exit is some(exit)
-      and state.incidents.row(other) is some(incident)
-      and distance_by(city, exit.place, onward, incident) is some(distance) {
-    distance > incident.queue
+  claim if state.warnings_for(sign).get(name) is some(warning) and warning.exit is some(advice) {
+    any exit: ExitAhead {
+      advice.is_of(exit) and state.is_useful(city, sign, name, warning.distance, exit)
+    }
   }
 
   if state.warnings_for(sign).get(name) is some(warning)
-      and warning.exit is some(exit)
-      and state.mapped.row(other) is some(mapped)
-      and distance_by(city, exit.place, onward, mapped.incident) is some(distance)
-      and distance <= mapped.incident.queue {
-    approach.no_drive_is_shorter(mapped.queued, exit.place, onward)
-    prove mapped.jams(exit.place)
-  }
-}
-
-// **The suggested exit is on the way,** ahead of the sign and before the back of the queue.
-pub proof fn the_exit_is_on_the_way(state: State, city: City, sign: Place, name: Name) {
-  require state.is_mapped_in(city)
-  claim if state.warnings_for(sign).get(name) is some(warning) and warning.exit is some(exit) {
-    state.mapped.row(name) is some(mapped)
-      and is_passed(
-        city.network,
-        sign,
-        mapped.approach.route_from(sign),
-        mapped.approach.target,
-        exit,
-      )
-      and 0 < exit.distance < warning.distance - warning.queue
-  }
-
-  if state.warnings_for(sign).get(name) is some(warning)
-      and warning.exit is some(exit)
+      and warning.exit is some(advice)
       and state.mapped.row(name) is some(mapped) {
-    route = mapped.approach.route_from(sign)
-    every_warning_is_true(state, city, sign, name)
-
-    // The rest of the route is one of the drives from the exit, so it's longer than the queue.
-    exits.rest_of_drive(city.network, sign, route, mapped.approach.target, exit)
-    no_exit_is_in_a_queue(state, city, sign, name, name, route[exit.leg..])
+    prove every exit: ExitAhead {
+      if is_passed(city.network, sign, mapped.approach.target, warning.distance, exit)
+          and not state.has_jam_at(exit.place) {
+        state.is_useful(city, sign, name, warning.distance, exit)
+      }
+    } by {
+      jams_are_queues(state, city, exit.place)
+    }
   }
 }
 
-// **No useful exit is passed over.** If the drive has an exit after the suggested one, or has one
-// when none is suggested, there's a real drive from it that's within some open incident's queue.
-pub proof fn every_later_exit_is_in_a_queue(
+// **It's ahead of the sign and before the back of the queue,** by the numbers that the sign is
+// sent.
+pub proof fn the_exit_comes_first(state: State, city: City, sign: Place, name: Name) {
+  require state.is_mapped_in(city)
+  claim if state.warnings_for(sign).get(name) is some(warning) and warning.exit is some(advice) {
+    0 < advice.distance < warning.distance - warning.queue
+  }
+
+  if state.warnings_for(sign).get(name) is some(warning) and warning.exit is some(advice) {
+    every_warning_is_true(state, city, sign, name)
+    the_exit_is_useful(state, city, sign, name)
+
+    // The rest of the way is one of the drives from the exit, so it's longer than the queue.
+    prove every exit: ExitAhead {
+      if state.is_useful(city, sign, name, warning.distance, exit) {
+        not state.is_queued_by(city, exit.place, name, warning.distance - exit.distance)
+      }
+    }
+  }
+}
+
+// **No useful exit is passed over,** on whichever of the shortest drives it is.
+pub proof fn no_exit_is_better(
   state: State,
   city: City,
   sign: Place,
   name: Name,
-  later: ExitAhead,
+  other: ExitAhead,
 ) {
   require state.is_mapped_in(city)
   claim if state.warnings_for(sign).get(name) is some(warning)
-      and state.mapped.row(name) is some(mapped)
-      and is_passed(
-        city.network,
-        sign,
-        mapped.approach.route_from(sign),
-        mapped.approach.target,
-        later,
-      )
-      and later.distance > (warning.exit?.distance else 0) {
-    state.is_in_some_queue(city, later.place)
+      and state.is_useful(city, sign, name, warning.distance, other) {
+    is_no_worse(warning.exit, other)
   }
 
-  prove every other: Name {
-    if state.mapped.row(other) is some(mapped) and mapped.jams(later.place) {
-      state.is_in_some_queue(city, later.place)
+  if city.network.has_exit_at(other.place) { jams_are_queues(state, city, other.place) }
+}
+
+// The index of jammed exits agrees with the real drives.
+proof fn jams_are_queues(state: State, city: City, place: Place) {
+  require state.is_mapped_in(city) and city.network.has_exit_at(place)
+  claim state.has_jam_at(place) == state.is_in_some_queue(city, place)
+
+  prove every name: Name {
+    if state.mapped.row(name) is some(mapped) and mapped.jams(place) {
+      state.is_in_some_queue(city, place)
     }
   } by {
-    jam_is_real(state, city, other, later.place)
-  }
-}
-
-proof fn jam_is_real(state: State, city: City, name: Name, place: Place) {
-  require state.is_mapped_in(city)
-  claim if state.mapped.row(name) is some(mapped) and mapped.jams(place) {
-    state.is_in_some_queue(city, place)
-  }
-
-  if state.mapped.row(name) is some(mapped) and mapped.jams(place) {
-    if mapped.queued.route_from(place) returns onward {
+    if state.mapped.row(name) is some(mapped)
+        and mapped.queued.distance_from(place) is some(onward) {
+      approach.distance_is_real(mapped.queued, place)
       prove state.is_queued_by(city, place, name, onward)
+    }
+  }
+
+  prove every name: Name, onward: Int {
+    if state.is_queued_by(city, place, name, onward) { state.has_jam_at(place) }
+  } by {
+    if state.mapped.row(name) is some(mapped) {
+      approach.distance_is_least(mapped.queued, place, onward)
+      prove mapped.jams(place)
     }
   }
 }

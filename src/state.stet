@@ -4,9 +4,9 @@ part promises
 import server/saved_state
 import server/store
 import ./approach
-import ./drives { drive_length, is_drive }
+import ./drives { drive_length, has_drive, is_drive }
 import ./exits { ExitAhead, is_passed }
-import ./incidents { City, Incident, Mapped, Warning, Warnings }
+import ./incidents { Advice, City, Incident, Mapped, Warning, Warnings }
 import ./network { Place, RoadId }
 import ./rejection { Rejection }
 import ./words { Metres, Name }
@@ -201,35 +201,34 @@ pub fn State.warnings_for(self, sign: Place) -> Warnings {
 fn State.warning_about(self, mapped: Mapped, sign: Place) -> Warning? {
   require mapped.approach.network.contains(sign)
   claim (result is not none) == mapped.warns(sign)
-  claim if result is some(warning) and warning.exit is some(exit) {
-    is_passed(
-      mapped.approach.network,
-      sign,
-      mapped.approach.route_from(sign),
-      mapped.approach.target,
-      exit,
-    ) and not @is_jammed(exit.place)
+  claim if result is some(warning) and warning.exit is some(advice) {
+    any exit: ExitAhead {
+      advice.is_of(exit)
+        and is_passed(mapped.approach.network, sign, mapped.approach.target, warning.distance, exit)
+        and not @has_jam_at(exit.place)
+    }
   }
 
-  claim every later: ExitAhead {
+  claim every other: ExitAhead {
     if result is some(warning)
         and is_passed(
-          mapped.approach.network,
-          sign,
-          mapped.approach.route_from(sign),
-          mapped.approach.target,
-          later,
+          mapped.approach.network, sign, mapped.approach.target, warning.distance, other,
         )
-        and later.distance > (warning.exit?.distance else 0) {
-      mapped.jams(later.place) or @is_jammed(later.place)
+        and not mapped.jams(other.place)
+        and not @has_jam_at(other.place) {
+      is_no_worse(warning.exit, other)
     }
   }
 
   mapped.warning_for(sign, exit => @is_jammed(exit))
 }
 
+spec fn State.has_jam_at(self, exit: Place) -> Bool {
+  any name: Name { @mapped.row(name) is some(mapped) and mapped.jams(exit) }
+}
+
 fn State.is_jammed(self, exit: Place) -> Bool {
-  claim result == any name: Name { @mapped.row(name) is some(mapped) and mapped.jams(exit) }
+  claim result == @has_jam_at(exit)
 
   @mapped.count_by(it => it.jammed_exit, (exit.road, exit.offset)) > 0
 }
