@@ -799,3 +799,38 @@ test "the one exit is found among a million million equally short routes" {
     expect receive("in 0") == "WARN c 4100 0 Far 2150 Crash\n"
   })
 }
+
+// What the broker says of a network with these lines as it starts.
+fn report_on(lines: [Text]) -> List<Text> {
+  since = checkpoint()
+  start_on(lines)
+  since.log_lines().filter(line => line.starts_with("network: "))
+}
+
+test "a misspelled junction is reported at every start, and the broker still runs" {
+  right = city.utf8_lossy()
+  misspelled = right.replace("road upper-2     u1", "road upper-2     U1")
+  with_broker(() => {
+    for _ in 0..2 {
+      expect report_on([misspelled]) == [
+        "network: roads 8, exits 5",
+        "network: no road enters U1",
+        "network: no road enters l0",
+        "network: no road leaves l2",
+        "network: no road enters u0",
+        "network: no road leaves u1",
+      ]
+      expect subscribe("upper-1 0") == "OK 0\n"
+      scenarios.close("upper-1 0")
+    }
+
+    expect report_on([right]) == [
+      "network: roads 8, exits 5",
+      "network: no road enters l0",
+      "network: no road leaves l2",
+      "network: no road enters u0",
+    ]
+    expect report_on([]) == ["network: roads 0, exits 0"]
+    expect report_on(["road ring a a 900"]) == ["network: roads 1, exits 0"]
+  })
+}
