@@ -834,3 +834,28 @@ test "a misspelled junction is reported at every start, and the broker still run
     expect report_on(["road ring a a 900"]) == ["network: roads 1, exits 0"]
   })
 }
+
+// They're in the order of their bytes. A log would put quotes around some of them.
+const junction_names: List<Text> = ["\"a\\", "10", "9", "U1", "u1", "u1+", "x".repeat(64), "環状"]
+
+type Junction = Int where 0 <= it < 8
+data Link { from: Junction, to: Junction, exits: Few }
+
+test "a start reports just the junctions where roads only end or only start" (links: [Link?; 8]) {
+  roads = links.filter_map(link => link)
+  var lines = List<Text>()
+  for id, road in roads {
+    lines.push("road r{id} {junction_names[road.from]} {junction_names[road.to]} 9")
+    for _ in 0..road.exits { lines.push("exit Park r{id} 5") }
+  }
+
+  var wanted: List<Text> = ["network: roads {roads.size}, exits {lines.size - roads.size}"]
+  for junction, name in junction_names {
+    is_entered = roads.any(road => road.to == junction)
+    is_left = roads.any(road => road.from == junction)
+    if is_entered and not is_left { wanted.push("network: no road leaves {name}") }
+    if is_left and not is_entered { wanted.push("network: no road enters {name}") }
+  }
+
+  with_broker(() => { expect report_on(lines) == wanted })
+}
