@@ -15,8 +15,6 @@
   would send them through that queue. The alternative is an exit before the first queue on the way.
 - **Should signs need a token?** They don't, so anyone who can reach their port can fill it and keep
   real signs out for as long as they like.
-- **Should a network that looks incomplete be refused?** Dead ends are allowed, so a misspelled
-  junction or a file that's cut short loads without a word, and signs before the break aren't warned.
 - **Should each request in a batch be answered as soon as it's saved?** Replies are held while more
   requests are waiting, so a crash can lose the `OK`s of saved changes. Answering each at once would
   cut short the batch of a script that hangs up without reading.

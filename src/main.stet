@@ -39,6 +39,19 @@ fn load_network(path: Path) -> Network {
   network_file.parse(text) catch e { fail config.exit_error(2, "{e}") }
 }
 
+// Real networks have edges, so only an operator can tell whether a loose junction is a mistake.
+fn report_network(network: Network) {
+  Log.line("network: roads {network.roads.size}, exits {network.exit_count()}")
+  for junction in network.loose_junctions() {
+    name = system.unquoted_line(junction.name)  // A name is one printable word.
+    if junction.is_dead_end {
+      Log.line("network: no road leaves {name}")
+    } else {
+      Log.line("network: no road enters {name}")
+    }
+  }
+}
+
 fn load_city(options: Options) -> City {
   claim if succeeds { result.warning_distance == options.warning_distance }
 
@@ -124,6 +137,7 @@ fn main() {
   options = cli.read<Options>("road-warnings")
   tokens = config.tokens_from_env("OPERATOR_TOKENS")
   city = load_city(options)
+  report_network(city.network)
   data: Path = options.data?.path() else "data"
   with saved_state.Store = database.open_in(data), operators.Turns = semaphore.Semaphore.new(1) {
     database.upkeep().run(() => {

@@ -17,6 +17,9 @@ pub data Road { from: JunctionId, to: JunctionId, length: Length, exits: List<Ex
 // A Position that has been found in the network.
 pub data Place { road: RoadId, offset: Metres }
 
+// A junction where roads only end, or only start. It's an edge of the network, or else a slip.
+pub data LooseJunction { name: Name, is_dead_end: Bool }
+
 pub type PlaceError = no_such_road | past_end_of_road
 pub data DuplicateRoad {}
 
@@ -68,6 +71,20 @@ pub fn Network.add_exit(edit self, name: Name, position: Position) {
 fn number_of(edit ids: Map<Name, JunctionId>, junction: Name) -> JunctionId {
   next_id = ids.size
   ids.get_or_insert(junction, next_id)
+}
+
+pub fn Network.exit_count(self) -> Int { @roads.sum(road => road.exits.size) }
+
+// They're in the order of their names.
+pub fn Network.loose_junctions(self) -> List<LooseJunction> {
+  var loose = List<LooseJunction>()
+  for name, id in @junction_ids {
+    is_dead_end = not @roads_out_of.has(id)
+    if is_dead_end or not @roads_into.has(id) { loose.push(LooseJunction { name, is_dead_end }) }
+  }
+
+  loose.sort_by(junction => junction.name[..])
+  loose
 }
 
 pub fn Network.contains(self, place: Place) -> Bool {
