@@ -5,7 +5,8 @@ import ./words { Metres }
 
 // From a junction, the target is `distance` away, and the way there begins with `road`.
 // If it `is_tied`, other roads from there are as good.
-data Turn { road: RoadId, distance: Metres, is_tied: Bool = false }
+// A large incident has one for every junction, and with a u32 it fits in 16 bytes.
+data Turn { road: RoadId, distance: u32, is_tied: Bool = false }
 
 // All the ways to drive to `target` in at most `limit` metres.
 pub type Approach {
@@ -81,7 +82,7 @@ pub fn walk_back(network: Frozen<Network>, target: Place, limit: Metres) -> Appr
   var turns = Map<JunctionId, Turn>(), frontier = Heap<Visit>()
   if target.offset <= limit {
     junction = network.roads[target.road].from
-    turns[junction] = Turn { road: target.road, distance: target.offset }
+    turns[junction] = Turn { road: target.road, distance: u32(target.offset) }
     frontier.push(Visit { junction, distance: target.offset }, is_nearer)
   }
 
@@ -118,7 +119,7 @@ pub fn walk_back(network: Frozen<Network>, target: Place, limit: Metres) -> Appr
         continue
       }
 
-      turns[junction] = Turn { road, distance }
+      turns[junction] = Turn { road, distance: u32(distance) }
       frontier.push(Visit { junction, distance }, is_nearer)
     }
   }

@@ -55,7 +55,8 @@ fn report_network(network: Network) {
 fn load_city(options: Options) -> City {
   claim if succeeds { result.warning_distance == options.warning_distance }
 
-  network = Frozen.of(load_network(options.network.path()))
+  loaded = load_network(options.network.path())
+  network = Frozen.of(copy loaded)  // A copy has no spare capacity in its lists and maps.
   City { network, warning_distance: options.warning_distance }
 }
 
