@@ -695,6 +695,44 @@ test "after a lost reply, LIST waits for the change that's still on its way to a
   })
 }
 
+// A slow disk holds up one operator's change, and a second operator's is just behind it.
+fn wait_behind_a_slow_change() {
+  expect subscribe("ramp 0") == "OK 0\n"
+  expect sign_in("first") == "OK\n" and sign_in("second") == "OK\n"
+  set_disk_fault(:slow(90s))
+  expect write_bytes("first", "PUBLISH slow ramp 9 0 Slow\n", 10ms).bytes() == ""
+
+  waiting = write_bytes("second", "PUBLISH late ramp 5 0 Late\n", 59s)
+  expect waiting.bytes() == "" and not waiting.is_closed()
+}
+
+fn expect_only_the_slow_change() {
+  set_disk_fault(:ok)
+  expect write_bytes("first", "", 1m).bytes() == "OK\n"
+  expect operate("LIST") == "OK 1\nINCIDENT slow ramp 9 0 Slow\n"
+  expect receive("ramp 0") == "WARN slow 9 0 - - Slow\n"
+}
+
+test "a request that has waited a minute for its turn is refused, and never runs" {
+  with_broker(() => {
+    wait(2m)  // The next test covers the first minute.
+    wait_behind_a_slow_change()
+    refused = write_bytes("second", "", 2s)
+    expect refused.bytes() == "ERR down\n" and refused.is_closed()
+    expect_only_the_slow_change()
+  })
+}
+
+// A minute after a start, the store rewrites its files, and nothing else runs during those syncs.
+test "a request is refused even if its minute ends while the disk holds up the whole broker" {
+  with_broker(() => {
+    wait_behind_a_slow_change()
+    refused = write_bytes("second", "", 10m)
+    expect refused.bytes() == "ERR down\n" and refused.is_closed()
+    expect_only_the_slow_change()
+  })
+}
+
 test "an operator can sign in with any token that the broker starts with" {
   // The longest is 16,384 bytes.
   middle = each<Text>("", " ", "  ", ":", "/+=", " AUTH ", "合言葉", "x".repeat(16_352))
