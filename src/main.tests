@@ -733,6 +733,37 @@ test "a request is refused even if its minute ends while the disk holds up the w
   })
 }
 
+test "whatever holds up the line, each request runs just if its turn comes within a minute" {
+  uptime = each(0s, 45s, 2m)
+  sync_time = each(7s, 25s)
+  standstill = each(0s, 40s, 70s, 5m)
+  operators = List.filled_by(12, i => "operator-{i}")
+  with_broker(() => {
+    expect tasks.map(operators, name => sign_in(name)).all(reply => reply == "OK\n")
+    wait(uptime)
+    set_disk_fault(:slow(sync_time))
+    sent = Clock.monotonic()
+    for name in operators {
+      _ = write_bytes(name, "PUBLISH {name} ramp 5 0 Crash\n", 10ms)
+    }
+
+    scenarios.main_host().pause(standstill)
+
+    // Each one's turn comes when the one before it is answered. The first's came at once.
+    var in_time = List<Text>()
+    for name in operators {
+      is_in_time = name == operators[0] or Clock.monotonic() - sent < 1m
+      reply = write_bytes(name, "", 9m).bytes()
+      expect reply == if is_in_time { "OK\n" } else { "ERR down\n" }
+      if is_in_time { in_time.push("INCIDENT {name} ramp 5 0 Crash\n") }
+    }
+
+    set_disk_fault(:ok)
+    wait(5m)
+    expect operate("LIST") == "OK {in_time.size}\n{in_time.sorted().join("")}"
+  })
+}
+
 test "an operator can sign in with any token that the broker starts with" {
   // The longest is 16,384 bytes.
   middle = each<Text>("", " ", "  ", ":", "/+=", " AUTH ", "合言葉", "x".repeat(16_352))
