@@ -43,7 +43,9 @@
 - To change the network, restart the broker. It won't start (exit code 2) if an open incident's road
   is gone or is too short for it.
 - A subscribed sign may stay silent forever. An operator is disconnected after 10 silent minutes.
-- A request that has waited a minute behind other operators' requests gets `ERR down`.
+- A request that has waited a minute behind other operators' requests gets `ERR down`, and never runs.
+- The store rewrites its files a minute after a start, and now and then afterward. A slow disk then
+  holds up the whole broker, so replies and warnings may be late, and so may that `ERR down`.
 - A public address that has sent 30 wrong tokens gets `try_later`, and one more try every 2 seconds.
   A token of 16 bytes or more is always checked. Local and private addresses aren't limited.
 - There may be 1,000 open incidents and 256 operators' connections. A distance is at most 1,000 km.

@@ -110,7 +110,7 @@ pub fn handle_connection(edit connection: listener.Connection, city: City, token
 
     // The client may be speaking another protocol, so its later lines mustn't run as requests.
     request = parse_request(line) else return connection.send("ERR bad_request\n")
-    reply = semaphore.with_permit(Turns, max_wait, () => respond(request, city, operator)) catch e {
+    reply = in_turn(() => respond(request, city, operator)) catch e {
       match e {
         Rejection(reason) => "ERR {reason.name}\n"
         PlaceError(reason) => "ERR {reason.name}\n"
@@ -124,6 +124,16 @@ pub fn handle_connection(edit connection: listener.Connection, city: City, token
 
     connection.send(reply)
   }
+}
+
+// Fails without calling `f` if its turn doesn't come within `max_wait`.
+fn in_turn<E>(f: fn() -> Text fails E) -> Text fails E | tasks.CancelReason {
+  deadline = Clock.monotonic() + max_wait
+  semaphore.with_permit(Turns, max_wait, () => {
+    // A slow disk can hold up timers too, and then the turn may come before the timeout is seen.
+    if Clock.monotonic() >= deadline { fail tasks.CancelReason.timed_out }
+    f()
+  })
 }
 
 fn respond(request: Request, city: City, operator: Str) -> Text {
