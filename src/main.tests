@@ -51,6 +51,15 @@ test "a published incident outlasts a power failure" {
   })
 }
 
+test "after a restart, signs are warned of each saved incident" {
+  with_broker(() => {
+    for i in 1..=3 { expect operate("PUBLISH n{i} ramp {i} 0 Crash") == "OK\n" }
+    start([])
+    expect subscribe("ramp 0")
+      == "OK 3\nWARN n1 1 0 - - Crash\nWARN n2 2 0 - - Crash\nWARN n3 3 0 - - Crash\n"
+  })
+}
+
 test "of several operators who publish under one name at once, only one succeeds" {
   with_broker(() => {
     replies = simulate(only: [], () => {

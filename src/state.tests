@@ -1,6 +1,10 @@
 // Compares the broker with a model on small, tangled networks. The model treats every metre of road
 // as a point, and drives forward from each one. It calls none of the broker's code.
+import error
 import random
+import system { FakeDisk }
+import tasks
+import server/rules
 import ./display { Display }
 import ./network_file
 import ./words { Position }
@@ -267,4 +271,25 @@ test "a change is refused if it leaves the map different from what's saved" {
     state.incidents.remove("crash")
     state.incidents.put("fog", crash)
   })
+}
+
+test "the store refuses to map an incident that isn't saved, and no sign hears of it"
+    with Fs, Disk, FileInfo, FileControl = FakeDisk.new() {
+  city = City { network: Frozen.of(network_file.parse("road r a b 9")), warning_distance: 5 }
+  position = Position { road: "r", offset: 5 }
+  crash = Incident { id: "1", position, queue: 0, message: "Crash" }
+  sign = Place { road: 0, offset: 0 }
+  with saved_state.Store = database.open_in("data") {
+    database.upkeep().run(() => {
+      database.change(rules.no_caller(), (state, _) => state.publish(city, "crash", crash))
+      shown = database.state().warnings_for(sign)
+      watch = database.watch(state => state.warnings_for(sign) != shown)
+
+      expect database.change(rules.no_caller(), (state, _) => {
+        state.mapped.put("ghost", Frozen.of(Mapped(city, crash)))
+      }) fails error.Error { status: 500, .. }
+
+      expect not watch.is_due() and database.state().warnings_for(sign).keys() == ["crash"]
+    })
+  }
 }
