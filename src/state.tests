@@ -273,6 +273,23 @@ test "a change is refused if it leaves the map different from what's saved" {
   })
 }
 
+test "the map may catch up with what's saved, but may not pass it or fall further behind" {
+  saved = each(0..=3)
+  (mapped_before, mapped_after) = (each(0..=saved), each(0..=5))
+  city = City { network: Frozen.of(network_file.parse("road r a b 9")), warning_distance: 5 }
+  position = Position { road: "r", offset: 5 }
+  crash = Incident { id: "1", position, queue: 0, message: "Crash" }
+  var before = State {}
+  for i in 0..saved { before.publish(city, "n{i}", crash) }
+  for i in mapped_before..saved { before.mapped.remove("n{i}") }
+
+  var after = copy before, tx = saved_state.fake_tx("", Moment.epoch())
+  for i in mapped_before..mapped_after { after.mapped.put("n{i}", Frozen.of(Mapped(city, crash))) }
+  for i in mapped_after..mapped_before { after.mapped.remove("n{i}") }
+  saved_state.run_rules(before, after, edit tx)
+  expect (tx.broken_rule is none) == (mapped_before <= mapped_after <= saved)
+}
+
 test "the store refuses to map an incident that isn't saved, and no sign hears of it"
     with Fs, Disk, FileInfo, FileControl = FakeDisk.new() {
   city = City { network: Frozen.of(network_file.parse("road r a b 9")), warning_distance: 5 }
