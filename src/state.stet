@@ -51,6 +51,7 @@ pub State is store.Tables
 pub State is saved_state.Stored {
   fn rules(before: State, after: State, edit tx: saved_state.Tx) {
     tx.guard_rule("no incident drops off the map", after.unmapped() <= before.unmapped())
+    tx.guard_rule("no more incidents are mapped than saved", after.unmapped() >= 0)
 
     is_as_saved =
       after.incidents.all_changes(before.incidents, (name, _, _) => after.is_mapped_as_saved(name))
