@@ -1,24 +1,5 @@
 # Notes
 
-## Open questions
-- **What if a queue outgrows the warning distance?** SPEC.md measures that distance to the incident,
-  and so does the broker. So a sign near the back of a very long queue isn't warned. Measuring to the
-  back of the queue would help those drivers, but would break the spec's first rule. Until the owner
-  decides, set the distance well above the longest queue that's expected.
-- **Which way does a queue grow where roads merge?** An operator gives one length, so the broker
-  takes the queue to reach that far up every road that feeds it. That may rule out an exit that's
-  really free, but it never suggests one that's stuck.
-- **Is an exit useful if it's inside another incident's queue?** SPEC.md speaks of one queue. The
-  broker says no, and suggests an earlier exit.
-- **Is an exit useful if drivers have to get past a nearer incident to reach it?** The broker says
-  yes, and the nearer incident has its own warning and exit. A sign that shows only the far warning
-  would send them through that queue. The alternative is an exit before the first queue on the way.
-- **Should signs need a token?** They don't, so anyone who can reach their port can fill it and keep
-  real signs out for as long as they like.
-- **Should each request in a batch be answered as soon as it's saved?** Replies are held while more
-  requests are waiting, so a crash can lose the `OK`s of saved changes. Answering each at once would
-  cut short the batch of a script that hangs up without reading.
-
 ## Rules that must always hold
 1. A sign is warned only if its traffic can reach the incident within the warning distance.
 2. Every connected sign whose traffic can do so is warned, and is told the shortest driving distance.
@@ -32,8 +13,14 @@
 ## Other rules
 - A sign that's level with an incident is warned, at distance 0. One that's past it is warned only if
   a loop leads back within the warning distance. A sign at exactly that distance is warned.
+- The warning distance is measured to the incident, however long the queue is. So a sign near the
+  back of a very long queue may not be warned.
+- A queue reaches its full length up every road that feeds it.
+- An exit in any incident's queue isn't useful, even if that incident is out of the sign's range.
 - An exit that's level with the sign, or with the back of a queue, isn't suggested.
+- An exit may lie beyond a nearer incident, which has its own warning.
 - A sign gets a warning for each incident in range, and chooses which to show.
+- Signs need no token, so anyone who can reach their port can fill it.
 - A sign that reads slowly skips to the latest warnings. It may never hear of a short incident, but
   it always gets the clear for one that it was sent. Once its connection can hold no more, it's
   disconnected if it reads nothing for a minute.
@@ -43,6 +30,8 @@
 - To change the network, restart the broker. It won't start (exit code 2) if an open incident's road
   is gone or is too short for it.
 - A subscribed sign may stay silent forever. An operator is disconnected after 10 silent minutes.
+- A batch's replies may be held while more of its requests are waiting, so a crash can lose the `OK`s
+  of changes that were saved.
 - A request that has waited a minute behind other operators' requests gets `ERR down`, and never runs.
 - The store rewrites its files a minute after a start, and now and then afterward. A slow disk then
   holds up the whole broker, so replies and warnings may be late, and so may that `ERR down`.
