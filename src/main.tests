@@ -60,6 +60,38 @@ test "after a restart, signs are warned of each saved incident" {
   })
 }
 
+// Saves two incidents, stops the broker, and cuts its data file within the second one's line.
+fn lose_the_last_change(stop: fn()) {
+  expect operate("PUBLISH kept ramp 5 0 Kept\nPUBLISH lost ramp 9 0 Lost") == "OK\nOK\n"
+  stop()
+  saved = scenarios.read_file_bytes("data/state.1") else panic("there's no data file")
+  cut = saved.find_bytes("Lost") else panic("the change isn't in that file")
+  scenarios.write_file("data/state.1", saved[..cut])
+}
+
+test "after a crash, a data file that's cut short starts without the changes that were lost" {
+  with_broker(() => {
+    lose_the_last_change(() => scenarios.kill())
+    since = checkpoint()
+    start([])
+    expect since.was_logged("weren't complete lines, so they're being removed")
+    expect operate("LIST") == "OK 1\nINCIDENT kept ramp 5 0 Kept\n"
+  })
+}
+
+test "after a clean stop, a data file that's cut short only starts once state.end is removed" {
+  with_broker(() => {
+    lose_the_last_change(() => send_sigterm())
+    since = checkpoint()
+    start([])
+    expect since.exit_codes() == [4] and since.was_logged("is cut short")
+
+    scenarios.remove_file("data/state.end")
+    start([])
+    expect operate("LIST") == "OK 1\nINCIDENT kept ramp 5 0 Kept\n"
+  })
+}
+
 test "of several operators who publish under one name at once, only one succeeds" {
   with_broker(() => {
     replies = simulate(only: [], () => {
