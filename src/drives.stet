@@ -42,9 +42,6 @@ pub spec fn has_drive(network: Network, from: Place, to: Place, length: Int) -> 
 pub proof fn drive_of(network: Network, from: Place, route: [RoadId], to: Place, length: Int) {
   require is_drive(network, from, route, to) and drive_length(network, from, route, to) == length
   claim has_drive(network, from, to, length)
-
-  witness = Route { roads: route }
-  prove is_drive(network, from, witness.roads, to)
 }
 
 // A drive can go on along its last road, or onto any road that follows that one.
@@ -69,6 +66,7 @@ pub proof fn drive_on(
     }
   } by {
     if next.road == to.road and more == next.offset - to.offset and more >= 0 {
+      // Along its last road, the route stays the same.
       drive_of(network, from, route.roads, next, length + more)
     } else {
       drive_of(network, from, route.roads + [next.road], next, length + more)

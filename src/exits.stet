@@ -112,9 +112,7 @@ fn legs_from(approach: Approach, start: Place) -> List<Leg> {
     latest = arrival
     roads = approach.best_roads_from(arrival.junction)
     for at, road in roads {
-      invariant legs.has(first)
       invariant every leg in legs { is_leg(approach, start, leg) }
-      invariant every waiting in frontier.items() { is_on_the_way(approach, start, waiting) }
       invariant every taken in roads[..at] { legs.has(leg_after(arrival, taken)) }
       invariant every leg in legs {
         if end_of(approach, leg) is some(end) {

@@ -120,7 +120,6 @@ pub proof fn the_exit_comes_first(state: State, city: City, sign: Place, name: N
   }
 
   if state.warnings_for(sign).get(name) is some(warning) and warning.exit is some(advice) {
-    every_warning_is_true(state, city, sign, name)
     the_exit_is_useful(state, city, sign, name)
 
     // The rest of the way is one of the drives from the exit, so it's longer than the queue.
@@ -162,7 +161,6 @@ proof fn jams_are_queues(state: State, city: City, place: Place) {
     if state.mapped.row(name) is some(mapped)
         and mapped.queued.distance_from(place) is some(onward) {
       approach.distance_is_real(mapped.queued, place)
-      prove state.is_queued_by(city, place, name, onward)
     }
   }
 
@@ -171,7 +169,6 @@ proof fn jams_are_queues(state: State, city: City, place: Place) {
   } by {
     if state.mapped.row(name) is some(mapped) {
       approach.distance_is_least(mapped.queued, place, onward)
-      prove mapped.jams(place)
     }
   }
 }
