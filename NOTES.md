@@ -1,29 +1,42 @@
 # Notes
 
 ## Rules that must always hold
-1. A sign is warned only if its traffic can reach the incident within the warning distance.
+1. A sign is warned only while its traffic can reach the incident within that incident's own warning
+   distance.
 2. Every connected sign whose traffic can do so is warned, and is told the shortest driving distance.
 3. A suggested exit is ahead of the sign, on a shortest drive to the incident, and outside every
    queue. No such exit is further on, and of those that are as far, its name is the first by bytes.
-4. Every connected sign that was warned hears when the incident clears.
+4. Every connected sign that was warned, dropped or not, hears `CLEAR` when the incident clears, and
+   never before.
 5. What an operator has been told is done stays done, even after a crash.
 6. Only an operator can publish, change or clear an incident.
 7. The order of the network file's lines never changes what a sign is told.
+8. With a lead, every connected sign up to that far behind the back of the queue, and within 1,000 km
+   of the incident, is warned, however the queue changes.
 
 ## Other rules
 - A sign that's level with an incident is warned, at distance 0. One that's past it is warned only if
   a loop leads back within the warning distance. A sign at exactly that distance is warned.
-- The warning distance is measured to the incident, however long the queue is. So a sign near the
+- An incident's warning distance is the larger of its `least` and its queue plus its `lead`, but at
+  most 1,000 km. It's measured to the incident. With no lead it's just `least`, so a sign near the
   back of a very long queue may not be warned.
+- A setting of `-` is saved as that, and follows the options that the broker is running with. So while
+  there's a `--lead`, no incident can be without a lead.
+- A warned sign that falls out of range gets `DROP`, and `WARN` again if it comes back. It's still
+  owed one `CLEAR`, but only on that connection.
+- In one update, clears come first, then drops, then warnings.
+- When memory is too short for a longer queue, `OPEN` and a `RANGE` that lengthens the present distance
+  get `ERR down`. Any other `RANGE` is taken.
+- One incident's long warning distance doesn't slow changes elsewhere in the city.
 - A queue reaches its full length up every road that feeds it.
 - An exit in any incident's queue isn't useful, even if that incident is out of the sign's range.
 - An exit that's level with the sign, or with the back of a queue, isn't suggested.
 - An exit may lie beyond a nearer incident, which has its own warning.
 - A sign gets a warning for each incident in range, and chooses which to show.
 - Signs need no token, so anyone who can reach their port can fill it.
-- A sign that reads slowly skips to the latest warnings. It may never hear of a short incident, but
-  it always gets the clear for one that it was sent. Once its connection can hold no more, it's
-  disconnected if it reads nothing for a minute.
+- A sign that reads slowly skips to the latest warnings. It may never hear of a short incident, or
+  of a `DROP` that's out of date, but it always gets the clear for one that it was sent. Once its
+  connection can hold no more, it's disconnected if it reads nothing for a minute.
 - A queue may shrink. An incident's place and message are fixed, so to change them, publish a new
   incident and clear the old one. A name is free again once its incident has cleared.
 - Incidents never expire, and any operator may change or clear any of them.
