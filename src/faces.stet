@@ -5,13 +5,16 @@
 // `before` until then.
 pub spec fn shown_after(before: [u8]?, lines: [Text], name: Str) -> [u8]? {
   line = lines.last() else return before
-  if clears(line, name) { return none }
+  if takes_down(line, name) { return none }
   if warns(line, name) { return line.bytes }
   shown_after(before, lines[..lines.size - 1], name)
 }
 
 pub spec fn clears(line: [u8], name: Str) -> Bool { line == "CLEAR {name}\n" }
+pub spec fn drops(line: [u8], name: Str) -> Bool { line == "DROP {name}\n" }
 pub spec fn warns(line: [u8], name: Str) -> Bool { line.starts_with("WARN {name} ") }
+
+pub spec fn takes_down(line: [u8], name: Str) -> Bool { clears(line, name) or drops(line, name) }
 
 // A sign splits what it reads at each line feed.
 pub spec fn is_one_line(line: [u8]) -> Bool {
@@ -27,7 +30,7 @@ pub proof fn last_warning_wins(
   wanted: [u8]?,
 ) {
   require every line in rest {
-    not clears(line, name) and (not warns(line, name) or wanted == line.bytes)
+    not takes_down(line, name) and (not warns(line, name) or wanted == line.bytes)
   }
 
   claim shown_after(before, first + rest, name)
@@ -42,10 +45,10 @@ pub proof fn last_warning_wins(
   }
 }
 
-pub proof fn any_clear_wins(before: [u8]?, lines: [Text], name: Str) {
+pub proof fn any_take_down_wins(before: [u8]?, lines: [Text], name: Str) {
   require every line in lines { not warns(line, name) }
   claim shown_after(before, lines, name)
-    == if any line in lines { clears(line, name) } { none } else { before }
+    == if any line in lines { takes_down(line, name) } { none } else { before }
 
-  if lines.size > 0 { any_clear_wins(before, lines[..lines.size - 1], name) }
+  if lines.size > 0 { any_take_down_wins(before, lines[..lines.size - 1], name) }
 }

@@ -45,11 +45,13 @@ pub fn handle_connection(edit connection: listener.Connection, network: Network)
 
   connection.idle_timeout = forever  // A sign may only listen. TCP keepalive drops a dead one.
   var display = Display()
-  first = display.update(database.state().warnings_for(sign))
+  first = catch_up(edit display, sign)
   connection.send("OK {first.warnings.size}\n{first.lines().join("")}")
 
   loop {
-    watch = database.watch(state => state.warnings_for(sign) != display.shown) catch failure {
+    watch = database.watch(state => {
+      display.is_behind(state.warnings_for(sign), name => state.id_of(name))
+    }) catch failure {
       Log.line("can't watch for incidents: {failure}")
       fail listener.EndReason.aborted
     }
@@ -60,7 +62,12 @@ pub fn handle_connection(edit connection: listener.Connection, network: Network)
       connection.send("PONG\n")
     }
 
-    news = display.update(database.state().warnings_for(sign))
+    news = catch_up(edit display, sign)
     connection.send(news.lines().join(""))
   }
+}
+
+fn catch_up(edit display: Display, sign: Place) -> News {
+  state = database.state()
+  display.update(state.warnings_for(sign), name => state.id_of(name))
 }

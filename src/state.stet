@@ -6,7 +6,7 @@ import server/store
 import ./approach
 import ./drives { drive_length, has_drive, is_drive }
 import ./exits { ExitAhead, is_passed }
-import ./incidents { Advice, City, Incident, Mapped, Warning, Warnings }
+import ./incidents { Advice, City, Incident, IncidentId, Mapped, Warning, Warnings }
 import ./network { Place, RoadId }
 import ./rejection { Rejection }
 import ./words { Metres, Name }
@@ -165,6 +165,10 @@ pub fn State.clear(edit self, name: Name) {
 }
 
 pub fn State.queue_of(self, name: Name) -> Metres? { @incidents.get(name)?.queue }
+
+pub fn State.id_of(self, name: Name) -> IncidentId? {
+  @incidents.read(name, incident => incident.id)
+}
 
 pub fn State.open_incidents(self) -> List<(Name, Incident)> { @incidents.all().to_list() }
 

@@ -148,8 +148,8 @@ fn take_step(edit model: Model, edit state: State, city: City, step: Step, id: T
 // A sign, which knows only what it has been sent.
 type Sign { display: Display = Display(), face: Map<Text, incidents.Warning> = Map() }
 
-fn Sign.catch_up(edit self, wanted: Warnings) {
-  news = @display.update(wanted)
+fn Sign.catch_up(edit self, state: State, place: Place) {
+  news = @display.update(state.warnings_for(place), name => state.id_of(name))
   for name in news.cleared { expect @face.swap_remove(name) is not none }
   for (name, warning) in news.warnings {
     if @face.get(name) is some(was) {
@@ -195,7 +195,7 @@ test "every sign shows what the model says, whatever the order of the network's 
     }
 
     for point, edit sign in signs {
-      sign.catch_up(state.warnings_for(city.network.locate(model.position(point))))
+      sign.catch_up(state, city.network.locate(model.position(point)))
       model.check_sign(point, sign, warning_distance)
     }
   }
