@@ -3,7 +3,7 @@ import ./approach { Approach, walk_back }
 import ./drives { drive_length, has_drive, is_drive }
 import ./exits { ExitAhead, exits_ahead, is_passed }
 import ./network { Network, Place, RoadId }
-import ./words { Message, Metres, Name, Position }
+import ./words { Message, Metres, Name, Position, max_metres }
 
 // A name can be used again once its incident has cleared, but an id never is.
 pub type IncidentId = Text
@@ -12,7 +12,12 @@ pub type IncidentId = Text
 pub data Incident { id: IncidentId, position: Position, queue: Metres, message: Message }
 
 // What the broker was started with.
-pub data City { network: Frozen<Network>, warning_distance: Metres }
+pub data City { network: Frozen<Network>, warning_distance: Metres, lead: Metres? = none }
+
+pub fn City.warning_distance_of(self, incident: Incident) -> Metres {
+  lead = @lead else return @warning_distance
+  min(max(@warning_distance, incident.queue + lead), max_metres)
+}
 
 // All that a sign is told of an exit. It may be reached from several roads.
 pub data Advice { name: Name, distance: Int }
@@ -43,7 +48,8 @@ pub type Mapped {
   claim @approach.network.place_of(@incident.position) == @approach.target
 
 pub spec fn Mapped.is_in(self, city: City) -> Bool {
-  identical(@approach.network, city.network) and @approach.limit == city.warning_distance
+  identical(@approach.network, city.network)
+    and @approach.limit == city.warning_distance_of(@incident)
 }
 
 pub fn Mapped.new(city: City, incident: Incident) -> Mapped {
@@ -51,7 +57,7 @@ pub fn Mapped.new(city: City, incident: Incident) -> Mapped {
   claim succeeds == (city.network.place_of(incident.position) is not none)
 
   place = city.network.locate(incident.position)
-  approach = walk_back(city.network, place, city.warning_distance)
+  approach = walk_back(city.network, place, city.warning_distance_of(incident))
   queued = walk_back(city.network, place, incident.queue)
   Mapped { incident, approach, queued }
 }

@@ -23,6 +23,7 @@ data Options is cli.Cli {
   signs: net.Address,                // where signs connect
   operators: net.Address,            // where operators connect
   warning_distance: Metres = 5_000,  // how many metres before an incident a sign is warned
+  lead: Metres?,                     // how many metres before the back of its queue one is too
   data: cli.File?,                   // the folder that holds the open incidents (data by default)
 }
 
@@ -53,11 +54,13 @@ fn report_network(network: Network) {
 }
 
 fn load_city(options: Options) -> City {
-  claim if succeeds { result.warning_distance == options.warning_distance }
+  claim if succeeds {
+    result.warning_distance == options.warning_distance and result.lead == options.lead
+  }
 
   loaded = load_network(options.network.path())
   network = Frozen.of(copy loaded)  // A copy has no spare capacity in its lists and maps.
-  City { network, warning_distance: options.warning_distance }
+  City { network, warning_distance: options.warning_distance, lead: options.lead }
 }
 
 // If the broker started without one of its incidents, the signs would go blank with no one told.

@@ -280,11 +280,18 @@ test "signs never hear of a change that couldn't be saved" {
 
 // The lines that a sign is left showing once it has acted on these in order, sorted by name.
 fn face_after(heard: Str) -> List<Text> {
-  var face = Map<Text, Text>()
+  var face = Map<Text, Text>(), dropped = Set<Text>()
   for line in heard.lines() {
     match line.words().list() {
-      ["WARN", name, ..] => face[name] = line
-      ["CLEAR", name] => expect face.swap_remove(name) is not none
+      ["WARN", name, ..] => {
+        face[name] = line
+        dropped.swap_remove(name)
+      }
+      ["DROP", name] => {
+        expect face.swap_remove(name) is not none
+        dropped.add(name)
+      }
+      ["CLEAR", name] => expect (face.swap_remove(name) is not none) != dropped.swap_remove(name)
       else => expect line.starts_with("OK ")
     }
   }
@@ -705,8 +712,15 @@ fn request_for(step: Step) -> Text {
 }
 
 // What a sign is told when it subscribes is proved right, but waking it for each change isn't.
-test "after each change, a connected sign shows just what a new one would" (steps: [Step; 10]) {
+test "after each change, a connected sign shows just what a new one would" (
+  steps: [Step; 10],
+  has_lead: Bool,
+) {
   with_broker(() => {
+    if has_lead {
+      start(arguments() + ["--warning-distance", "1000", "--lead", "700"])
+    }
+
     signs = ["upper-1 1000", "lower-1 3000", "upper-2 0"]
     var heard = signs.map(sign => subscribe(sign))
     for step in steps {
@@ -968,4 +982,69 @@ test "a start reports just the junctions where roads only end or only start" (li
   }
 
   with_broker(() => { expect report_on(lines) == wanted })
+}
+
+const one_road = "road m a b 20000\nexit A m 9000\nexit B m 12000\nexit C m 16000"
+
+fn start_on_one_road(options: List<Text> = []) {
+  scenarios.write_file("m.roads", one_road)
+  start(arguments("m.roads") + options)
+}
+
+// Starts the broker on that road, with three signs: near, mid and far.
+fn with_three_signs(options: List<Text>, scene: fn()) {
+  with_broker(() => {
+    start_on_one_road(options)
+    for (sign, offset) in [("near", 15_000), ("mid", 11_000), ("far", 7_000)] {
+      expect send(sign, "SIGN m {offset}\n") == "OK 0\n"
+    }
+
+    scene()
+  })
+}
+
+// Expects the requests to be taken, and each of the three signs to hear just those lines.
+fn expect_news(requests: Str, near: Str = "", mid: Str = "", far: Str = "") {
+  expect operate(requests) == "OK\n".repeat(requests.lines().size)
+  for (sign, lines) in [("near", near), ("mid", mid), ("far", far)] {
+    expect receive(sign) == if lines == "" { "" } else { "{lines}\n" }
+  }
+}
+
+test "with a lead, the warning keeps ahead of the queue, and is dropped as that shrinks" {
+  with_three_signs(["--lead", "3000"], () => {
+    expect_news("PUBLISH c m 19000 0 Crash", near: "WARN c 4000 0 C 1000 Crash")
+    expect_news("QUEUE c 4999", near: "WARN c 4000 4999 - - Crash")
+    expect_news("QUEUE c 5000", "WARN c 4000 5000 - - Crash", "WARN c 8000 5000 B 1000 Crash")
+    expect_news(
+      "QUEUE c 9000",
+      "WARN c 4000 9000 - - Crash",
+      "WARN c 8000 9000 - - Crash",
+      "WARN c 12000 9000 A 2000 Crash",
+    )
+
+    expect_news("QUEUE c 1000", "WARN c 4000 1000 C 1000 Crash", "DROP c", "DROP c")
+    expect subscribe("m 7000") == "OK 0\n"
+    expect_news("QUEUE c 5000", "WARN c 4000 5000 - - Crash", "WARN c 8000 5000 B 1000 Crash")
+    expect_news("CLEAR c", "CLEAR c", "CLEAR c", "CLEAR c")
+    expect receive("m 7000") == ""
+  })
+}
+
+test "a lead of 0 reaches the back of the queue, and no lead doesn't" {
+  (options, mid) =
+    each<(List<Text>, Text)>((["--lead", "0"], "WARN c 8000 8000 - - Crash"), ([], ""))
+  with_three_signs(options, () => {
+    expect_news("PUBLISH c m 19000 8000 Crash", "WARN c 4000 8000 - - Crash", mid)
+  })
+}
+
+test "the broker won't start with a bad warning distance or lead" {
+  (option, value) = (each("--warning-distance", "--lead"), each("1000001", "-1", "-", "1.5", ""))
+  with_broker(() => {
+    send_sigterm()
+    since = checkpoint()
+    start_on_one_road([option, value])
+    expect since.exit_codes() == [2]
+  })
 }

@@ -13,6 +13,12 @@ spec fn distance_by(city: City, from: Place, route: [RoadId], incident: Incident
   }
 }
 
+// Whether a sign that's `distance` before the incident is within its warning distance.
+spec fn is_in_range(city: City, incident: Incident, distance: Int) -> Bool {
+  distance <= city.warning_distance
+    or (city.lead is some(lead) and distance <= incident.queue + lead and distance <= 1_000_000)
+}
+
 // Whether some drive from that place to the incident is `onward` metres long, and within its queue.
 spec fn State.is_queued_by(self, city: City, place: Place, name: Name, onward: Int) -> Bool {
   @incidents.row(name) is some(incident)
@@ -49,8 +55,8 @@ spec fn is_no_worse(suggested: Advice?, other: ExitAhead) -> Bool {
     and (advice.distance > other.distance or advice.name <= other.name)
 }
 
-// **A sign is only warned of an open incident that its traffic can reach** within the warning
-// distance, and what it's told is true.
+// **A sign is only warned of an open incident that its traffic can reach** within that
+// incident's warning distance, and what it's told is true.
 pub proof fn every_warning_is_true(state: State, city: City, sign: Place, name: Name) {
   require state.is_mapped_in(city)
   claim if state.warnings_for(sign).get(name) is some(warning) {
@@ -58,7 +64,7 @@ pub proof fn every_warning_is_true(state: State, city: City, sign: Place, name: 
       and warning.id == incident.id
       and warning.queue == incident.queue
       and warning.message == incident.message
-      and warning.distance <= city.warning_distance
+      and is_in_range(city, incident, warning.distance)
       and state.mapped.row(name) is some(mapped)
       and distance_by(city, sign, mapped.approach.route_from(sign), incident) == warning.distance
   }
@@ -76,15 +82,31 @@ pub proof fn no_incident_is_missed(
   claim if state.warnings_for(sign) returns warnings
       and state.incidents.row(name) is some(incident)
       and distance_by(city, sign, route, incident) is some(distance)
-      and distance <= city.warning_distance {
+      and is_in_range(city, incident, distance) {
     warnings.get(name) is some(warning) and warning.distance <= distance
   }
 
   if state.mapped.row(name) is some(mapped)
       and distance_by(city, sign, route, mapped.incident) is some(distance)
-      and distance <= city.warning_distance {
+      and distance <= mapped.approach.limit {
     approach.no_drive_is_shorter(mapped.approach, sign, route)
   }
+}
+
+// **With a lead, no driver comes that near to the back of a queue unwarned,** within 1,000 km of
+// the incident.
+pub proof fn the_lead_is_kept(state: State, city: City, sign: Place, name: Name, route: [RoadId]) {
+  require state.is_mapped_in(city)
+  claim if state.warnings_for(sign) returns warnings
+      and state.incidents.row(name) is some(incident)
+      and city.lead is some(lead)
+      and distance_by(city, sign, route, incident) is some(distance)
+      and distance - incident.queue <= lead
+      and distance <= 1_000_000 {
+    warnings.has(name)
+  }
+
+  no_incident_is_missed(state, city, sign, name, route)
 }
 
 // **The suggested exit is on a shortest drive and outside every queue.** By whatever route one

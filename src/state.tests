@@ -19,7 +19,7 @@ const exit_names: List<Text> = ["Park", "Zoo", "airport", "Öst"]
 // its end are left out.
 data ModelRoad { from: Few, to: Few, size: Few, exits: [[Few?; 2]; 5] }
 data Point { road: Size, offset: Size }
-data ModelIncident { point: Size, queue: Int }
+data ModelIncident { id: Text, point: Size, queue: Int }
 
 type Step =
   | publish(name: Few, point: u8, queue: Short)
@@ -128,7 +128,7 @@ fn take_step(edit model: Model, edit state: State, city: City, step: Step, id: T
         expect state.publish(city, "n{name}", incident) fails Rejection.exists
       } else {
         state.publish(city, "n{name}", incident)
-        model.incidents[name] = ModelIncident { point, queue }
+        model.incidents[name] = ModelIncident { id, point, queue }
       }
     }
     :queue(name, queue) => if edit model.incidents.get(name) is some(incident) {
@@ -146,17 +146,33 @@ fn take_step(edit model: Model, edit state: State, city: City, step: Step, id: T
 }
 
 // A sign, which knows only what it has been sent.
-type Sign { display: Display = Display(), face: Map<Text, incidents.Warning> = Map() }
+type Sign {
+  display: Display = Display(),
+  face: Map<Text, incidents.Warning> = Map(),
+  uncleared: Map<Text, Text> = Map(),  // the id of each incident that it was warned of, by name
+}
 
-fn Sign.catch_up(edit self, state: State, place: Place) {
+fn Sign.catch_up(edit self, state: State, place: Place, model: Model) {
   news = @display.update(state.warnings_for(place), name => state.id_of(name))
-  for name in news.cleared { expect @face.swap_remove(name) is not none }
+  open_ids = model.incidents.map((_, incident) => incident.id)
+  ended = @uncleared.keys().filter(name => not open_ids.has(@uncleared[name]))
+  expect news.cleared.sorted() == ended.sorted()
+  for name in news.cleared {
+    @uncleared.swap_remove(name)
+    @face.swap_remove(name)
+  }
+
+  for name in news.dropped {
+    expect @face.swap_remove(name) is not none and not news.warnings.any(sent => sent.0 == name)
+  }
+
   for (name, warning) in news.warnings {
     if @face.get(name) is some(was) {
       expect was.queue != warning.queue or exit_words(was) != exit_words(warning)  // It's news.
     }
 
     @face[name] = warning
+    @uncleared[name] = warning.id
   }
 }
 
@@ -164,9 +180,14 @@ fn exit_words(warning: Warning) -> Text {
   if warning.exit is some(ahead) { "{ahead.name} {ahead.distance}" } else { "none" }
 }
 
-fn Model.check_sign(self, point: Size, sign: Sign, warning_distance: Int) {
-  in_range =
-    @incidents.filter((_, incident) => @distances[point][incident.point] <= warning_distance)
+fn Model.is_in_range(self, point: Size, incident: ModelIncident, city: City) -> Bool {
+  distance = @distances[point][incident.point]
+  distance <= city.warning_distance
+    or (city.lead is some(lead) and distance - incident.queue <= lead)
+}
+
+fn Model.check_sign(self, point: Size, sign: Sign, city: City) {
+  in_range = @incidents.filter((_, incident) => @is_in_range(point, incident, city))
   expect sign.face.size == in_range.size
   for name, incident in in_range {
     warning = sign.face.get("n{name}") else panic("a sign in range wasn't warned")
@@ -180,12 +201,14 @@ test "every sign shows what the model says, whatever the order of the network's 
   roads: [ModelRoad; 7],
   order: u64,
   warning_distance: Short,
+  lead: Short?,
   batches: [[Step; 3]; 5],
 ) {
   var model = Model(roads), state = State {}
   city = City {
     network: Frozen.of(network_file.parse(model.network_text(order))),
     warning_distance,
+    lead,
   }
 
   var signs = model.points.map(_ => Sign {})
@@ -195,8 +218,8 @@ test "every sign shows what the model says, whatever the order of the network's 
     }
 
     for point, edit sign in signs {
-      sign.catch_up(state, city.network.locate(model.position(point)))
-      model.check_sign(point, sign, warning_distance)
+      sign.catch_up(state, city.network.locate(model.position(point)), model)
+      model.check_sign(point, sign, city)
     }
   }
 }

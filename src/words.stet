@@ -1,7 +1,7 @@
 // The values that requests and the network file are made of. Each is checked as it's read.
 
 // This is 1,000 km, which is more than any road, queue or warning distance in a city.
-const max_metres = 1_000_000
+pub const max_metres = 1_000_000
 
 pub type Metres = Int where 0 <= it <= max_metres
 
