@@ -8,15 +8,26 @@ import ./words { Message, Metres, Name, Position, max_metres }
 // A name can be used again once its incident has cleared, but an id never is.
 pub type IncidentId = Text
 
+// How far back an incident is warned of: `least` metres, or `lead` behind its queue if that's
+// further. Each is none if it follows the broker's own.
+pub data Range { least: Metres? = none, lead: Metres? = none }
+
 // `queue` is the driving distance from the back of the queue to the incident.
-pub data Incident { id: IncidentId, position: Position, queue: Metres, message: Message }
+pub data Incident {
+  id: IncidentId,
+  position: Position,
+  queue: Metres,
+  message: Message,
+  range: Range = Range {},
+}
 
 // What the broker was started with.
 pub data City { network: Frozen<Network>, warning_distance: Metres, lead: Metres? = none }
 
 pub fn City.warning_distance_of(self, incident: Incident) -> Metres {
-  lead = @lead else return @warning_distance
-  min(max(@warning_distance, incident.queue + lead), max_metres)
+  least = incident.range.least else @warning_distance
+  lead = (incident.range.lead else @lead) else return least
+  min(max(least, incident.queue + lead), max_metres)
 }
 
 // All that a sign is told of an exit. It may be reached from several roads.

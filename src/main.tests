@@ -109,6 +109,11 @@ test "a bad request closes an operator's connection, and the lines after it aren
     "PUBLISH crash upper-2 -1 0 Crash",
     "PUBLISH crash upper-2 1500 1000001 Crash",
     "PUBLISH crash upper-2 1500 0 Crash\u{1b}[2J",
+    "OPEN crash upper-2 1500 0 - -",
+    "OPEN crash upper-2 1500 0 - Two lanes closed",
+    "OPEN crash upper-2 1500 - 0 0 Crash",
+    "OPEN crash upper-2 1500 0 1000001 - Crash",
+    "OPEN crash upper-2 1500 0 - -1 Crash",
   )
   with_broker(() => {
     expect operate("{bad_request}\nPUBLISH fog upper-1 0 0 Fog") == "ERR bad_request\n"
@@ -428,7 +433,13 @@ test "an exit isn't suggested while it's in the queue of another incident, even 
 
 test "nobody without a token can change or list anything" {
   opening = each("", "AUTH\n", "AUTH wrong\n", "AUTH ann\n", "AUTH {token}0\n")
-  request = each("CLEAR crash", "QUEUE crash 5", "PUBLISH fog ramp 0 0 Fog", "LIST")
+  request = each(
+    "CLEAR crash",
+    "QUEUE crash 5",
+    "PUBLISH fog ramp 0 0 Fog",
+    "OPEN fog ramp 0 0 - - Fog",
+    "LIST",
+  )
   with_broker(() => {
     expect operate("PUBLISH crash ramp 100 0 Crash") == "OK\n"
     scenarios.connect_to("stranger", 9000)
@@ -505,6 +516,9 @@ test "the longest request and the longest subscription fit in a line" {
     expect subscribe("{road} 1000000") == "OK 1\nWARN {name} 0 1000000 - - {message}\n"
     expect operate("QUEUE {name} 0") == "OK\n"
     expect subscribe("{road} 995000") == "OK 1\nWARN {name} 5000 0 {exit} 4999 {message}\n"
+    expect operate("CLEAR {name}\nOPEN {name} {road} 1000000 1000000 1000000 1000000 {message}")
+      == "OK\nOK\n"
+    expect subscribe("{road} 0") == "OK 1\nWARN {name} 1000000 1000000 - - {message}\n"
   })
 }
 
@@ -1046,5 +1060,25 @@ test "the broker won't start with a bad warning distance or lead" {
     since = checkpoint()
     start_on_one_road([option, value])
     expect since.exit_codes() == [2]
+  })
+}
+
+test "an incident's own lead reaches back up each branch, to the metre" {
+  with_broker(() => {
+    for sign in ["upper-1 500", "lower-1 900", "lower-1 899", "lower-2 0"] {
+      expect subscribe(sign) == "OK 0\n"
+    }
+
+    expect operate("OPEN c upper-2 1500 3000 0 2000 Crash") == "OK\n"
+    expect receive("upper-1 500") == "WARN c 5000 3000 Airport 1000 Crash\n"
+    expect receive("lower-1 900") == "WARN c 5000 3000 - - Crash\n"
+    expect receive("lower-1 899") == "" and receive("lower-2 0") == ""
+  })
+}
+
+test "an incident's own settings take the place of the broker's, even if they're shorter" {
+  with_three_signs(["--warning-distance", "12000", "--lead", "12000"], () => {
+    expect_news("OPEN c m 19000 0 3999 0 Crash")
+    expect_news("QUEUE c 4000", near: "WARN c 4000 4000 - - Crash")
   })
 }

@@ -8,7 +8,7 @@ import server/config
 import server/listener
 import server/rules
 import server/saved_state
-import ./incidents { City, Incident }
+import ./incidents { City, Incident, Range }
 import ./network { PlaceError }
 import ./rejection { Rejection }
 import ./state { database }
@@ -36,7 +36,7 @@ pub shared port Turns = semaphore.Semaphore
 type Request = change(Change) | list
 
 type Change =
-  | publish(name: Name, position: Position, queue: Metres, message: Message)
+  | publish(name: Name, position: Position, queue: Metres, range: Range, message: Message)
   | set_queue(name: Name, queue: Metres)
   | clear(name: Name)
 
@@ -47,19 +47,32 @@ fn parse_request(line: [u8]) -> Request? {
 
 fn parse_change(parts: [Str]) -> Change? {
   match parts {
-    ["PUBLISH", name, road, offset, queue, ..] => {
-      message = try Message.of(parts[5..].join(" "))
-      :publish(
-        try Name.of(name),
-        try parse_position(road, offset),
-        try parse_metres(queue),
-        message,
-      )
+    ["PUBLISH", _, _, _, _, ..] => parse_publish(parts[1..5], Range {}, parts[5..])
+    ["OPEN", _, _, _, _, least, lead, ..] => {
+      parse_publish(parts[1..5], try parse_range(least, lead), parts[7..])
     }
     ["QUEUE", name, queue] => :set_queue(try Name.of(name), try parse_metres(queue))
     ["CLEAR", name] => :clear(try Name.of(name))
     else => none
   }
+}
+
+fn parse_publish(head: [Str], range: Range, message: [Str]) -> Change? {
+  [name, road, offset, queue] = head else return none
+  :publish(
+    try Name.of(name),
+    try parse_position(road, offset),
+    try parse_metres(queue),
+    range,
+    try Message.of(message.join(" ")),
+  )
+}
+
+fn parse_range(least: Str, lead: Str) -> Range? {
+  var range = Range {}
+  if least != "-" { range.least = try parse_metres(least) }
+  if lead != "-" { range.lead = try parse_metres(lead) }
+  range
 }
 
 // Returns the operator's name. If there's none, the client has been told why.
@@ -159,7 +172,7 @@ fn incident_line(name: Name, incident: Incident) -> Text {
 
 fn needs_more_memory(change: Change) -> Bool {
   match change {
-    :publish(_, _, _, _) => true
+    :publish(_, _, _, _, _) => true
     :set_queue(name, queue) => database.state().queue_of(name) is some(was) and queue > was
     :clear(_) => false
   }
@@ -181,8 +194,8 @@ fn save(change: Change, city: City, operator: Str) {
   }
 
   database.change(rules.no_caller(), (state, tx) => match change {
-    :publish(name, position, queue, message) => {
-      state.publish(city, name, Incident { id: tx.new_id(), position, queue, message })
+    :publish(name, position, queue, range, message) => {
+      state.publish(city, name, Incident { id: tx.new_id(), position, queue, message, range })
       tx.log_after_commit("{operator} published {name} at {position.road} {position.offset}")
     }
     :set_queue(name, queue) => state.set_queue(city, name, queue)

@@ -15,8 +15,10 @@ spec fn distance_by(city: City, from: Place, route: [RoadId], incident: Incident
 
 // Whether a sign that's `distance` before the incident is within its warning distance.
 spec fn is_in_range(city: City, incident: Incident, distance: Int) -> Bool {
-  distance <= city.warning_distance
-    or (city.lead is some(lead) and distance <= incident.queue + lead and distance <= 1_000_000)
+  distance <= (incident.range.least else city.warning_distance)
+    or ((incident.range.lead else city.lead) is some(lead)
+      and distance <= incident.queue + lead
+      and distance <= 1_000_000)
 }
 
 // Whether some drive from that place to the incident is `onward` metres long, and within its queue.
@@ -99,7 +101,7 @@ pub proof fn the_lead_is_kept(state: State, city: City, sign: Place, name: Name,
   require state.is_mapped_in(city)
   claim if state.warnings_for(sign) returns warnings
       and state.incidents.row(name) is some(incident)
-      and city.lead is some(lead)
+      and (incident.range.lead else city.lead) is some(lead)
       and distance_by(city, sign, route, incident) is some(distance)
       and distance - incident.queue <= lead
       and distance <= 1_000_000 {

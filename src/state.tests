@@ -19,10 +19,10 @@ const exit_names: List<Text> = ["Park", "Zoo", "airport", "Öst"]
 // its end are left out.
 data ModelRoad { from: Few, to: Few, size: Few, exits: [[Few?; 2]; 5] }
 data Point { road: Size, offset: Size }
-data ModelIncident { id: Text, point: Size, queue: Int }
+data ModelIncident { id: Text, point: Size, queue: Int, least: Short?, lead: Short? }
 
 type Step =
-  | publish(name: Few, point: u8, queue: Short)
+  | publish(name: Few, point: u8, queue: Short, least: Short?, lead: Short?)
   | queue(name: Few, queue: Short)
   | clear(name: Few)
 
@@ -121,14 +121,15 @@ fn Model.best_exit(self, sign: Size, incident: Size) -> Text {
 // Takes the step in both, and expects the broker to refuse just what the model does.
 fn take_step(edit model: Model, edit state: State, city: City, step: Step, id: Text) {
   match step {
-    :publish(name, choice, queue) => {
+    :publish(name, choice, queue, least, lead) => {
       point = Int(choice) % model.points.size
-      incident = Incident { id, position: model.position(point), queue, message: "Crash" }
+      range = incidents.Range { least, lead }
+      incident = Incident { id, position: model.position(point), queue, message: "Crash", range }
       if model.incidents.has(name) {
         expect state.publish(city, "n{name}", incident) fails Rejection.exists
       } else {
         state.publish(city, "n{name}", incident)
-        model.incidents[name] = ModelIncident { id, point, queue }
+        model.incidents[name] = ModelIncident { id, point, queue, least, lead }
       }
     }
     :queue(name, queue) => if edit model.incidents.get(name) is some(incident) {
@@ -182,8 +183,8 @@ fn exit_words(warning: Warning) -> Text {
 
 fn Model.is_in_range(self, point: Size, incident: ModelIncident, city: City) -> Bool {
   distance = @distances[point][incident.point]
-  distance <= city.warning_distance
-    or (city.lead is some(lead) and distance - incident.queue <= lead)
+  if distance <= (incident.least else city.warning_distance) { return true }
+  (incident.lead else city.lead) is some(lead) and distance - incident.queue <= lead
 }
 
 fn Model.check_sign(self, point: Size, sign: Sign, city: City) {
