@@ -436,6 +436,7 @@ test "nobody without a token can change or list anything" {
   request = each(
     "CLEAR crash",
     "QUEUE crash 5",
+    "RANGE crash 0 0",
     "PUBLISH fog ramp 0 0 Fog",
     "OPEN fog ramp 0 0 - - Fog",
     "LIST",
@@ -711,7 +712,7 @@ test "a token is never logged, saved or sent back, even if it's mistyped or sent
 type Few = Int where 0 <= it <= 2
 type Spot = Int where 0 <= it <= 4
 type Queue = Int where 0 <= it <= 12  // in steps of 700 m
-type Step = publish(Few, Spot, Queue) | queue(Few, Queue) | clear(Few)
+type Step = publish(Few, Spot, Queue) | queue(Few, Queue) | range(Few, Queue?, Queue?) | clear(Few)
 
 const spots: List<Text> = [
   "upper-1 3500", "upper-2 1500", "upper-3 6000", "ramp 100", "lower-2 1500",
@@ -721,8 +722,13 @@ fn request_for(step: Step) -> Text {
   match step {
     :publish(name, spot, queue) => "PUBLISH n{name} {spots[spot]} {queue * 700} Crash"
     :queue(name, queue) => "QUEUE n{name} {queue * 700}"
+    :range(name, least, lead) => "RANGE n{name} {setting_for(least)} {setting_for(lead)}"
     :clear(name) => "CLEAR n{name}"
   }
+}
+
+fn setting_for(steps: Queue?) -> Text {
+  if steps is some(count) { "{count * 700}" } else { "-" }
 }
 
 // What a sign is told when it subscribes is proved right, but waking it for each change isn't.
@@ -1080,5 +1086,101 @@ test "an incident's own settings take the place of the broker's, even if they're
   with_three_signs(["--warning-distance", "12000", "--lead", "12000"], () => {
     expect_news("OPEN c m 19000 0 3999 0 Crash")
     expect_news("QUEUE c 4000", near: "WARN c 4000 4000 - - Crash")
+  })
+}
+
+test "signs are warned and dropped as an operator changes an incident's settings" {
+  with_three_signs([], () => {
+    expect_news("OPEN s m 19000 0 1000 - Stall")
+    expect_news("RANGE s 4000 -", near: "WARN s 4000 0 C 1000 Stall")
+    expect_news("RANGE s 8000 -", mid: "WARN s 8000 0 C 5000 Stall")
+    expect_news("RANGE s - -", mid: "DROP s")
+    expect_news("QUEUE s 8000", near: "WARN s 4000 8000 - - Stall")
+    expect_news("RANGE s - 0", mid: "WARN s 8000 8000 - - Stall")
+    expect_news("RANGE s 0 -", near: "DROP s", mid: "DROP s")
+    expect_news(
+      "CLEAR s\nPUBLISH s m 19000 0 Again",
+      near: "CLEAR s\nWARN s 4000 0 C 1000 Again",
+      mid: "CLEAR s",
+    )
+  })
+}
+
+test "a whole queue spoils exits, however short its incident's warning distance is" {
+  with_three_signs([], () => {
+    expect_news("PUBLISH c m 19000 0 Crash", near: "WARN c 4000 0 C 1000 Crash")
+    expect_news("OPEN s m 16500 500 0 - Stall", near: "WARN c 4000 0 - - Crash")
+    expect_news("RANGE s 0 1000", near: "WARN s 1500 500 - - Stall")
+    expect_news("QUEUE s 499", near: "DROP s\nWARN c 4000 0 C 1000 Crash")
+    expect_news("CLEAR s", near: "CLEAR s")
+  })
+}
+
+test "a sign that connects again isn't owed the clear for what was dropped before" {
+  with_three_signs([], () => {
+    expect_news("PUBLISH c m 19000 0 Crash", near: "WARN c 4000 0 C 1000 Crash")
+    expect_news("RANGE c 0 -", near: "DROP c")
+    scenarios.close("near")
+    expect send("near", "SIGN m 15000\n") == "OK 0\n"
+    expect_news("CLEAR c")
+  })
+}
+
+test "a slow sign skips drops that are out of date, but hears each clear that it's owed" {
+  message = "x".repeat(250)
+  with_broker(() => {
+    expect subscribe("ramp 0") == "OK 0\n"
+    for name in ["back", "early", "late", "out"] {
+      expect operate("PUBLISH {name} ramp 9 0 Fog") == "OK\n"
+    }
+
+    expect operate("RANGE early 0 -") == "OK\n"
+    expect receive("ramp 0").ends_with("WARN out 9 0 - - Fog\nDROP early\n")
+
+    // These warnings are more than the sign's connection can hold.
+    publish_all = List.filled_by(400, i => "PUBLISH n{i} ramp 100 0 {message}").join("\n")
+    expect operate(publish_all) == "OK\n".repeat(400)
+    for requests in [
+      "RANGE back 0 -\nRANGE back - -",
+      "CLEAR early\nOPEN early ramp 9 0 0 - Fog",
+      "RANGE late 0 -\nCLEAR late",
+      "RANGE out 0 -\nQUEUE out 5",
+    ] {
+      expect operate(requests) == "OK\nOK\n"
+    }
+
+    heard = receive("ramp 0").lines().filter(line => not line.starts_with("WARN n")).join(", ")
+    expect heard == "CLEAR early, CLEAR late, DROP out"
+  })
+}
+
+test "however operators race, a sign that was warned hears one clear, and hears it last" {
+  with_three_signs(["--lead", "3000"], () => {
+    expect_news(
+      "PUBLISH c m 19000 5000 Crash",
+      "WARN c 4000 5000 - - Crash",
+      "WARN c 8000 5000 B 1000 Crash",
+    )
+    work = ["RANGE c 0 0\nRANGE c 9000 -", "QUEUE c 0\nQUEUE c 6000", "RANGE c 0 0\nCLEAR c"]
+    replies = simulate(only: [], () => tasks.map_index(3, i => operate(work[i], "operator-{i}")))
+    expect replies[2] == "OK\nOK\n"
+    for sign in ["near", "mid"] {
+      heard = receive(sign)
+      expect heard.count("CLEAR") == 1 and heard.ends_with("CLEAR c\n")
+    }
+
+    expect receive("far") == ""
+  })
+}
+
+test "signs never hear of a RANGE that couldn't be saved" {
+  with_three_signs([], () => {
+    expect_news("PUBLISH c m 19000 0 Crash", near: "WARN c 4000 0 C 1000 Crash")
+    set_disk_fault(:full)
+    expect operate("RANGE c 8000 -") == "ERR down\n" and operate("RANGE c 0 -") == "ERR down\n"
+    expect receive("near") == "" and receive("mid") == ""
+
+    set_disk_fault(:ok)
+    expect_news("RANGE c 3999 3999", near: "DROP c")
   })
 }

@@ -38,6 +38,7 @@ type Request = change(Change) | list
 type Change =
   | publish(name: Name, position: Position, queue: Metres, range: Range, message: Message)
   | set_queue(name: Name, queue: Metres)
+  | set_range(name: Name, range: Range)
   | clear(name: Name)
 
 fn parse_request(line: [u8]) -> Request? {
@@ -52,6 +53,7 @@ fn parse_change(parts: [Str]) -> Change? {
       parse_publish(parts[1..5], try parse_range(least, lead), parts[7..])
     }
     ["QUEUE", name, queue] => :set_queue(try Name.of(name), try parse_metres(queue))
+    ["RANGE", name, least, lead] => :set_range(try Name.of(name), try parse_range(least, lead))
     ["CLEAR", name] => :clear(try Name.of(name))
     else => none
   }
@@ -170,10 +172,11 @@ fn incident_line(name: Name, incident: Incident) -> Text {
   "INCIDENT {name} {position.road} {position.offset} {queue} {message}\n"
 }
 
-fn needs_more_memory(change: Change) -> Bool {
+fn needs_more_memory(change: Change, city: City) -> Bool {
   match change {
     :publish(_, _, _, _, _) => true
     :set_queue(name, queue) => database.state().queue_of(name) is some(was) and queue > was
+    :set_range(name, range) => database.state().is_lengthened_by(city, name, range)
     :clear(_) => false
   }
 }
@@ -189,7 +192,7 @@ fn has_memory_to_spare(city: City) -> Bool {
 }
 
 fn save(change: Change, city: City, operator: Str) {
-  if needs_more_memory(change) and not has_memory_to_spare(city) {
+  if needs_more_memory(change, city) and not has_memory_to_spare(city) {
     fail error.new(507, "memory is nearly full")
   }
 
@@ -199,6 +202,10 @@ fn save(change: Change, city: City, operator: Str) {
       tx.log_after_commit("{operator} published {name} at {position.road} {position.offset}")
     }
     :set_queue(name, queue) => state.set_queue(city, name, queue)
+    :set_range(name, range) => {
+      if not state.is_lengthened_by(city, name, range) { tx.allow_when_full() }
+      state.set_range(city, name, range)
+    }
     :clear(name) => {
       tx.allow_when_full()
       state.clear(name)

@@ -6,7 +6,7 @@ import server/store
 import ./approach
 import ./drives { drive_length, has_drive, is_drive }
 import ./exits { ExitAhead, is_passed }
-import ./incidents { Advice, City, Incident, IncidentId, Mapped, Warning, Warnings }
+import ./incidents { Advice, City, Incident, IncidentId, Mapped, Range, Warning, Warnings }
 import ./network { Place, RoadId }
 import ./rejection { Rejection }
 import ./words { Metres, Name }
@@ -144,6 +144,20 @@ pub fn State.set_queue(edit self, city: City, name: Name, queue: Metres) {
   @put(city, name, Incident { ..incident, queue })
 }
 
+pub fn State.set_range(edit self, city: City, name: Name, range: Range) {
+  claim if succeeds {
+    (old @incidents).row(name) is some(was) and @incidents.row(name) == Incident { ..was, range }
+  }
+
+  claim if succeeds { @incidents.differs_only_at(old @incidents, name) }
+  claim if (old self).is_mapped_in(city) {
+    @is_mapped_in(city) and succeeds == ((old @incidents).row(name) is not none)
+  }
+
+  incident = @incidents.get(name) else fail Rejection.no_such_incident
+  @put(city, name, Incident { ..incident, range })
+}
+
 fn State.put(edit self, city: City, name: Name, incident: Incident) {
   @mapped.put(name, Frozen.of(Mapped(city, incident)))
   @incidents.put(name, incident)
@@ -165,6 +179,12 @@ pub fn State.clear(edit self, name: Name) {
 }
 
 pub fn State.queue_of(self, name: Name) -> Metres? { @incidents.get(name)?.queue }
+
+// Whether those settings would make the open incident's warning distance longer than it is now.
+pub fn State.is_lengthened_by(self, city: City, name: Name, range: Range) -> Bool {
+  was = @incidents.get(name) else return false
+  city.warning_distance_of(Incident { ..was, range }) > city.warning_distance_of(was)
+}
 
 pub fn State.id_of(self, name: Name) -> IncidentId? {
   @incidents.read(name, incident => incident.id)

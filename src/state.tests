@@ -24,6 +24,7 @@ data ModelIncident { id: Text, point: Size, queue: Int, least: Short?, lead: Sho
 type Step =
   | publish(name: Few, point: u8, queue: Short, least: Short?, lead: Short?)
   | queue(name: Few, queue: Short)
+  | range(name: Few, least: Short?, lead: Short?)
   | clear(name: Few)
 
 const unreachable = 1_000
@@ -123,7 +124,7 @@ fn take_step(edit model: Model, edit state: State, city: City, step: Step, id: T
   match step {
     :publish(name, choice, queue, least, lead) => {
       point = Int(choice) % model.points.size
-      range = incidents.Range { least, lead }
+      range = Range { least, lead }
       incident = Incident { id, position: model.position(point), queue, message: "Crash", range }
       if model.incidents.has(name) {
         expect state.publish(city, "n{name}", incident) fails Rejection.exists
@@ -137,6 +138,16 @@ fn take_step(edit model: Model, edit state: State, city: City, step: Step, id: T
       incident.queue = queue
     } else {
       expect state.set_queue(city, "n{name}", queue) fails Rejection.no_such_incident
+    }
+    :range(name, least, lead) => if edit model.incidents.get(name) is some(incident) {
+      state.set_range(city, "n{name}", Range { least, lead })
+      incident.least = least
+      incident.lead = lead
+    } else {
+      expect state.set_range(city, "n{name}", Range {
+        least,
+        lead,
+      }) fails Rejection.no_such_incident
     }
     :clear(name) => if model.incidents.swap_remove(name) is not none {
       state.clear("n{name}")

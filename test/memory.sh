@@ -78,6 +78,7 @@ done
 # Queues that grow can fill memory too.
 rm -rf data
 start
+expect "PUBLISH c r0 0 0 Crash" "OK"
 for i in $(seq 50); do expect "PUBLISH n$i r$i 0 0 Crash" "OK"; done
 for i in $(seq 50); do
   ask "QUEUE n$i 1000000"
@@ -86,8 +87,37 @@ done
 
 sign_in
 expect "QUEUE n50 1000000" "ERR down"
+
+# Then a RANGE is refused just if it lengthens the distance, which is 5000 at first.
+for request in "RANGE c 6000 -" "RANGE c - 5001" "OPEN d r0 0 0 0 0 Crash"; do
+  sign_in
+  expect "$request" "ERR down"
+done
+
 sign_in
+expect "RANGE d 6000 -" "ERR no_such_incident"
+for settings in "5000 -" "0 5000" "1000 -"; do expect "RANGE c $settings" "OK"; done
+expect "RANGE c - -" "ERR down"
+sign_in
+expect "CLEAR c" "OK"
 expect "CLEAR n1" "OK"
+stop
+
+# So can warning distances, and shortening those makes room again.
+rm -rf data
+start
+for i in $(seq 100); do expect "PUBLISH n$i r$i 0 0 Crash" "OK"; done
+for count in $(seq 100); do
+  ask "RANGE n$count 1000000 -"
+  if [ "$reply" != "OK" ]; then break; fi
+done
+
+[ "$reply" = "ERR down" ]
+[ "$count" -ge 5 ]
+stop
+start
+for i in $(seq "$count"); do expect "RANGE n$i - -" "OK"; done
+expect "RANGE n100 1000000 -" "OK"
 stop
 
 # So can many operators at once.
