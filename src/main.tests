@@ -440,6 +440,7 @@ test "nobody without a token can change or list anything" {
     "PUBLISH fog ramp 0 0 Fog",
     "OPEN fog ramp 0 0 - - Fog",
     "LIST",
+    "RANGES",
   )
   with_broker(() => {
     expect operate("PUBLISH crash ramp 100 0 Crash") == "OK\n"
@@ -1042,6 +1043,7 @@ test "with a lead, the warning keeps ahead of the queue, and is dropped as that 
       "WARN c 8000 9000 - - Crash",
       "WARN c 12000 9000 A 2000 Crash",
     )
+    expect operate("RANGES") == "OK 1\nRANGE c - - 12000\n"
 
     expect_news("QUEUE c 1000", "WARN c 4000 1000 C 1000 Crash", "DROP c", "DROP c")
     expect subscribe("m 7000") == "OK 0\n"
@@ -1182,5 +1184,90 @@ test "signs never hear of a RANGE that couldn't be saved" {
 
     set_disk_fault(:ok)
     expect_news("RANGE c 3999 3999", near: "DROP c")
+  })
+}
+
+// A broker from before incidents had settings wrote this, for `PUBLISH a m 19000 4000 Crash`.
+const old_data: [u8] = embed "../test/data/before-ranges.state"
+
+test "old data has no settings, and after a restart only a `-` follows the new options" {
+  with_broker(() => {
+    scenarios.kill()
+    scenarios.write_file("data/state.1", old_data)
+    start_on_one_road(["--lead", "3000"])
+    expect operate("OPEN b m 19000 4000 2000 - Fog\nRANGE b 2000 500") == "OK\nOK\n"
+    expect operate("RANGES") == "OK 2\nRANGE a - - 7000\nRANGE b 2000 500 4500\n"
+
+    scenarios.kill()
+    start_on_one_road(["--lead", "4000"])
+    expect operate("RANGES") == "OK 2\nRANGE a - - 8000\nRANGE b 2000 500 4500\n"
+    expect subscribe("m 11000") == "OK 1\nWARN a 8000 4000 B 1000 Crash\n"
+  })
+}
+
+test "the distance stops at 1,000 km, and a request that's refused changes nothing" {
+  with_three_signs([], () => {
+    expect_news(
+      "OPEN c m 19000 1000000 0 1000000 Crash",
+      "WARN c 4000 1000000 - - Crash",
+      "WARN c 8000 1000000 - - Crash",
+      "WARN c 12000 1000000 - - Crash",
+    )
+    for (request, reason) in [
+      ("OPEN c m 1 0 - - Again", "exists"),
+      ("OPEN d m 20001 0 - - Crash", "past_end_of_road"),
+      ("OPEN d n 1 0 - - Crash", "no_such_road"),
+      ("RANGE d 1 1", "no_such_incident"),
+      ("RANGE c 1", "bad_request"),
+      ("RANGE c 1 1 1", "bad_request"),
+      ("RANGE c -1 0", "bad_request"),
+      ("RANGE c 0 1000001", "bad_request"),
+      ("RANGES c", "bad_request"),
+      ("OPEN d m 1 0 - -", "bad_request"),
+    ] {
+      expect operate(request) == "ERR {reason}\n"
+      expect operate("RANGES") == "OK 1\nRANGE c 0 1000000 1000000\n"
+      expect operate("LIST") == "OK 1\nINCIDENT c m 19000 1000000 Crash\n"
+    }
+
+    expect receive("near") + receive("mid") + receive("far") == ""
+  })
+}
+
+test "after a lost reply, RANGES waits for the change that's still on its way to a slow disk" {
+  with_broker(() => {
+    expect operate("PUBLISH c ramp 5 0 Crash") == "OK\n"
+    expect sign_in("lost") == "OK\n" and sign_in("again") == "OK\n"
+    set_disk_fault(:slow(5s))
+    expect send("lost", "RANGE c 70 -\n") == ""
+    scenarios.close("lost")
+    expect write_bytes("again", "RANGES\n", 20s).bytes() == "OK 1\nRANGE c 70 - 70\n"
+  })
+}
+
+// This runs many times, with a crash, a power loss, a full disk or a failed sync at each step.
+test "whatever fails, confirmed settings are kept, and no sign hears of more than they allow" {
+  with_broker(() => {
+    expect operate("PUBLISH jam ramp 100 0 Jam") == "OK\n"
+    expect subscribe("ramp 0") == "OK 1\nWARN jam 100 0 - - Jam\n"
+    (opened, ranged) = simulate(() => {
+      (operate("OPEN new ramp 200 0 199 7 New"), operate("RANGE jam 0 99"))
+    })
+
+    wait(10s)
+    heard = write_bytes("ramp 0", "", 1s)
+    listed = operate("RANGES")
+    has_new = listed.contains("RANGE new 199 7 199\n")
+    has_range = listed.contains("RANGE jam 0 99 99\n")
+    expect has_new == listed.contains("new") and has_range != listed.contains("jam - - 5000\n")
+    if opened == "OK\n" { expect has_new }
+    if ranged == "OK\n" { expect has_range }
+    expect heard.bytes() == (if has_range { "DROP jam\n" } else { "" })
+      or (heard.is_closed() and heard.bytes() == "")
+
+    expect operate("QUEUE jam 0") == "OK\n"
+    power_loss()
+    start([])
+    expect operate("RANGES") == listed
   })
 }

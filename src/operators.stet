@@ -30,10 +30,10 @@ pub const options: listener.Options = listener.Options {
 }
 
 // Requests take turns, or many could pass the check on memory before any of them had used it.
-// That also makes LIST wait for a change whose reply was lost.
+// That also makes LIST and RANGES wait for a change whose reply was lost.
 pub shared port Turns = semaphore.Semaphore
 
-type Request = change(Change) | list
+type Request = change(Change) | list | ranges
 
 type Change =
   | publish(name: Name, position: Position, queue: Metres, range: Range, message: Message)
@@ -43,7 +43,11 @@ type Change =
 
 fn parse_request(line: [u8]) -> Request? {
   parts = (try line.utf8()).words().list()
-  if parts == ["LIST"] { :list } else { :change(try parse_change(parts)) }
+  match parts {
+    ["LIST"] => :list
+    ["RANGES"] => :ranges
+    else => :change(try parse_change(parts))
+  }
 }
 
 fn parse_change(parts: [Str]) -> Change? {
@@ -160,16 +164,28 @@ fn respond(request: Request, city: City, operator: Str) -> Text {
       save(change, city, operator)
       "OK\n"
     }
-    :list => {
-      incidents = database.state().open_incidents()
-      "OK {incidents.size}\n{incidents.map(((name, incident)) => incident_line(name, incident)).join("")}"
-    }
+    :list => listing(incident_line)
+    :ranges => listing((name, incident) => range_line(name, incident, city))
   }
+}
+
+fn listing(line_for: fn(Name, Incident) -> Text) -> Text {
+  incidents = database.state().open_incidents()
+  "OK {incidents.size}\n{incidents.map(((name, incident)) => line_for(name, incident)).join("")}"
 }
 
 fn incident_line(name: Name, incident: Incident) -> Text {
   Incident { position, queue, message, .. } = incident
   "INCIDENT {name} {position.road} {position.offset} {queue} {message}\n"
+}
+
+fn range_line(name: Name, incident: Incident, city: City) -> Text {
+  Range { least, lead } = incident.range
+  "RANGE {name} {setting_word(least)} {setting_word(lead)} {city.warning_distance_of(incident)}\n"
+}
+
+fn setting_word(setting: Metres?) -> Text {
+  if setting is some(metres) { "{metres}" } else { "-" }
 }
 
 fn needs_more_memory(change: Change, city: City) -> Bool {

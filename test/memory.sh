@@ -95,6 +95,10 @@ for request in "RANGE c 6000 -" "RANGE c - 5001" "OPEN d r0 0 0 0 0 Crash"; do
 done
 
 sign_in
+expect "RANGES" "OK 51"
+read -r -t 30 -u "$operator" line
+[ "$line" = "RANGE c - - 5000" ]
+sign_in
 expect "RANGE d 6000 -" "ERR no_such_incident"
 for settings in "5000 -" "0 5000" "1000 -"; do expect "RANGE c $settings" "OK"; done
 expect "RANGE c - -" "ERR down"
