@@ -3,7 +3,13 @@ import ./approach { Approach, walk_back }
 import ./drives { drive_length, has_drive, is_drive }
 import ./exits { ExitAhead, exits_ahead, is_passed }
 import ./network { Network, Place, RoadId }
+import ./shortlist { Shortlist, is_on }
 import ./words { Message, Metres, Name, Position, max_metres }
+
+// A shortlist has the first slack that leaves it with no more than that many exits. It lasts until
+// the queue has moved by about that many metres. With none, only other incidents' queues make it
+// long.
+const slacks_and_sizes: List<(Metres, Size)> = [(5_000, 50), (1_000, 50), (0, 500)]
 
 // A name can be used again once its incident has cleared, but an id never is.
 pub type IncidentId = Text
@@ -118,8 +124,13 @@ pub spec fn Mapped.warns(self, sign: Place) -> Bool {
   @approach.network.contains(sign) and @approach.distance_from(sign) is not none
 }
 
-// `is_jammed` says whether an exit is in some other incident's queue.
-pub fn Mapped.warning_for(self, sign: Place, is_jammed: fn(Place) -> Bool) -> Warning? {
+// `is_jammed` says whether an exit is in some other incident's queue. `known` only saves time.
+pub fn Mapped.warning_for(
+  self,
+  sign: Place,
+  is_jammed: fn(Place) -> Bool,
+  known: read Shortlist?,
+) -> Warning? {
   require @approach.network.contains(sign)
 
   // **Only traffic that can get there is warned.** There's a real drive from the sign to the
@@ -137,16 +148,22 @@ pub fn Mapped.warning_for(self, sign: Place, is_jammed: fn(Place) -> Bool) -> Wa
       and warning.message == @incident.message
   }
 
-  claim if result is some(warning) {
+  claim if result is some(warning) and is_on(known, @approach.network) {
     warning.exit == advice_for(@last_useful_exit(sign, warning.distance, is_jammed))
   }
 
   distance = try @approach.distance_from(sign)
+  exit = if known is some(list) and @is_settled_by(list, sign, distance, is_jammed) {
+    @best_of(list.exits, is_jammed)
+  } else {
+    @last_useful_exit(sign, distance, is_jammed)
+  }
+
   Warning {
     id: @incident.id,
     distance,
     queue: @incident.queue,
-    exit: advice_for(@last_useful_exit(sign, distance, is_jammed)),
+    exit: advice_for(exit),
     message: @incident.message,
   }
 }
@@ -181,8 +198,22 @@ fn Mapped.last_useful_exit(
     }
   }
 
+  @best_of(exits_ahead(@approach, sign, length), is_jammed)
+}
+
+fn Mapped.best_of(self, exits: [ExitAhead], is_jammed: fn(Place) -> Bool) -> ExitAhead? {
+  require every exit in exits { @approach.network.contains(exit.place) }
+  claim if result is some(exit) {
+    exits.has(exit) and not @is_in_queue(exit.place) and not is_jammed(exit.place)
+  }
+
+  claim every other in exits {
+    @is_in_queue(other.place)
+      or is_jammed(other.place)
+      or (result is some(exit) and not is_better(other, exit))
+  }
+
   // The far ones mostly come last, so going backward saves looking the rest up in the queues.
-  exits = exits_ahead(@approach, sign, length)
   var best: ExitAhead? = none
   for at, exit in reverse exits {
     invariant if best is some(known) {
@@ -206,6 +237,43 @@ fn is_better(a: ExitAhead, b: ExitAhead) -> Bool {
   a.distance > b.distance or (a.distance == b.distance and a.name < b.name)
 }
 
+// Whether the shortlist is enough to tell which exit is the last useful one, or that there's none.
+fn Mapped.is_settled_by(
+  self,
+  list: Shortlist,
+  sign: Place,
+  length: Metres,
+  is_jammed: fn(Place) -> Bool,
+) -> Bool {
+  (list.start, list.end, list.length) == (sign, @approach.target, length)
+    and length - @incident.queue <= list.to
+    and (list.from <= 0 or @best_of(list.exits, is_jammed) is not none)
+}
+
+// Returns `known` if that still settles the exit, and otherwise one that does, if it's short
+// enough.
+pub fn Mapped.shortlist_for(
+  self,
+  sign: Place,
+  length: Metres,
+  is_jammed: fn(Place) -> Bool,
+  take known: Shortlist?,
+) -> Shortlist? {
+  require @approach.network.contains(sign) and @approach.distance_from(sign) == length
+  claim if is_on(old known, @approach.network) { is_on(result, @approach.network) }
+
+  if known is some(list) and @is_settled_by(list, sign, length, is_jammed) { return known }
+  exits = exits_ahead(@approach, sign, length)
+  from = @best_of(exits, is_jammed)?.distance else 0
+  to = length - @incident.queue
+  for (slack, max_size) in slacks_and_sizes {
+    list = Shortlist(@approach, sign, length, exits, from - slack, to + slack)
+    if list.exits.size <= max_size { return list }
+  }
+
+  none
+}
+
 // **All traffic that can get there is warned,** and by no route is it nearer than it's told.
 pub proof fn no_sign_is_missed(
   mapped: Mapped,
@@ -218,7 +286,7 @@ pub proof fn no_sign_is_missed(
   require is_drive(mapped.approach.network, sign, route, mapped.approach.target)
   require length <= mapped.approach.limit
 
-  claim mapped.warning_for(sign, is_jammed) is some(warning) and warning.distance <= length
+  claim mapped.warning_for(sign, is_jammed, none) is some(warning) and warning.distance <= length
 
   approach.no_drive_is_shorter(mapped.approach, sign, route)
 }
@@ -248,11 +316,12 @@ pub proof fn exit_is_outside_queue(
 // The numbers that a sign is sent agree with that: a driver comes to the exit before the queue.
 pub proof fn exit_comes_before_queue(mapped: Mapped, sign: Place, is_jammed: fn(Place) -> Bool) {
   require mapped.approach.network.contains(sign)
-  claim if mapped.warning_for(sign, is_jammed) is some(warning) and warning.exit is some(exit) {
+  claim if mapped.warning_for(sign, is_jammed, none) is some(warning)
+      and warning.exit is some(exit) {
     0 < exit.distance < warning.distance - warning.queue
   }
 
-  if mapped.warning_for(sign, is_jammed) is some(warning) and warning.exit is some(exit) {
+  if mapped.warning_for(sign, is_jammed, none) is some(warning) and warning.exit is some(exit) {
     // The rest of the way is one of the drives from the exit, so it's longer than the queue.
     exit_is_outside_queue(
       mapped,

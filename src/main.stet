@@ -84,13 +84,13 @@ fn map_next_incident(city: City) -> Bool {
   }
 }
 
-fn serve_signs(address: net.Address, network: Network) {
+fn serve_signs(address: net.Address, city: City) {
   has_listened = listener.serve(
     address.host,
     address.port,
     signs.options,
     port => Console.line("listening for signs on {address.line_with_port(port)}"),
-    connection => signs.handle_connection(edit connection, network),
+    connection => signs.handle_connection(edit connection, city),
     send_goodbye,
   )
   if not has_listened { tasks.quit(1) }
@@ -132,9 +132,7 @@ fn main() {
   }
 
   claim before serve_signs(_, used) {
-    map_saved_incidents returned _
-      and last load_city returned loaded
-      and identical(used, loaded.network)
+    map_saved_incidents returned _ and last load_city returned loaded and identical(used, loaded)
   }
 
   system.private_file_modes()  // so that this machine's other users can't read what it saves
@@ -147,7 +145,7 @@ fn main() {
     database.upkeep().run(() => {
       map_saved_incidents(city)
       _ = tasks.all(
-        () => serve_signs(options.signs, city.network),
+        () => serve_signs(options.signs, city),
         () => serve_operators(options.operators, city, tokens),
       )
     })

@@ -1,6 +1,6 @@
 // The rules of NOTES.md about warnings, proved of what a sign's connection looks up. They're stated
 // in terms of the saved incidents and real drives. The map only says which drive a warning is
-// about.
+// about. They hold whatever shortlists the connection has kept.
 part of state
 
 // How far it is to the incident by that route, or none if traffic can't get there that way.
@@ -59,9 +59,15 @@ spec fn is_no_worse(suggested: Advice?, other: ExitAhead) -> Bool {
 
 // **A sign is only warned of an open incident that its traffic can reach** within that
 // incident's warning distance, and what it's told is true.
-pub proof fn every_warning_is_true(state: State, city: City, sign: Place, name: Name) {
+pub proof fn every_warning_is_true(
+  state: State,
+  city: City,
+  sign: Place,
+  known: Shortlists,
+  name: Name,
+) {
   require state.is_mapped_in(city)
-  claim if state.warnings_for(sign).get(name) is some(warning) {
+  claim if state.warnings_for(sign, known).get(name) is some(warning) {
     state.incidents.row(name) is some(incident)
       and warning.id == incident.id
       and warning.queue == incident.queue
@@ -77,11 +83,12 @@ pub proof fn no_incident_is_missed(
   state: State,
   city: City,
   sign: Place,
+  known: Shortlists,
   name: Name,
   route: [RoadId],
 ) {
   require state.is_mapped_in(city)
-  claim if state.warnings_for(sign) returns warnings
+  claim if state.warnings_for(sign, known) returns warnings
       and state.incidents.row(name) is some(incident)
       and distance_by(city, sign, route, incident) is some(distance)
       and is_in_range(city, incident, distance) {
@@ -97,9 +104,16 @@ pub proof fn no_incident_is_missed(
 
 // **With a lead, no driver comes that near to the back of a queue unwarned,** within 1,000 km of
 // the incident.
-pub proof fn the_lead_is_kept(state: State, city: City, sign: Place, name: Name, route: [RoadId]) {
+pub proof fn the_lead_is_kept(
+  state: State,
+  city: City,
+  sign: Place,
+  known: Shortlists,
+  name: Name,
+  route: [RoadId],
+) {
   require state.is_mapped_in(city)
-  claim if state.warnings_for(sign) returns warnings
+  claim if state.warnings_for(sign, known) returns warnings
       and state.incidents.row(name) is some(incident)
       and (incident.range.lead else city.lead) is some(lead)
       and distance_by(city, sign, route, incident) is some(distance)
@@ -108,20 +122,27 @@ pub proof fn the_lead_is_kept(state: State, city: City, sign: Place, name: Name,
     warnings.has(name)
   }
 
-  no_incident_is_missed(state, city, sign, name, route)
+  no_incident_is_missed(state, city, sign, known, name, route)
 }
 
 // **The suggested exit is on a shortest drive and outside every queue.** By whatever route one
 // drives from it to any open incident, it's further than that incident's queue is long.
-pub proof fn the_exit_is_useful(state: State, city: City, sign: Place, name: Name) {
-  require state.is_mapped_in(city)
-  claim if state.warnings_for(sign).get(name) is some(warning) and warning.exit is some(advice) {
+pub proof fn the_exit_is_useful(
+  state: State,
+  city: City,
+  sign: Place,
+  known: Shortlists,
+  name: Name,
+) {
+  require state.is_mapped_in(city) and are_on(known, city.network)
+  claim if state.warnings_for(sign, known).get(name) is some(warning)
+      and warning.exit is some(advice) {
     any exit: ExitAhead {
       advice.is_of(exit) and state.is_useful(city, sign, name, warning.distance, exit)
     }
   }
 
-  if state.warnings_for(sign).get(name) is some(warning)
+  if state.warnings_for(sign, known).get(name) is some(warning)
       and warning.exit is some(advice)
       and state.mapped.row(name) is some(mapped) {
     prove every exit: ExitAhead {
@@ -137,14 +158,21 @@ pub proof fn the_exit_is_useful(state: State, city: City, sign: Place, name: Nam
 
 // **It's ahead of the sign and before the back of the queue,** by the numbers that the sign is
 // sent.
-pub proof fn the_exit_comes_first(state: State, city: City, sign: Place, name: Name) {
-  require state.is_mapped_in(city)
-  claim if state.warnings_for(sign).get(name) is some(warning) and warning.exit is some(advice) {
+pub proof fn the_exit_comes_first(
+  state: State,
+  city: City,
+  sign: Place,
+  known: Shortlists,
+  name: Name,
+) {
+  require state.is_mapped_in(city) and are_on(known, city.network)
+  claim if state.warnings_for(sign, known).get(name) is some(warning)
+      and warning.exit is some(advice) {
     0 < advice.distance < warning.distance - warning.queue
   }
 
-  if state.warnings_for(sign).get(name) is some(warning) and warning.exit is some(advice) {
-    the_exit_is_useful(state, city, sign, name)
+  if state.warnings_for(sign, known).get(name) is some(warning) and warning.exit is some(advice) {
+    the_exit_is_useful(state, city, sign, known, name)
 
     // The rest of the way is one of the drives from the exit, so it's longer than the queue.
     prove every exit: ExitAhead {
@@ -160,11 +188,12 @@ pub proof fn no_exit_is_better(
   state: State,
   city: City,
   sign: Place,
+  known: Shortlists,
   name: Name,
   other: ExitAhead,
 ) {
-  require state.is_mapped_in(city)
-  claim if state.warnings_for(sign).get(name) is some(warning)
+  require state.is_mapped_in(city) and are_on(known, city.network)
+  claim if state.warnings_for(sign, known).get(name) is some(warning)
       and state.is_useful(city, sign, name, warning.distance, other) {
     is_no_worse(warning.exit, other)
   }

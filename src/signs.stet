@@ -2,8 +2,9 @@
 // be showing with what it has been sent, so a slow sign skips ahead and holds up nobody.
 import server/listener
 import ./display { Display, News }
-import ./incidents { Warning }
-import ./network { Network, Place }
+import ./incidents { City, Warning }
+import ./network { Place }
+import ./shortlist { Shortlists }
 import ./state { database }
 import ./words { Name, Position, parse_position }
 
@@ -20,7 +21,7 @@ fn parse_subscription(line: [u8]) -> Position? {
   parse_position(road, offset)
 }
 
-pub fn handle_connection(edit connection: listener.Connection, network: Network) {
+pub fn handle_connection(edit connection: listener.Connection, city: City) {
   // **No news is dropped.** Unless the connection fails, each update's lines are sent.
   claim if succeeds {
     after Display.update returned news {
@@ -41,16 +42,18 @@ pub fn handle_connection(edit connection: listener.Connection, network: Network)
   connection.mark_idle()
   line = connection.read_line(max_line_size)
   position = parse_subscription(line) else return connection.send("ERR bad_request\n")
-  sign = network.locate(position) catch reason { return connection.send("ERR {reason.name}\n") }
+  sign = city.network.locate(position) catch reason {
+    return connection.send("ERR {reason.name}\n")
+  }
 
   connection.idle_timeout = forever  // A sign may only listen. TCP keepalive drops a dead one.
-  var display = Display()
-  first = catch_up(edit display, sign)
+  var display = Display(), known: Shortlists = Map()
+  first = catch_up(edit display, edit known, city, sign)
   connection.send("OK {first.warnings.size}\n{first.lines().join("")}")
 
   loop {
     watch = database.watch(state => {
-      display.is_behind(state.warnings_for(sign), name => state.id_of(name))
+      display.is_behind(state.warnings_for(sign, known), name => state.id_of(name))
     }) catch failure {
       Log.line("can't watch for incidents: {failure}")
       fail listener.EndReason.aborted
@@ -62,12 +65,13 @@ pub fn handle_connection(edit connection: listener.Connection, network: Network)
       connection.send("PONG\n")
     }
 
-    news = catch_up(edit display, sign)
+    news = catch_up(edit display, edit known, city, sign)
     connection.send(news.lines().join(""))
   }
 }
 
-fn catch_up(edit display: Display, sign: Place) -> News {
+fn catch_up(edit display: Display, edit known: Shortlists, city: City, sign: Place) -> News {
   state = database.state()
-  display.update(state.warnings_for(sign), name => state.id_of(name))
+  known = state.shortlists_for(city, sign, known)
+  display.update(state.warnings_for(sign, known), name => state.id_of(name))
 }

@@ -9,6 +9,7 @@ import ./exits { ExitAhead, is_passed }
 import ./incidents { Advice, City, Incident, IncidentId, Mapped, Range, Warning, Warnings }
 import ./network { Place, RoadId }
 import ./rejection { Rejection }
+import ./shortlist { Shortlist, Shortlists, are_on, is_on }
 import ./words { Metres, Name }
 
 const max_incidents = 1_000
@@ -192,13 +193,29 @@ pub fn State.id_of(self, name: Name) -> IncidentId? {
 
 pub fn State.open_incidents(self) -> List<(Name, Incident)> { @incidents.all().to_list() }
 
+// Brings a sign's shortlists up to date. It only has them for incidents beyond the broker's own
+// warning distance, since for the rest they'd cost more memory than they're worth.
+pub fn State.shortlists_for(self, city: City, sign: Place, take known: Shortlists) -> Shortlists {
+  claim if @is_mapped_in(city) and are_on(old known, city.network) { are_on(result, city.network) }
+
+  var lists: Shortlists = Map()
+  for (name, mapped) in @mapped.all_with_key(it => it.road, sign.road).to_list() {
+    length = mapped.approach.distance_from(sign) else continue
+    if length <= city.warning_distance { continue }
+    list = mapped.shortlist_for(sign, length, exit => @is_jammed(exit), known.swap_remove(name))
+    if take list is some(kept) { lists[name] = kept }
+  }
+
+  lists
+}
+
 // What a sign at this place should be showing, in the order of the incidents' names.
-pub fn State.warnings_for(self, sign: Place) -> Warnings {
+pub fn State.warnings_for(self, sign: Place, known: Shortlists = Map()) -> Warnings {
   // Each warning is for an incident that's on the map now.
   claim every name, warning in result {
     @mapped.row(name) is some(mapped)
       and mapped.approach.network.contains(sign)
-      and @warning_about(mapped, sign) == warning
+      and @warning_about(mapped, sign, known.get(name)) == warning
   }
 
   // The index leaves out none that's in range.
@@ -217,16 +234,18 @@ pub fn State.warnings_for(self, sign: Place) -> Warnings {
   for done, (name, mapped) in near {
     invariant every i in 0..done { not near[i].1.warns(sign) or warnings.has(near[i].0) }
 
-    if @warning_about(mapped, sign) is some(warning) { warnings[name] = warning }
+    if @warning_about(mapped, sign, known.get(name)) is some(warning) { warnings[name] = warning }
   }
 
   warnings
 }
 
-fn State.warning_about(self, mapped: Mapped, sign: Place) -> Warning? {
+fn State.warning_about(self, mapped: Mapped, sign: Place, known: read Shortlist?) -> Warning? {
   require mapped.approach.network.contains(sign)
   claim (result is not none) == mapped.warns(sign)
-  claim if result is some(warning) and warning.exit is some(advice) {
+  claim if is_on(known, mapped.approach.network)
+      and result is some(warning)
+      and warning.exit is some(advice) {
     any exit: ExitAhead {
       advice.is_of(exit)
         and is_passed(mapped.approach.network, sign, mapped.approach.target, warning.distance, exit)
@@ -235,7 +254,8 @@ fn State.warning_about(self, mapped: Mapped, sign: Place) -> Warning? {
   }
 
   claim every other: ExitAhead {
-    if result is some(warning)
+    if is_on(known, mapped.approach.network)
+        and result is some(warning)
         and is_passed(
           mapped.approach.network, sign, mapped.approach.target, warning.distance, other,
         )
@@ -245,7 +265,7 @@ fn State.warning_about(self, mapped: Mapped, sign: Place) -> Warning? {
     }
   }
 
-  mapped.warning_for(sign, exit => @is_jammed(exit))
+  mapped.warning_for(sign, exit => @is_jammed(exit), known)
 }
 
 spec fn State.has_jam_at(self, exit: Place) -> Bool {

@@ -160,12 +160,14 @@ fn take_step(edit model: Model, edit state: State, city: City, step: Step, id: T
 // A sign, which knows only what it has been sent.
 type Sign {
   display: Display = Display(),
+  known: Shortlists = Map(),
   face: Map<Text, incidents.Warning> = Map(),
   uncleared: Map<Text, Text> = Map(),  // the id of each incident that it was warned of, by name
 }
 
-fn Sign.catch_up(edit self, state: State, place: Place, model: Model) {
-  news = @display.update(state.warnings_for(place), name => state.id_of(name))
+fn Sign.catch_up(edit self, state: State, city: City, place: Place, model: Model) {
+  @known = state.shortlists_for(city, place, @known)
+  news = @display.update(state.warnings_for(place, @known), name => state.id_of(name))
   open_ids = model.incidents.map((_, incident) => incident.id)
   ended = @uncleared.keys().filter(name => not open_ids.has(@uncleared[name]))
   expect news.cleared.sorted() == ended.sorted()
@@ -230,7 +232,7 @@ test "every sign shows what the model says, whatever the order of the network's 
     }
 
     for point, edit sign in signs {
-      sign.catch_up(state, city.network.locate(model.position(point)), model)
+      sign.catch_up(state, city, city.network.locate(model.position(point)), model)
       model.check_sign(point, sign, city)
     }
   }
@@ -344,4 +346,70 @@ test "the store refuses to map an incident that isn't saved, and no sign hears o
       expect not watch.is_due() and database.state().warnings_for(sign).keys() == ["crash"]
     })
   }
+}
+
+// Two lanes of 30 km run side by side, and then join. Each road has an exit every `gap` metres.
+fn long_city(gap: Int) -> City {
+  var text = "road in s a 30000\nroad left a b 30000\nroad right a b 30000\nroad out b z 30000\n"
+  for road in ["in", "left", "right", "out"] {
+    for offset in 0..30_000 by gap { text.add("exit {road}{offset} {road} {offset}\n") }
+  }
+
+  City { network: Frozen.of(network_file.parse(text)), warning_distance: 5_000 }
+}
+
+fn far_incident(road: Name, offset: Metres, queue: Metres) -> Incident {
+  position = Position { road, offset }
+  Incident { id: "1", position, queue, message: "Crash", range: Range { least: 1_000_000 } }
+}
+
+// The model's networks are too small for a shortlist to leave anything out.
+test "a shortlist never changes a warning, even if it was made for another incident or queue" (
+  density: Few,
+  steps: [(Bool, Few, Few, Short, Short); 8],
+) {
+  city = long_city([7_000, 1_000, 250, 100][density])
+  sign = Place { road: 0, offset: 0 }
+  var state = State {}, known: Shortlists = Map()
+  for (moves, name, road, kilometres, queue) in steps {
+    if moves or not state.incidents.has("n{name}") {
+      on: Name = "{["in", "left", "right", "out"][road]}"
+      state.put(city, "n{name}", far_incident(on, kilometres * 2_500, 0))
+    }
+
+    state.set_queue(city, "n{name}", queue * queue * 500)
+    wanted = state.warnings_for(sign)
+    expect state.warnings_for(sign, known) == wanted
+    known = state.shortlists_for(city, sign, known)
+    expect state.warnings_for(sign, known) == wanted
+  }
+}
+
+test "a shortlist is short, and outlasts changes elsewhere and small changes of its queue" {
+  city = long_city(1_000)
+  sign = Place { road: 0, offset: 0 }
+  var state = State {}
+  state.publish(city, "far", far_incident("out", 30_000, 10_000))
+  known = state.shortlists_for(city, sign, Map())
+  expect known["far"].exits.size == 11
+
+  state.publish(city, "near", far_incident("in", 5_000, 3_000))
+  for queue in [5_000, 15_000] {
+    state.set_queue(city, "far", queue)
+    expect state.shortlists_for(city, sign, known) == known
+  }
+
+  state.clear("far")
+  expect state.shortlists_for(city, sign, known).is_empty()
+}
+
+test "a sign keeps no shortlist of all the exits in another incident's very long queue" {
+  city = long_city(100)
+  sign = Place { road: 0, offset: 0 }
+  var state = State {}
+  state.publish(city, "far", far_incident("out", 29_000, 0))
+  state.publish(city, "jam", far_incident("out", 30_000, 80_000))
+  known = state.shortlists_for(city, sign, Map())
+  expect known.keys() == ["jam"] and known["jam"].exits.size <= 50
+  expect state.warnings_for(sign, known)["far"].exit?.name == "in9900"
 }

@@ -92,6 +92,39 @@ fn start_broker(sign_port: net.Port, operator_port: net.Port) -> exec.Child {
   broker
 }
 
+// Moves the queue of crash0-0 back and forth, and returns how long it took the signs to hear.
+fn time_changes(edit operator: Client, edit signs: List<Client>) -> Duration {
+  began = Clock.monotonic()
+  for queue in 1..=200 {
+    operator.ask("QUEUE crash0-0 {queue}", "OK")
+    for edit sign in signs { sign.hear("WARN crash0-0 3000 {queue} e0-15 2100 Crash") }
+  }
+
+  Clock.monotonic() - began
+}
+
+// An incident that's 990 km on is in range too. If each change made these signs follow that whole
+// drive again, the changes would take over thirty times as long.
+fn check_far_incident(edit operator: Client, port: net.Port) {
+  operator.ask("QUEUE crash0-0 0", "OK")
+  var signs = List<Client>()
+  for _ in 0..20 { signs.push(Client(port, "SIGN r0-5 0", "OK 1")) }
+  for edit sign in signs { sign.hear("WARN crash0-0 3000 0 e0-15 2100 Crash") }
+  alone = time_changes(edit operator, edit signs)
+
+  operator.ask("OPEN far r5-4950 0 0 1000000 1000000 Fog", "OK")
+  for edit sign in signs { sign.hear("WARN far 990500 0 e5-4945 989600 Fog") }
+  beside = time_changes(edit operator, edit signs)
+  if beside > alone * 5 + 2s {
+    panic("changes took {beside} with a far incident, and {alone} without")
+  }
+
+  operator.ask("RANGE far 0 -", "OK")
+  for edit sign in signs { sign.hear("DROP far") }
+  operator.ask("CLEAR far", "OK")
+  for edit sign in signs { sign.hear("CLEAR far") }
+}
+
 fn main() {
   sign_port = settings.port("PORT") else panic("PORT isn't set")
   operator_port: net.Port = sign_port + 1
@@ -139,6 +172,9 @@ fn main() {
   restarted = start_broker(sign_port, operator_port)
   var sign = Client(sign_port, "SIGN r0-5 0", "OK 1")
   sign.hear("WARN crash0-0 3000 1000000 - - Crash")
+
+  operator = Client(operator_port, "AUTH 0123456789abcdef", "OK")
+  check_far_incident(edit operator, sign_port)
 
   if exec.stop(restarted, :term, 10s) is not :exited(0) { panic("the broker didn't stop cleanly") }
 }
