@@ -75,6 +75,22 @@ pub fn Display.update(edit self, take wanted: Warnings, open_id: fn(Name) -> Inc
 
   var news = News { cleared: [], dropped: [], warnings: [] }, dropped = Map<Name, IncidentId>()
   for name, id in @dropped {
+    invariant every other: Name {
+      news.cleared.has(other)
+        == (@dropped.get(other) is some(was) and not _rest.has(other) and open_id(other) != was)
+    }
+
+    invariant every other: Name {
+      dropped.get(other)
+        == if not _rest.has(other)
+            and @dropped.get(other) == open_id(other)
+            and not wanted.has(other) {
+              open_id(other)
+            } else {
+              none
+            }
+    }
+
     if open_id(name) != id {
       news.cleared.push(name)
     } else if not wanted.has(name) {
@@ -83,6 +99,28 @@ pub fn Display.update(edit self, take wanted: Warnings, open_id: fn(Name) -> Inc
   }
 
   for name, warning in @shown {
+    invariant every other: Name {
+      news.cleared.has(other)
+        == (@owed(other) is some(was) and not _rest.has(other) and open_id(other) != was)
+    }
+
+    invariant every other: Name {
+      news.dropped.has(other)
+        == (@shown.get(other) is some(was)
+          and not _rest.has(other)
+          and open_id(other) == was.id
+          and not wanted.has(other))
+    }
+
+    invariant every other: Name {
+      dropped.get(other)
+        == if not _rest.has(other) and @owed(other) == open_id(other) and not wanted.has(other) {
+          open_id(other)
+        } else {
+          none
+        }
+    }
+
     if open_id(name) != warning.id {
       news.cleared.push(name)
     } else if not wanted.has(name) {

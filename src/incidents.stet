@@ -148,22 +148,17 @@ pub fn Mapped.warning_for(
       and warning.message == @incident.message
   }
 
-  claim if result is some(warning) and is_on(known, @approach.network) {
-    warning.exit == advice_for(@last_useful_exit(sign, warning.distance, is_jammed))
+  claim result?.distance == @approach.distance_from(sign)
+  claim if result is some(warning) {
+    warning.exit == advice_for(@last_useful_exit(sign, warning.distance, is_jammed, known))
   }
 
   distance = try @approach.distance_from(sign)
-  exit = if known is some(list) and @is_settled_by(list, sign, distance, is_jammed) {
-    @best_of(list.exits, is_jammed)
-  } else {
-    @last_useful_exit(sign, distance, is_jammed)
-  }
-
   Warning {
     id: @incident.id,
     distance,
     queue: @incident.queue,
-    exit: advice_for(exit),
+    exit: advice_for(@last_useful_exit(sign, distance, is_jammed, known)),
     message: @incident.message,
   }
 }
@@ -179,11 +174,12 @@ fn Mapped.last_useful_exit(
   sign: Place,
   length: Metres,
   is_jammed: fn(Place) -> Bool,
+  known: read Shortlist?,
 ) -> ExitAhead? {
   require @approach.network.contains(sign) and @approach.distance_from(sign) == length
 
   // **The exit is on a shortest drive,** and outside every queue.
-  claim if result is some(exit) {
+  claim if is_on(known, @approach.network) and result is some(exit) {
     is_passed(@approach.network, sign, @approach.target, length, exit)
       and not @is_in_queue(exit.place)
       and not is_jammed(exit.place)
@@ -191,18 +187,32 @@ fn Mapped.last_useful_exit(
 
   // If there are any such exits, it's the best of them.
   claim every other: ExitAhead {
-    if is_passed(@approach.network, sign, @approach.target, length, other)
+    if is_on(known, @approach.network)
+        and is_passed(@approach.network, sign, @approach.target, length, other)
         and not @is_in_queue(other.place)
         and not is_jammed(other.place) {
       result is some(exit) and not is_better(other, exit)
     }
   }
 
+  if known is some(list) and @is_settled_by(list, sign, length, is_jammed) {
+    prove every other: ExitAhead {
+      if is_passed(@approach.network, sign, @approach.target, length, other)
+          and other.distance >= list.to {
+        @is_in_queue(other.place)
+      }
+    } by {
+      approach.distance_is_least(@queued, other.place, length - other.distance)
+    }
+
+    return @best_of(list.exits, is_jammed)
+  }
+
   @best_of(exits_ahead(@approach, sign, length), is_jammed)
 }
 
 fn Mapped.best_of(self, exits: [ExitAhead], is_jammed: fn(Place) -> Bool) -> ExitAhead? {
-  require every exit in exits { @approach.network.contains(exit.place) }
+  proved require every exit in exits { @approach.network.contains(exit.place) }
   claim if result is some(exit) {
     exits.has(exit) and not @is_in_queue(exit.place) and not is_jammed(exit.place)
   }
@@ -247,6 +257,7 @@ fn Mapped.is_settled_by(
 ) -> Bool {
   (list.start, list.end, list.length) == (sign, @approach.target, length)
     and length - @incident.queue <= list.to
+    and list.exits.all(exit => @approach.network.contains(exit.place))
     and (list.from <= 0 or @best_of(list.exits, is_jammed) is not none)
 }
 
@@ -286,7 +297,9 @@ pub proof fn no_sign_is_missed(
   require is_drive(mapped.approach.network, sign, route, mapped.approach.target)
   require length <= mapped.approach.limit
 
-  claim mapped.warning_for(sign, is_jammed, none) is some(warning) and warning.distance <= length
+  claim if mapped.warning_for(sign, is_jammed, none) returns found {
+    found is some(warning) and warning.distance <= length
+  }
 
   approach.no_drive_is_shorter(mapped.approach, sign, route)
 }
@@ -301,12 +314,12 @@ pub proof fn exit_is_outside_queue(
   onward: Int,
 ) {
   require mapped.approach.network.contains(sign) and mapped.approach.distance_from(sign) == length
-  claim if mapped.last_useful_exit(sign, length, is_jammed) is some(exit)
+  claim if mapped.last_useful_exit(sign, length, is_jammed, none) is some(exit)
       and has_drive(mapped.approach.network, exit.place, mapped.approach.target, onward) {
     onward > mapped.incident.queue
   }
 
-  if mapped.last_useful_exit(sign, length, is_jammed) is some(exit)
+  if mapped.last_useful_exit(sign, length, is_jammed, none) is some(exit)
       and has_drive(mapped.approach.network, exit.place, mapped.approach.target, onward)
       and onward <= mapped.queued.limit {
     approach.distance_is_least(mapped.queued, exit.place, onward)

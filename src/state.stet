@@ -188,6 +188,8 @@ pub fn State.is_lengthened_by(self, city: City, name: Name, range: Range) -> Boo
 }
 
 pub fn State.id_of(self, name: Name) -> IncidentId? {
+  claim result == @incidents.row(name)?.id
+
   @incidents.read(name, incident => incident.id)
 }
 
@@ -200,6 +202,10 @@ pub fn State.shortlists_for(self, city: City, sign: Place, take known: Shortlist
 
   var lists: Shortlists = Map()
   for (name, mapped) in @mapped.all_with_key(it => it.road, sign.road).to_list() {
+    invariant if @is_mapped_in(city) and are_on(old known, city.network) {
+      are_on(known, city.network) and are_on(lists, city.network)
+    }
+
     length = mapped.approach.distance_from(sign) else continue
     if length <= city.warning_distance { continue }
     list = mapped.shortlist_for(sign, length, exit => @is_jammed(exit), known.swap_remove(name))
