@@ -27,7 +27,8 @@
 - In one update, clears come first, then drops, then warnings.
 - When memory is too short for a longer queue, `OPEN` and a `RANGE` that lengthens the present distance
   get `ERR down`. Any other `RANGE` is taken.
-- One incident's long warning distance doesn't slow changes elsewhere in the city.
+- One incident's long warning distance doesn't slow changes elsewhere in the city, except that they
+  wait while its signs work out their drives to it. README.md says when that is, and how long it takes.
 - A queue reaches its full length up every road that feeds it.
 - An exit in any incident's queue isn't useful, even if that incident is out of the sign's range.
 - An exit that's level with the sign, or with the back of a queue, isn't suggested.
