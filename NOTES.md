@@ -1,11 +1,19 @@
 # Notes
 
+## Open question
+- Should a diversion exit be suggested while it's in a queue? The ticket for `DIVERT` prefers it on
+  any sign that has it ahead, and says nothing of queues. But SPEC.md and rule 3 never allow an exit
+  in a queue, so they win: it's passed over while any incident's queue covers it. The sign gets an
+  earlier exit of that name, or else the usual one. The diversion is kept, and the operator isn't told.
+
 ## Rules that must always hold
 1. A sign is warned only while its traffic can reach the incident within that incident's own warning
    distance.
 2. Every connected sign whose traffic can do so is warned, and is told the shortest driving distance.
 3. A suggested exit is ahead of the sign, on a shortest drive to the incident, and outside every
-   queue. No such exit is further on, and of those that are as far, its name is the first by bytes.
+   queue, even if it's a diversion. If any such exit has the name of the incident's diversion, it's
+   the furthest of those. Otherwise no such exit is further on, and of those that are as far, its name
+   is the first by bytes.
 4. Every connected sign that was warned, dropped or not, hears `CLEAR` when the incident clears, and
    never before.
 5. What an operator has been told is done stays done, even after a crash.
@@ -13,6 +21,8 @@
 7. The order of the network file's lines never changes what a sign is told.
 8. With a lead, every connected sign up to that far behind the back of the queue, and within 1,000 km
    of the incident, is warned, however the queue changes.
+9. A diversion changes only the exit in its own incident's warnings, and never who is warned.
+10. A confirmed diversion survives a crash, and ends when its incident clears.
 
 ## Other rules
 - A sign that's level with an incident is warned, at distance 0. One that's past it is warned only if
@@ -26,7 +36,10 @@
   owed one `CLEAR`, but only on that connection.
 - In one update, clears come first, then drops, then warnings.
 - When memory is too short for a longer queue, `OPEN` and a `RANGE` that lengthens the present distance
-  get `ERR down`. Any other `RANGE` is taken.
+  get `ERR down`. Any other `RANGE` is taken, and so is `DIVERT`.
+- `DIVERT` takes any exit that the network has, even one that's in a queue or on no sign's way.
+- A diversion whose exit has gone from the network at a restart is kept and listed, and applies again
+  if the exit comes back. Until then a new `DIVERT` to it gets `ERR no_such_exit`.
 - One incident's long warning distance doesn't slow changes elsewhere in the city, except that they
   wait while its signs work out their drives to it. README.md says when that is, and how long it takes.
 - A queue reaches its full length up every road that feeds it.
