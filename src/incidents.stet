@@ -18,13 +18,15 @@ pub type IncidentId = Text
 // further. Each is none if it follows the broker's own.
 pub data Range { least: Metres? = none, lead: Metres? = none }
 
-// `queue` is the driving distance from the back of the queue to the incident.
+// `queue` is the driving distance from the back of the queue to the incident. `diversion` names
+// the exit that an operator prefers, which may have gone from the network since.
 pub data Incident {
   id: IncidentId,
   position: Position,
   queue: Metres,
   message: Message,
   range: Range = Range {},
+  diversion: Name? = none,
 }
 
 // What the broker was started with.

@@ -437,10 +437,12 @@ test "nobody without a token can change or list anything" {
     "CLEAR crash",
     "QUEUE crash 5",
     "RANGE crash 0 0",
+    "DIVERT crash Market",
     "PUBLISH fog ramp 0 0 Fog",
     "OPEN fog ramp 0 0 - - Fog",
     "LIST",
     "RANGES",
+    "DIVERSIONS",
   )
   with_broker(() => {
     expect operate("PUBLISH crash ramp 100 0 Crash") == "OK\n"
@@ -1269,5 +1271,50 @@ test "whatever fails, confirmed settings are kept, and no sign hears of more tha
     power_loss()
     start([])
     expect operate("RANGES") == listed
+  })
+}
+
+test "a diversion is replaced or removed by DIVERT, kept by QUEUE and RANGE, and ended by CLEAR" {
+  with_broker(() => {
+    start_on_one_road()
+    for (requests, listed) in [
+      ("PUBLISH d m 18000 0 Fog\nPUBLISH c m 19000 0 Crash\nDIVERT c -", "OK 0\n"),
+      ("DIVERT d B", "OK 1\nDIVERSION d B\n"),
+      ("DIVERT c B\nDIVERT c A", "OK 2\nDIVERSION c A\nDIVERSION d B\n"),
+      ("QUEUE c 15000\nRANGE d 0 0", "OK 2\nDIVERSION c A\nDIVERSION d B\n"),
+      ("DIVERT d -", "OK 1\nDIVERSION c A\n"),
+      ("CLEAR c\nPUBLISH c m 19000 0 Crash", "OK 0\n"),
+    ] {
+      expect operate(requests) == "OK\n".repeat(requests.lines().size)
+      expect operate("DIVERSIONS") == listed
+      power_loss()
+      start([])
+      expect operate("DIVERSIONS") == listed
+    }
+  })
+}
+
+// A broker from before diversions wrote this, for `OPEN a m 19000 1000 8000 500 Crash`.
+const undiverted_data: [u8] = embed "../test/data/before-diversions.state"
+
+test "old data has no diversions, and LIST and RANGES don't show one" {
+  with_broker(() => {
+    scenarios.kill()
+    scenarios.write_file("data/state.1", undiverted_data)
+    start_on_one_road()
+    listed = "OK 1\nINCIDENT a m 19000 1000 Crash\nOK 1\nRANGE a 8000 500 8000\n"
+    expect operate("DIVERSIONS\nLIST\nRANGES") == "OK 0\n{listed}"
+    expect operate("DIVERT a B\nDIVERSIONS\nLIST\nRANGES") == "OK\nOK 1\nDIVERSION a B\n{listed}"
+  })
+}
+
+test "after a lost reply, DIVERSIONS waits for the change that's still on its way to a slow disk" {
+  with_broker(() => {
+    expect operate("PUBLISH c ramp 5 0 Crash") == "OK\n"
+    expect sign_in("lost") == "OK\n" and sign_in("again") == "OK\n"
+    set_disk_fault(:slow(5s))
+    expect send("lost", "DIVERT c Docks\n") == ""
+    scenarios.close("lost")
+    expect write_bytes("again", "DIVERSIONS\n", 20s).bytes() == "OK 1\nDIVERSION c Docks\n"
   })
 }

@@ -75,6 +75,10 @@ fn number_of(edit ids: Map<Name, JunctionId>, junction: Name) -> JunctionId {
 
 pub fn Network.exit_count(self) -> Int { @roads.sum(road => road.exits.size) }
 
+pub fn Network.has_exit_named(self, name: Name) -> Bool {
+  @roads.any(road => road.exits.any(exit => exit.name == name))
+}
+
 // They're in the order of their names.
 pub fn Network.loose_junctions(self) -> List<LooseJunction> {
   var loose = List<LooseJunction>()

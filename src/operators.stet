@@ -30,15 +30,16 @@ pub const options: listener.Options = listener.Options {
 }
 
 // Requests take turns, or many could pass the check on memory before any of them had used it.
-// That also makes LIST and RANGES wait for a change whose reply was lost.
+// That also makes LIST, RANGES and DIVERSIONS wait for a change whose reply was lost.
 pub shared port Turns = semaphore.Semaphore
 
-type Request = change(Change) | list | ranges
+type Request = change(Change) | list | ranges | diversions
 
 type Change =
   | publish(name: Name, position: Position, queue: Metres, range: Range, message: Message)
   | set_queue(name: Name, queue: Metres)
   | set_range(name: Name, range: Range)
+  | set_diversion(name: Name, exit: Name?)
   | clear(name: Name)
 
 fn parse_request(line: [u8]) -> Request? {
@@ -46,6 +47,7 @@ fn parse_request(line: [u8]) -> Request? {
   match parts {
     ["LIST"] => :list
     ["RANGES"] => :ranges
+    ["DIVERSIONS"] => :diversions
     else => :change(try parse_change(parts))
   }
 }
@@ -58,6 +60,8 @@ fn parse_change(parts: [Str]) -> Change? {
     }
     ["QUEUE", name, queue] => :set_queue(try Name.of(name), try parse_metres(queue))
     ["RANGE", name, least, lead] => :set_range(try Name.of(name), try parse_range(least, lead))
+    ["DIVERT", name, "-"] => :set_diversion(try Name.of(name), none)
+    ["DIVERT", name, exit] => :set_diversion(try Name.of(name), try Name.of(exit))
     ["CLEAR", name] => :clear(try Name.of(name))
     else => none
   }
@@ -166,12 +170,15 @@ fn respond(request: Request, city: City, operator: Str) -> Text {
     }
     :list => listing(incident_line)
     :ranges => listing((name, incident) => range_line(name, incident, city))
+    :diversions => listing(diversion_line)
   }
 }
 
-fn listing(line_for: fn(Name, Incident) -> Text) -> Text {
+// It leaves out the incidents that have no line.
+fn listing(line_for: fn(Name, Incident) -> Text?) -> Text {
   incidents = database.state().open_incidents()
-  "OK {incidents.size}\n{incidents.map(((name, incident)) => line_for(name, incident)).join("")}"
+  lines = incidents.filter_map(((name, incident)) => line_for(name, incident))
+  "OK {lines.size}\n{lines.join("")}"
 }
 
 fn incident_line(name: Name, incident: Incident) -> Text {
@@ -184,6 +191,11 @@ fn range_line(name: Name, incident: Incident, city: City) -> Text {
   "RANGE {name} {setting_word(least)} {setting_word(lead)} {city.warning_distance_of(incident)}\n"
 }
 
+fn diversion_line(name: Name, incident: Incident) -> Text? {
+  exit = try incident.diversion
+  "DIVERSION {name} {exit}\n"
+}
+
 fn setting_word(setting: Metres?) -> Text {
   if setting is some(metres) { "{metres}" } else { "-" }
 }
@@ -193,7 +205,7 @@ fn needs_more_memory(change: Change, city: City) -> Bool {
     :publish(_, _, _, _, _) => true
     :set_queue(name, queue) => database.state().queue_of(name) is some(was) and queue > was
     :set_range(name, range) => database.state().is_lengthened_by(city, name, range)
-    :clear(_) => false
+    :set_diversion(_, _) | :clear(_) => false
   }
 }
 
@@ -221,6 +233,10 @@ fn save(change: Change, city: City, operator: Str) {
     :set_range(name, range) => {
       if not state.is_lengthened_by(city, name, range) { tx.allow_when_full() }
       state.set_range(city, name, range)
+    }
+    :set_diversion(name, exit) => {
+      tx.allow_when_full()
+      state.set_diversion(city, name, exit)
     }
     :clear(name) => {
       tx.allow_when_full()

@@ -159,6 +159,28 @@ pub fn State.set_range(edit self, city: City, name: Name, range: Range) {
   @put(city, name, Incident { ..incident, range })
 }
 
+pub fn State.set_diversion(edit self, city: City, name: Name, diversion: Name?) {
+  claim if succeeds {
+    (old @incidents).row(name) is some(was)
+      and @incidents.row(name) == Incident { ..was, diversion }
+  }
+
+  claim if succeeds { @incidents.differs_only_at(old @incidents, name) }
+  claim if (old self).is_mapped_in(city) {
+    @is_mapped_in(city)
+      and succeeds
+        == ((old @incidents).row(name) is not none
+          and if diversion is some(exit) { city.network.has_exit_named(exit) } else { true })
+  }
+
+  incident = @incidents.get(name) else fail Rejection.no_such_incident
+  if diversion is some(exit) and not city.network.has_exit_named(exit) {
+    fail Rejection.no_such_exit
+  }
+
+  @put(city, name, Incident { ..incident, diversion })
+}
+
 fn State.put(edit self, city: City, name: Name, incident: Incident) {
   @mapped.put(name, Frozen.of(Mapped(city, incident)))
   @incidents.put(name, incident)

@@ -57,7 +57,7 @@ fill() {
 }
 
 # Whatever the broker has accepted, be that many small incidents or a few large ones, it can start
-# again with them, shorten their queues and clear them.
+# again with them, divert them, shorten their queues and clear them.
 for sizes in "5000 1000000" "50000 20000" "1000000 0" "1000000 1000000"; do
   read -r distance queue <<< "$sizes"
   rm -rf data
@@ -68,6 +68,7 @@ for sizes in "5000 1000000" "50000 20000" "1000000 0" "1000000 1000000"; do
   stop
 
   start --warning-distance "$distance"
+  for i in $(seq 0 $((count - 1))); do expect "DIVERT n$i e19990" "OK"; done
   expect "QUEUE n0 $((queue / 2))" "OK"
   for i in $(seq 0 $((count - 1))); do expect "CLEAR n$i" "OK"; done
   expect "LIST" "OK 0"
@@ -102,7 +103,13 @@ sign_in
 expect "RANGE d 6000 -" "ERR no_such_incident"
 for settings in "5000 -" "0 5000" "1000 -"; do expect "RANGE c $settings" "OK"; done
 expect "RANGE c - -" "ERR down"
+
+# A DIVERT is always taken, even for the largest incident.
 sign_in
+expect "QUEUE n50 1000000" "ERR down"
+sign_in
+for request in "c e19990" "n1 e0" "n1 e19999" "n1 -"; do expect "DIVERT $request" "OK"; done
+expect "DIVERT c r0" "ERR no_such_exit"
 expect "CLEAR c" "OK"
 expect "CLEAR n1" "OK"
 stop
