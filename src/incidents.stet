@@ -193,7 +193,7 @@ fn Mapped.last_useful_exit(
         and is_passed(@approach.network, sign, @approach.target, length, other)
         and not @is_in_queue(other.place)
         and not is_jammed(other.place) {
-      result is some(exit) and not is_better(other, exit)
+      result is some(exit) and not is_better(other, exit, @incident.diversion)
     }
   }
 
@@ -207,13 +207,18 @@ fn Mapped.last_useful_exit(
       approach.distance_is_least(@queued, other.place, length - other.distance)
     }
 
-    return @best_of(list.exits, is_jammed)
+    return @best_of(list.exits, is_jammed, @incident.diversion)
   }
 
-  @best_of(exits_ahead(@approach, sign, length), is_jammed)
+  @best_of(exits_ahead(@approach, sign, length), is_jammed, @incident.diversion)
 }
 
-fn Mapped.best_of(self, exits: [ExitAhead], is_jammed: fn(Place) -> Bool) -> ExitAhead? {
+fn Mapped.best_of(
+  self,
+  exits: [ExitAhead],
+  is_jammed: fn(Place) -> Bool,
+  diversion: Name?,
+) -> ExitAhead? {
   proved require every exit in exits { @approach.network.contains(exit.place) }
   claim if result is some(exit) {
     exits.has(exit) and not @is_in_queue(exit.place) and not is_jammed(exit.place)
@@ -222,7 +227,7 @@ fn Mapped.best_of(self, exits: [ExitAhead], is_jammed: fn(Place) -> Bool) -> Exi
   claim every other in exits {
     @is_in_queue(other.place)
       or is_jammed(other.place)
-      or (result is some(exit) and not is_better(other, exit))
+      or (result is some(exit) and not is_better(other, exit, diversion))
   }
 
   // The far ones mostly come last, so going backward saves looking the rest up in the queues.
@@ -235,17 +240,18 @@ fn Mapped.best_of(self, exits: [ExitAhead], is_jammed: fn(Place) -> Bool) -> Exi
     invariant every other in exits[at..] {
       @is_in_queue(other.place)
         or is_jammed(other.place)
-        or (best is some(known) and not is_better(other, known))
+        or (best is some(known) and not is_better(other, known, diversion))
     }
 
-    if best is some(known) and not is_better(exit, known) { continue }
+    if best is some(known) and not is_better(exit, known, diversion) { continue }
     if not @is_in_queue(exit.place) and not is_jammed(exit.place) { best = exit }
   }
 
   best
 }
 
-fn is_better(a: ExitAhead, b: ExitAhead) -> Bool {
+fn is_better(a: ExitAhead, b: ExitAhead, diversion: Name?) -> Bool {
+  if (a.name == diversion) != (b.name == diversion) { return a.name == diversion }
   a.distance > b.distance or (a.distance == b.distance and a.name < b.name)
 }
 
@@ -258,9 +264,10 @@ fn Mapped.is_settled_by(
   is_jammed: fn(Place) -> Bool,
 ) -> Bool {
   (list.start, list.end, list.length) == (sign, @approach.target, length)
+    and @incident.diversion is none
     and length - @incident.queue <= list.to
     and list.exits.all(exit => @approach.network.contains(exit.place))
-    and (list.from <= 0 or @best_of(list.exits, is_jammed) is not none)
+    and (list.from <= 0 or @best_of(list.exits, is_jammed, none) is not none)
 }
 
 // Returns `known` if that still settles the exit, and otherwise one that does, if it's short
@@ -277,7 +284,7 @@ pub fn Mapped.shortlist_for(
 
   if known is some(list) and @is_settled_by(list, sign, length, is_jammed) { return known }
   exits = exits_ahead(@approach, sign, length)
-  from = @best_of(exits, is_jammed)?.distance else 0
+  from = @best_of(exits, is_jammed, none)?.distance else 0
   to = length - @incident.queue
   for (slack, max_size) in slacks_and_sizes {
     list = Shortlist(@approach, sign, length, exits, from - slack, to + slack)

@@ -51,10 +51,16 @@ spec fn State.is_useful(
 }
 
 // Whether an exit is suggested that's further on than the other, or as far and no later by name.
-spec fn is_no_worse(suggested: Advice?, other: ExitAhead) -> Bool {
-  suggested is some(advice)
-    and advice.distance >= other.distance
-    and (advice.distance > other.distance or advice.name <= other.name)
+// But a diversion exit beats any that isn't one.
+spec fn is_no_worse(suggested: Advice?, other: ExitAhead, diversion: Name?) -> Bool {
+  advice = suggested else return false
+  if other.name == diversion {
+    return advice.name == diversion and advice.distance >= other.distance
+  }
+
+  advice.name == diversion
+    or advice.distance > other.distance
+    or (advice.distance == other.distance and advice.name <= other.name)
 }
 
 // **A sign is only warned of an open incident that its traffic can reach** within that
@@ -183,7 +189,8 @@ pub proof fn the_exit_comes_first(
   }
 }
 
-// **No useful exit is passed over,** on whichever of the shortest drives it is.
+// **No useful exit is passed over,** on whichever of the shortest drives it is, except for the
+// diversion.
 pub proof fn no_exit_is_better(
   state: State,
   city: City,
@@ -195,7 +202,7 @@ pub proof fn no_exit_is_better(
   require state.is_mapped_in(city) and are_on(known, city.network)
   claim if state.warnings_for(sign, known).get(name) is some(warning)
       and state.is_useful(city, sign, name, warning.distance, other) {
-    is_no_worse(warning.exit, other)
+    is_no_worse(warning.exit, other, state.incidents.row(name)?.diversion)
   }
 
   if city.network.has_exit_at(other.place) { jams_are_queues(state, city, other.place) }

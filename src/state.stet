@@ -289,7 +289,7 @@ fn State.warning_about(self, mapped: Mapped, sign: Place, known: read Shortlist?
         )
         and not mapped.jams(other.place)
         and not @has_jam_at(other.place) {
-      is_no_worse(warning.exit, other)
+      is_no_worse(warning.exit, other, mapped.incident.diversion)
     }
   }
 

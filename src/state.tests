@@ -19,12 +19,21 @@ const exit_names: List<Text> = ["Park", "Zoo", "airport", "Öst"]
 // its end are left out.
 data ModelRoad { from: Few, to: Few, size: Few, exits: [[Few?; 2]; 5] }
 data Point { road: Size, offset: Size }
-data ModelIncident { id: Text, point: Size, queue: Int, least: Short?, lead: Short? }
+
+data ModelIncident {
+  id: Text,
+  point: Size,
+  queue: Int,
+  least: Short?,
+  lead: Short?,
+  diversion: Few? = none,
+}
 
 type Step =
   | publish(name: Few, point: u8, queue: Short, least: Short?, lead: Short?)
   | queue(name: Few, queue: Short)
   | range(name: Few, least: Short?, lead: Short?)
+  | divert(name: Few, exit: Few?)
   | clear(name: Few)
 
 const unreachable = 1_000
@@ -102,9 +111,17 @@ fn Model.network_text(self, order: u64) -> Text {
 }
 
 // The name and distance of the one exit that the sign should be told of.
-fn Model.best_exit(self, sign: Size, incident: Size) -> Text {
+fn Model.best_exit(self, sign: Size, incident: ModelIncident) -> Text {
+  if incident.diversion is some(name) and @last_exit(sign, incident.point, [name]) is some(exit) {
+    return exit
+  }
+
+  @last_exit(sign, incident.point, [0, 1, 2, 3]) else "none"
+}
+
+fn Model.last_exit(self, sign: Size, incident: Size, names: [Few]) -> Text? {
   for distance in reverse 1..=@distances[sign][incident] {
-    for name in 0..exit_names.size {
+    for name in names {
       for at in 0..@points.size {
         if @distances[sign][at] == distance
             and distance + @distances[at][incident] == @distances[sign][incident]
@@ -116,7 +133,11 @@ fn Model.best_exit(self, sign: Size, incident: Size) -> Text {
     }
   }
 
-  "none"
+  none
+}
+
+fn Model.has_exit(self, name: Few) -> Bool {
+  @points.any(point => @roads[point.road].exits[point.offset].has(name))
 }
 
 // Takes the step in both, and expects the broker to refuse just what the model does.
@@ -148,6 +169,17 @@ fn take_step(edit model: Model, edit state: State, city: City, step: Step, id: T
         least,
         lead,
       }) fails Rejection.no_such_incident
+    }
+    :divert(name, exit) => {
+      diversion = if exit is some(number) { Name.of(exit_names[number]) } else { none }
+      if not model.incidents.has(name) {
+        expect state.set_diversion(city, "n{name}", diversion) fails Rejection.no_such_incident
+      } else if exit is some(number) and not model.has_exit(number) {
+        expect state.set_diversion(city, "n{name}", diversion) fails Rejection.no_such_exit
+      } else {
+        state.set_diversion(city, "n{name}", diversion)
+        model.incidents[name].diversion = exit
+      }
     }
     :clear(name) => if model.incidents.swap_remove(name) is not none {
       state.clear("n{name}")
@@ -206,7 +238,7 @@ fn Model.check_sign(self, point: Size, sign: Sign, city: City) {
   for name, incident in in_range {
     warning = sign.face.get("n{name}") else panic("a sign in range wasn't warned")
     expect warning.distance == @distances[point][incident.point] and warning.queue == incident.queue
-    expect exit_words(warning) == @best_exit(point, incident.point)
+    expect exit_words(warning) == @best_exit(point, incident)
   }
 }
 
@@ -216,7 +248,7 @@ test "every sign shows what the model says, whatever the order of the network's 
   order: u64,
   warning_distance: Short,
   lead: Short?,
-  batches: [[Step; 3]; 5],
+  batches: [[Step; 3]; 7],
 ) {
   var model = Model(roads), state = State {}
   city = City {
