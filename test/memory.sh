@@ -15,7 +15,7 @@ trap 'if [ $? != 0 ]; then tail -n 5 log >&2; stop; fi' EXIT
 
 # Starts the broker with these options, and signs in as an operator.
 start() {
-  STET_MEMORY=64M OPERATOR_TOKENS=ann:0123456789abcdef "$PROGRAM" --network city.roads \
+  STET_MEMORY=${memory:-64M} OPERATOR_TOKENS=ann:0123456789abcdef "$PROGRAM" --network city.roads \
     --signs "127.0.0.1:$PORT" --operators "127.0.0.1:$((PORT + 1))" "$@" > output 2> log &
   broker=$!
   exec {output}< output
@@ -86,7 +86,10 @@ for i in $(seq 50); do
   if [ "$reply" != "OK" ]; then break; fi
 done
 
-sign_in
+# That may be past the limit by less than a closed connection frees, so lower the limit.
+[ "$reply" = "ERR down" ]
+stop
+memory=54M start
 expect "QUEUE n50 1000000" "ERR down"
 
 # Then a RANGE is refused just if it lengthens the distance, which is 5000 at first.
