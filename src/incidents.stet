@@ -3,13 +3,16 @@ import ./approach { Approach, walk_back }
 import ./drives { drive_length, has_drive, is_drive }
 import ./exits { ExitAhead, exits_ahead, is_passed }
 import ./network { Network, Place, RoadId }
-import ./shortlist { Shortlist, is_on }
+import ./shortlist { Shortlist, Span, is_on }
 import ./words { Message, Metres, Name, Position, max_metres }
 
-// A shortlist has the first slack that leaves it with no more than that many exits. It lasts until
-// the queue has moved by about that many metres. With none, only other incidents' queues make it
-// long.
+// A shortlist has the first slack that leaves it with no more than that many exits, and as many
+// again of the diversion's. It lasts until the queue has moved by about that many metres. With
+// none, only other incidents' queues make it long.
 const slacks_and_sizes: List<(Metres, Size)> = [(5_000, 50), (1_000, 50), (0, 500)]
+
+// If a drive has no more diversion exits than this, its shortlist reaches back to them all.
+const few_diversions = 50
 
 // A name can be used again once its incident has cleared, but an id never is.
 pub type IncidentId = Text
@@ -200,7 +203,7 @@ fn Mapped.last_useful_exit(
   if known is some(list) and @is_settled_by(list, sign, length, is_jammed) {
     prove every other: ExitAhead {
       if is_passed(@approach.network, sign, @approach.target, length, other)
-          and other.distance >= list.to {
+          and other.distance >= list.span.to {
         @is_in_queue(other.place)
       }
     } by {
@@ -264,10 +267,12 @@ fn Mapped.is_settled_by(
   is_jammed: fn(Place) -> Bool,
 ) -> Bool {
   (list.start, list.end, list.length) == (sign, @approach.target, length)
-    and @incident.diversion is none
-    and length - @incident.queue <= list.to
+    and length - @incident.queue <= list.span.to
     and list.exits.all(exit => @approach.network.contains(exit.place))
-    and (list.from <= 0 or @best_of(list.exits, is_jammed, none) is not none)
+    and list.span.starts_early_enough(
+      @best_of(list.exits, is_jammed, @incident.diversion),
+      @incident.diversion,
+    )
 }
 
 // Returns `known` if that still settles the exit, and otherwise one that does, if it's short
@@ -286,9 +291,25 @@ pub fn Mapped.shortlist_for(
   exits = exits_ahead(@approach, sign, length)
   from = @best_of(exits, is_jammed, none)?.distance else 0
   to = length - @incident.queue
+  diversion = @incident.diversion
+  diversions = exits.filter(exit => exit.name == diversion)
+  diversion_from = if diversions.size <= few_diversions {
+    0
+  } else {
+    @best_of(diversions, is_jammed, none)?.distance else 0
+  }
+
   for (slack, max_size) in slacks_and_sizes {
-    list = Shortlist(@approach, sign, length, exits, from - slack, to + slack)
-    if list.exits.size <= max_size { return list }
+    span = Span {
+      from: from - slack,
+      to: to + slack,
+      diversion,
+      diversion_from: diversion_from - slack,
+    }
+
+    list = Shortlist(@approach, sign, length, exits, span)
+    kept_diversions = diversions.count(exit => span.has(exit))
+    if max(kept_diversions, list.exits.size - kept_diversions) <= max_size { return list }
   }
 
   none

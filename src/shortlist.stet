@@ -6,25 +6,41 @@ import ./exits { ExitAhead, is_passed }
 import ./network { Network, Place }
 import ./words { Metres, Name }
 
-// All the exits on the shortest drives from `start` to `end` that are at least `from` metres along,
-// and less than `to`. That doesn't depend on any queue, so it's never out of date.
+// The exits that are at least `from` metres along a drive, and less than `to`. For those that are
+// named `diversion`, it also reaches back to `diversion_from`.
+pub data Span { from: Int, to: Int, diversion: Name?, diversion_from: Int }
+
+pub fn Span.has(self, exit: ExitAhead) -> Bool {
+  exit.distance < @to
+    and (@from <= exit.distance or (exit.name == @diversion and @diversion_from <= exit.distance))
+}
+
+// Whether no exit that comes before the span could beat `best`, for an incident with that
+// diversion.
+pub fn Span.starts_early_enough(self, best: ExitAhead?, diversion: Name?) -> Bool {
+  distance = best?.distance else 0
+  if diversion is none { return @from <= distance }
+  if diversion != @diversion { return false }
+  if best?.name == diversion { return @diversion_from <= distance }
+  @diversion_from <= 0 and @from <= distance
+}
+
+// All the exits in that span of the shortest drives from `start` to `end`. That doesn't depend on
+// any queue, so it's never out of date.
 pub type Shortlist {
   pub readonly network: Frozen<Network>,
   pub readonly start: Place,
   pub readonly end: Place,
   pub readonly length: Metres,
-  pub readonly from: Int,
-  pub readonly to: Int,
+  pub readonly span: Span,
   pub readonly exits: List<ExitAhead>,
 }
   claim every exit in @exits {
-    is_passed(@network, @start, @end, @length, exit) and @from <= exit.distance
+    is_passed(@network, @start, @end, @length, exit) and @span.has(exit)
   }
 
   claim every exit: ExitAhead {
-    if is_passed(@network, @start, @end, @length, exit) and @from <= exit.distance < @to {
-      @exits.has(exit)
-    }
+    if is_passed(@network, @start, @end, @length, exit) and @span.has(exit) { @exits.has(exit) }
   }
 
 // One sign's, under their incidents' names.
@@ -43,8 +59,7 @@ pub fn Shortlist.new(
   start: Place,
   length: Metres,
   exits: [ExitAhead],
-  from: Int,
-  to: Int,
+  span: Span,
 ) -> Shortlist {
   proved require every exit: ExitAhead {
     exits.has(exit) == is_passed(approach.network, start, approach.target, length, exit)
@@ -55,8 +70,7 @@ pub fn Shortlist.new(
     start,
     end: approach.target,
     length,
-    from,
-    to,
-    exits: exits.filter(exit => from <= exit.distance < to),
+    span,
+    exits: exits.filter(exit => span.has(exit)),
   }
 }

@@ -380,11 +380,16 @@ test "the store refuses to map an incident that isn't saved, and no sign hears o
   }
 }
 
-// Two lanes of 30 km run side by side, and then join. Each road has an exit every `gap` metres.
-fn long_city(gap: Int) -> City {
+// Two lanes of 30 km run side by side, and then join. Each road has an exit every `gap` metres. On
+// the first `parks` metres of `in` and `left`, each has a second name, which is Park.
+fn long_city(gap: Int, parks: Int = 0) -> City {
   var text = "road in s a 30000\nroad left a b 30000\nroad right a b 30000\nroad out b z 30000\n"
   for road in ["in", "left", "right", "out"] {
     for offset in 0..30_000 by gap { text.add("exit {road}{offset} {road} {offset}\n") }
+  }
+
+  for road in ["in", "left"] {
+    for offset in 0..parks by gap { text.add("exit Park {road} {offset}\n") }
   }
 
   City { network: Frozen.of(network_file.parse(text)), warning_distance: 5_000 }
@@ -396,20 +401,27 @@ fn far_incident(road: Name, offset: Metres, queue: Metres) -> Incident {
 }
 
 // The model's networks are too small for a shortlist to leave anything out.
-test "a shortlist never changes a warning, even if it was made for another incident or queue" (
+test "a shortlist never changes a warning, even if it was made for another incident, queue or diversion" (
   density: Few,
-  steps: [(Bool, Few, Few, Short, Short); 8],
+  parks: Few,
+  steps: [(Bool, Few, Few, Short, Short, Few?); 8],
 ) {
-  city = long_city([7_000, 1_000, 250, 100][density])
+  city = long_city([7_000, 1_000, 250, 100][density], parks * 10_000)
   sign = Place { road: 0, offset: 0 }
   var state = State {}, known: Shortlists = Map()
-  for (moves, name, road, kilometres, queue) in steps {
+  for (moves, name, road, kilometres, queue, exit) in steps {
     if moves or not state.incidents.has("n{name}") {
       on: Name = "{["in", "left", "right", "out"][road]}"
       state.put(city, "n{name}", far_incident(on, kilometres * 2_500, 0))
     }
 
     state.set_queue(city, "n{name}", queue * queue * 500)
+    if exit is some(choice) {
+      diversion = Name.of(["-", "Park", "right7000", "out21000"][choice])
+      was = state.incidents.get("n{name}") else panic("it was just saved")
+      state.put(city, "n{name}", Incident { ..was, diversion })
+    }
+
     wanted = state.warnings_for(sign)
     expect state.warnings_for(sign, known) == wanted
     known = state.shortlists_for(city, sign, known)
@@ -444,4 +456,38 @@ test "a sign keeps no shortlist of all the exits in another incident's very long
   known = state.shortlists_for(city, sign, Map())
   expect known.keys() == ["jam"] and known["jam"].exits.size <= 50
   expect state.warnings_for(sign, known)["far"].exit?.name == "in9900"
+}
+
+test "a shortlist outlasts a queue over the diversion exit, and the diversion's removal" {
+  (diversion, last) = each<(Name, Int)>(("in7000", 7_000), ("Park", 49_000))
+  city = long_city(1_000, parks: 20_000)
+  sign = Place { road: 0, offset: 0 }
+  var state = State {}
+  state.publish(city, "far", far_incident("out", 30_000, 10_000))
+  state.set_diversion(city, "far", diversion)
+  known = state.shortlists_for(city, sign, Map())
+  expect state.warnings_for(sign, known)["far"].exit == Advice { name: diversion, distance: last }
+
+  state.publish(city, "jam", Incident { ..far_incident("left", 20_000, 49_000), range: Range {} })
+  expect state.shortlists_for(city, sign, known) == known
+  expect state.warnings_for(sign, known)["far"].exit?.name == "out19000"
+
+  state.set_diversion(city, "far", none)
+  expect state.shortlists_for(city, sign, known) == known
+}
+
+test "a shortlist stays short when hundreds of exits have the diversion's name, or none ahead does" {
+  (diversion, suggested, size) =
+    each<(Name, Name, Int)>(("Park", "Park", 32), ("in0", "out19900", 21))
+  city = long_city(100, parks: 20_000)
+  sign = Place { road: 0, offset: 0 }
+  var state = State {}
+  state.publish(city, "far", far_incident("out", 30_000, 10_000))
+  state.set_diversion(city, "far", diversion)
+  list = state.shortlists_for(city, sign, Map())["far"]
+  expect list.exits.size == size and state.warnings_for(sign)["far"].exit?.name == suggested
+
+  // It's used, and not just kept.
+  state.set_queue(city, "far", 10_500)
+  expect state.shortlists_for(city, sign, Map.of_pairs([("far", list)]))["far"] == list
 }

@@ -103,6 +103,13 @@ fn time_changes(edit operator: Client, edit signs: List<Client>) -> Duration {
   Clock.monotonic() - began
 }
 
+fn expect_as_fast(edit operator: Client, edit signs: List<Client>, alone: Duration, cause: Str) {
+  beside = time_changes(edit operator, edit signs)
+  if beside > alone * 5 + 2s {
+    panic("changes took {beside} with {cause}, and {alone} without")
+  }
+}
+
 // An incident that's 990 km on is in range too. If each change made these signs follow that whole
 // drive again, the changes would take over thirty times as long.
 fn check_far_incident(edit operator: Client, port: net.Port) {
@@ -114,9 +121,13 @@ fn check_far_incident(edit operator: Client, port: net.Port) {
 
   operator.ask("OPEN far r5-4950 0 0 1000000 1000000 Fog", "OK")
   for edit sign in signs { sign.hear("WARN far 990500 0 e5-4945 989600 Fog") }
-  beside = time_changes(edit operator, edit signs)
-  if beside > alone * 5 + 2s {
-    panic("changes took {beside} with a far incident, and {alone} without")
+  expect_as_fast(edit operator, edit signs, alone, "a far incident")
+
+  // The first of these is far from the back of the queue, and the second is on another deck.
+  for (diversion, exit) in [("e0-10", "e0-10 1100"), ("e9-10", "e5-4945 989600")] {
+    operator.ask("DIVERT far {diversion}", "OK")
+    for edit sign in signs { sign.hear("WARN far 990500 0 {exit} Fog") }
+    expect_as_fast(edit operator, edit signs, alone, "a diversion at {diversion}")
   }
 
   operator.ask("RANGE far 0 -", "OK")
