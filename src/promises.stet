@@ -208,6 +208,132 @@ pub proof fn no_exit_is_better(
   if city.network.has_exit_at(other.place) { jams_are_queues(state, city, other.place) }
 }
 
+// **A sign that can use the diversion is sent to it,** and to the last exit of that name.
+pub proof fn the_diversion_is_suggested(
+  state: State,
+  city: City,
+  sign: Place,
+  known: Shortlists,
+  name: Name,
+  exit: ExitAhead,
+) {
+  require state.is_mapped_in(city) and are_on(known, city.network)
+  claim if state.warnings_for(sign, known).get(name) is some(warning)
+      and state.incidents.row(name)?.diversion == exit.name
+      and state.is_useful(city, sign, name, warning.distance, exit) {
+    warning.exit is some(advice) and advice.name == exit.name and advice.distance >= exit.distance
+  }
+
+  no_exit_is_better(state, city, sign, known, name, exit)
+}
+
+// Whether the same incidents are open in both, and differ in nothing but their diversions.
+spec fn State.is_alike(self, other: State) -> Bool {
+  every name: Name {
+    undiverted(@incidents.row(name)) == undiverted(other.incidents.row(name))
+  }
+}
+
+spec fn undiverted(incident: Incident?) -> Incident? {
+  Incident { ..(try incident), diversion: none }
+}
+
+// **A diversion never changes who is warned,** and changes only the exit in its own incident's
+// warnings.
+pub proof fn a_diversion_only_changes_its_exit(
+  before: State,
+  after: State,
+  city: City,
+  sign: Place,
+  known_before: Shortlists,
+  known_after: Shortlists,
+  name: Name,
+) {
+  require before.is_mapped_in(city) and are_on(known_before, city.network)
+  require after.is_mapped_in(city) and are_on(known_after, city.network)
+  require before.is_alike(after)
+  claim if before.warnings_for(sign, known_before) returns were
+      and after.warnings_for(sign, known_after) returns are {
+    were.has(name) == are.has(name)
+      and if were.get(name) is some(was) and are.get(name) is some(now) {
+        now == Warning { ..was, exit: now.exit }
+          and (now.exit == was.exit
+            or before.incidents.row(name)?.diversion != after.incidents.row(name)?.diversion)
+      } else {
+        true
+      }
+  }
+
+  is_warned_as_near(before, after, city, sign, known_before, known_after, name)
+  is_warned_as_near(after, before, city, sign, known_after, known_before, name)
+  is_advised_as_well(before, after, city, sign, known_before, known_after, name)
+  is_advised_as_well(after, before, city, sign, known_after, known_before, name)
+  every_warning_is_true(before, city, sign, known_before, name)
+  every_warning_is_true(after, city, sign, known_after, name)
+}
+
+proof fn is_warned_as_near(
+  one: State,
+  other: State,
+  city: City,
+  sign: Place,
+  known: Shortlists,
+  other_known: Shortlists,
+  name: Name,
+) {
+  require one.is_mapped_in(city) and other.is_mapped_in(city) and one.is_alike(other)
+  claim if one.warnings_for(sign, known).get(name) is some(warning)
+      and other.warnings_for(sign, other_known) returns warnings {
+    warnings.get(name) is some(its) and its.distance <= warning.distance
+  }
+
+  every_warning_is_true(one, city, sign, known, name)
+  if one.warnings_for(sign, known).has(name)
+      and one.mapped.row(name) is some(mapped)
+      and mapped.approach.route_from(sign) returns route {
+    no_incident_is_missed(other, city, sign, other_known, name, route)
+  }
+}
+
+proof fn is_advised_as_well(
+  one: State,
+  other: State,
+  city: City,
+  sign: Place,
+  known: Shortlists,
+  other_known: Shortlists,
+  name: Name,
+) {
+  require one.is_mapped_in(city) and are_on(known, city.network)
+  require other.is_mapped_in(city) and are_on(other_known, city.network)
+  require one.is_alike(other)
+  claim if one.warnings_for(sign, known).get(name) is some(warning)
+      and other.warnings_for(sign, other_known).get(name) is some(its)
+      and its.distance == warning.distance
+      and warning.exit is some(advice) {
+    any exit: ExitAhead {
+      advice.is_of(exit) and is_no_worse(its.exit, exit, other.incidents.row(name)?.diversion)
+    }
+  }
+
+  the_exit_is_useful(one, city, sign, known, name)
+  if other.warnings_for(sign, other_known) returns warnings and warnings.get(name) is some(its) {
+    prove every exit: ExitAhead {
+      if one.is_useful(city, sign, name, its.distance, exit) {
+        is_no_worse(its.exit, exit, other.incidents.row(name)?.diversion)
+      }
+    } by {
+      prove every queued: Name, onward: Int {
+        if other.is_queued_by(city, exit.place, queued, onward) {
+          one.is_queued_by(city, exit.place, queued, onward)
+        }
+      }
+
+      no_exit_is_better(other, city, sign, other_known, name, exit)
+    }
+  }
+}
+
 // The index of jammed exits agrees with the real drives.
 proof fn jams_are_queues(state: State, city: City, place: Place) {
   require state.is_mapped_in(city) and city.network.has_exit_at(place)
