@@ -85,3 +85,92 @@ The first three use the network of TICKET.md's cases, and 1 and 2 its `--warning
    next sign got `ERR full`.
 5. **A network file that's cut short is accepted** if its last line still parses. `road m a b 20`, cut
    from `road m a b 20000`, loads as a road of 20 m. Only the report at the start can give it away.
+
+## 2027-01-07, a second review, of commit 8f032b0
+
+Three more bugs, numbered on from the last review's, which are still open. Each makes warnings late in
+a large city. No sign was sent a wrong line, and no confirmed change was lost.
+
+### What was tried
+All of it ran on the built broker. The times are from 4 cores, with up to three brokers at once.
+- 207 generated grids and rings, with up to 200 incidents, and up to 1,800 exits on one sign's drives.
+  The signs sent no `PING`, which could have hidden a missed wake. All 282,000 lines that 44,000 changes
+  caused matched an independent model.
+- 8,600 changes over 400 s, with 4,500 signs and others coming and going. Memory and open files stayed
+  level, each sign ended up showing what a new one did, and a kill lost nothing.
+- A write that really fails and later works, a sign that reads nothing during 30,000 changes, both
+  ports full with few files allowed, and other files in the data folder. All as documented.
+- Filling memory with names of 36 and 64 bytes and no signs, and then restarting and clearing. A
+  million roads. SIGTERM and a kill during a slow start. Persian, Japanese and emoji. All held.
+- Many ordinary incidents at once, with 9,000 signs, `--warning-distance 12000`, and `PING`.
+
+The bugs use the last review's grid.roads and its 9,025 signs, with no limit on memory. Before
+connecting the signs, send this for i from 0 to 99, with X = 35 + 9 × (i mod 10) and
+Y = 35 + 9 × (i div 10). A sign then has 11 warnings on average, or 49 at `--warning-distance 12000`.
+
+    PUBLISH n<i> e<X>_<Y> 100 500 Crash
+
+A *hold* is the time until a sign at `e0_157 0`, far from all of those, hears of another operator's
+`OPEN y e0_157 100 0 100 - Crash`. On a quiet broker that takes under 10 ms.
+
+### Bug 3: a PUBLISH or CLEAR that's near no sign holds up the whole city, for up to a minute
+**Input.** Send `PUBLISH k e156_0 100 0 Crash`, `QUEUE k 500` and `CLEAR k`, and time the hold after each.
+That corner is in range of no sign, and none was sent a line.
+
+**Right answer.** Milliseconds. README.md says that a change costs some 4 µs "for each warning on each
+sign near it", and no sign is near this one.
+
+**What it did.**
+
+| Options | Open incidents | `PUBLISH` | `QUEUE` | `CLEAR` |
+|-|-|-|-|-|
+| the defaults | the 100 | **3.2 s** | 0.02 s | **2.7 s** |
+| the defaults | 998, with X = 30 + 3 × (i mod 32) and Y = 30 + 3 × (i div 32) | **31 s** | 0.02 s | **28 s** |
+| `--warning-distance 12000` | the 100 | **64 s** | 0.03 s | **64 s** |
+
+In the last row's city, four operators then each sent `PUBLISH k<j> e156_<j> 100 0 Crash` at once, for j
+from 0 to 3. One got `OK` after 54 s and one after 107 s. **The other two got `ERR down`.**
+
+It happens even on an expressway of 200 m roads that's joined to nothing else. With the default options,
+an `OPEN` there with a `least` of 50 km held up nobody, and one of 100 km held up the city for 2 s. NOTES.md
+says that a long warning distance only does that while the incident's own signs work out their drives.
+
+### Bug 4: signs that only check the line can make warnings a minute late
+**Input.** With `--warning-distance 12000`, have each sign send `PING` every 30 s, evenly spread, which is
+300 a second in all. Now and then time the hold, and then `CLEAR y`. Make no other change.
+
+**Right answer.** Each `PING` gets its `PONG`, and the hold stays at milliseconds. README.md offers `PING`
+to any sign that "wants to check the line", and gives no cost or limit for it.
+
+**What it did.** The first two holds were 14 s and **70 s**, and their clears took 43 s and 15 s to reach the
+sign. Later ones were quick, but after four minutes only 22,000 of 73,000 `PING`s had been answered, so a
+sign would take its line for dead. One `PING` from each sign, with nothing changed, is 51 s of work.
+- With just the first 30 incidents and a `PING` every 10 s, the delay grew for as long as it ran, and
+  after three minutes a clear took 74 s. With no `PING`s it stayed under 10 ms. In two like runs the log
+  blamed the disk: `a sync still hasn't finished after another 30 s … Check the disk`.
+- With the default options and the 100 incidents, a `PING` every 30 s did no harm. One every 2 s made
+  warnings 7 to 16 s late.
+
+### Bug 5: at `--warning-distance 12000`, a change takes ten times as long as README.md says
+**Input.** With that option, send `PUBLISH c e77_77 100 500 Crash`, wait for its warnings, and send
+`QUEUE c 510`. It reaches 6,359 signs, which have 358,430 warnings among them.
+
+**Right answer.** About 4 s, by README.md's 4 µs for each warning, and three times that where drives tie.
+
+**What it did.** The last sign heard after **46 s**, which is 127 µs for each warning, and other operators
+waited as long. The same change took 6.8 s with the default options, when each incident was opened with
+a `least` of 12000, though the signs' warnings are the same.
+
+### More on bug 2
+Another incident's queue sets it off too. With none of the 100 open, send that bug's `OPEN far`, and then
+`PUBLISH d e156_156 50 0 Crash`. `QUEUE d 1000`, `QUEUE d 2000` and `QUEUE d 3000` gave holds of 0.5 s,
+**24 s** and **29 s**. Far's own queue never moved, and d's covers well under README.md's 500 exits.
+
+### For the owner to decide
+These follow the last review's five. README.md or NOTES.md allows each.
+
+6. **A Hebrew or Arabic message is refused if it has a right-to-left mark** (U+200F), which is invisible
+   and can come with pasted text. The reply is just `ERR bad_request`, the connection closes, and no sign
+   is warned. Should the mark be left out, and the incident taken?
+7. **A restart can leave every sign unserved for minutes.** With 600 incidents on an uneven grid, a start
+   with `--warning-distance` raised to 1000000 took 271 s to listen. Until then no incident can be cleared.
