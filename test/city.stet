@@ -2,9 +2,7 @@
 // It starts in an empty folder, with the program's path in PROGRAM and a free port in PORT.
 import exec
 import io
-import net
-import settings
-import streams
+import ./broker { Client, sign_in, sign_port, start_broker }
 
 // The city is a stack of rings. Each road is 200 m long, and every fifth has an exit halfway along.
 const decks = 20
@@ -30,66 +28,16 @@ fn network_text() -> Text {
   text
 }
 
-type Client { socket: net.Conn, lines: streams.LineReader }
-
-fn Client.new(port: net.Port, first_line: Str, answer: Str) -> Client {
-  var client = Client {
-    socket: net.connect("127.0.0.1", port),
-    lines: streams.LineReader.new(1_024),
-  }
-
-  client.ask(first_line, answer)
-  client
-}
-
-fn Client.ask(edit self, request: Str, answer: Str) {
-  @socket.add("{request}\n".bytes)
-  @hear(answer)
-}
-
-fn Client.hear(edit self, expected: Str) {
-  if not @socket.next_line(edit @lines) { panic("the connection closed before `{expected}`") }
-  line = @lines.line().utf8_lossy()
-  if line != expected { panic("expected `{expected}`, but got `{line}`") }
-}
-
 type Site { name: Text, deck: Int, first_road: Int, before: Client, past: Client }
 
-fn Site.new(port: net.Port, deck: Int, first_road: Int) -> Site {
+fn Site.new(deck: Int, first_road: Int) -> Site {
   Site {
     name: "crash{deck}-{first_road}",
     deck,
     first_road,
-    before: Client(port, "SIGN r{deck}-{first_road + 5} 0", "OK 0"),
-    past: Client(port, "SIGN r{deck}-{first_road + 20} 1", "OK 0"),
+    before: Client(sign_port(), "SIGN r{deck}-{first_road + 5} 0", "OK 0"),
+    past: Client(sign_port(), "SIGN r{deck}-{first_road + 20} 1", "OK 0"),
   }
-}
-
-fn start_broker(sign_port: net.Port, operator_port: net.Port) -> exec.Child {
-  program = Env.get("PROGRAM") else panic("PROGRAM isn't set")
-  command = exec.any_program(program, [
-    "--network",
-    "city.roads",
-    "--signs",
-    "127.0.0.1:{sign_port}",
-    "--operators",
-    "127.0.0.1:{operator_port}",
-  ])
-  tokens = exec.EnvVar { name: "OPERATOR_TOKENS", value: "ann:0123456789abcdef" }
-  :started(broker) = exec.start(command, exec.Start {
-    output: :pipe,
-    error: :inherit,
-    settings: [tokens],
-  }) else panic("the broker didn't start")
-
-  // It prints a line for each of its ports.
-  output = Exec.stream(broker, :output) else panic("the broker has no output")
-  var lines = streams.LineReader.new(1_024)
-  for _ in 0..2 {
-    if not output.next_line(edit lines) { panic("the broker didn't listen") }
-  }
-
-  broker
 }
 
 // Moves the queue of crash0-0 back and forth, and returns how long it took the signs to hear.
@@ -112,10 +60,10 @@ fn expect_as_fast(edit operator: Client, edit signs: List<Client>, alone: Durati
 
 // An incident that's 990 km on is in range too. If each change made these signs follow that whole
 // drive again, the changes would take over thirty times as long.
-fn check_far_incident(edit operator: Client, port: net.Port) {
+fn check_far_incident(edit operator: Client) {
   operator.ask("QUEUE crash0-0 0", "OK")
   var signs = List<Client>()
-  for _ in 0..20 { signs.push(Client(port, "SIGN r0-5 0", "OK 1")) }
+  for _ in 0..20 { signs.push(Client(sign_port(), "SIGN r0-5 0", "OK 1")) }
   for edit sign in signs { sign.hear("WARN crash0-0 3000 0 e0-15 2100 Crash") }
   alone = time_changes(edit operator, edit signs)
 
@@ -137,17 +85,15 @@ fn check_far_incident(edit operator: Client, port: net.Port) {
 }
 
 fn main() {
-  sign_port = settings.port("PORT") else panic("PORT isn't set")
-  operator_port: net.Port = sign_port + 1
   io.save("city.roads", network_text())
-  broker = start_broker(sign_port, operator_port)
+  running = start_broker()
 
   var sites = List<Site>()
   for deck in 0..decks {
-    for road in 0..roads_per_deck by roads_per_site { sites.push(Site(sign_port, deck, road)) }
+    for road in 0..roads_per_deck by roads_per_site { sites.push(Site(deck, road)) }
   }
 
-  var operator = Client(operator_port, "AUTH 0123456789abcdef", "OK")
+  var operator = sign_in()
   for edit site in sites {
     operator.ask("PUBLISH {site.name} r{site.deck}-{site.first_road + 20} 0 0 Crash", "OK")
     site.before.hear("WARN {site.name} 3000 0 e{site.deck}-{site.first_road + 15} 2100 Crash")
@@ -179,13 +125,13 @@ fn main() {
   // The longest queue allowed reaches almost every road, and it outlasts a kill.
   operator.ask("QUEUE crash0-0 1000000", "OK")
   sites[0].before.hear("WARN crash0-0 3000 1000000 - - Crash")
-  _ = exec.stop(broker, :kill, 10s)
-  restarted = start_broker(sign_port, operator_port)
-  var sign = Client(sign_port, "SIGN r0-5 0", "OK 1")
+  _ = exec.stop(running, :kill, 10s)
+  restarted = start_broker()
+  var sign = Client(sign_port(), "SIGN r0-5 0", "OK 1")
   sign.hear("WARN crash0-0 3000 1000000 - - Crash")
 
-  operator = Client(operator_port, "AUTH 0123456789abcdef", "OK")
-  check_far_incident(edit operator, sign_port)
+  operator = sign_in()
+  check_far_incident(edit operator)
 
   if exec.stop(restarted, :term, 10s) is not :exited(0) { panic("the broker didn't stop cleanly") }
 }
