@@ -1,0 +1,119 @@
+// Runs the built broker on a grid of 99,224 roads where all drives tie, with 9,025 signs close
+// together. The limits on time leave room for a slow machine. README.md has the usual times.
+import exec
+import io
+import runtime
+import settings
+import ./broker { Client, sign_in, sign_port, start_broker }
+
+const side = 158
+
+// Junction X_Y has a road of 200 m to each neighbor, and every fifth has an exit on each of those.
+fn network_text() -> Text {
+  var text = ""
+  for x in 0..side {
+    for y in 0..side {
+      for (out, back, next_x, next_y) in [("e", "w", x + 1, y), ("n", "s", x, y + 1)] {
+        if next_x == side or next_y == side { continue }
+        text.add("road {out}{x}_{y} {x}_{y} {next_x}_{next_y} 200\n")
+        text.add("road {back}{x}_{y} {next_x}_{next_y} {x}_{y} 200\n")
+        if (x + y) % 5 != 0 { continue }
+        for way in [out, back] { text.add("exit X{way}{x}_{y} {way}{x}_{y} 50\n") }
+      }
+    }
+  }
+
+  text
+}
+
+// It's at the start of the road that runs east from that junction.
+type Sign { x: Int, y: Int, client: Client, first_warnings: Int = 0 }
+
+fn connect_crowd() -> List<Sign> {
+  var signs = List<Sign>()
+  for x in 30..=124 {
+    for y in 30..=124 {
+      var sign = Sign { x, y, client: Client.connect(sign_port()) }
+      sign.client.say("SIGN e{x}_{y} 0")
+      reply = sign.client.next_line()
+      sign.first_warnings = reply.trim_prefix("OK ").to_int() else panic("a sign got `{reply}`")
+      for _ in 0..sign.first_warnings { _ = sign.client.next_line() }
+      signs.push(sign)
+    }
+  }
+
+  signs
+}
+
+fn publish_hundred(edit operator: Client) {
+  for i in 0..100 {
+    operator.ask("PUBLISH n{i} e{35 + 9 * (i % 10)}_{35 + 9 * (i / 10)} 100 500 Crash", "OK")
+  }
+}
+
+fn expect_within<E>(limit: Duration, what: Str, work: fn() fails E) {
+  began = Clock.monotonic()
+  work()
+  taken = Clock.monotonic() - began
+  Console.print("{what} took {taken}")
+  if taken > limit { panic("that's too long") }
+}
+
+// Warns a sign that's far from everything else, which has to wait for whatever the broker is doing.
+fn warn_far_corner() {
+  var sign = Client(sign_port(), "SIGN e0_157 0", "OK 0"), operator = sign_in()
+  operator.ask("OPEN y e0_157 100 0 100 - Crash", "OK")
+  sign.hear("WARN y 100 0 - - Crash")
+  operator.ask("CLEAR y", "OK")
+  sign.hear("CLEAR y")
+}
+
+fn check_changes_near_no_sign(edit operator: Client) {
+  for request in ["PUBLISH k e156_0 100 0 Crash", "QUEUE k 500", "CLEAR k"] {
+    expect_within(2s, request, () => {
+      operator.ask(request, "OK")
+      warn_far_corner()
+    })
+  }
+
+  var operators = List.filled_by(4, _ => sign_in())
+  expect_within(4s, "four PUBLISHes at once", () => {
+    for j, other in operators { other.say("PUBLISH k{j} e156_{j} 100 0 Crash") }
+    for edit other in operators { other.hear("OK") }
+  })
+}
+
+// This also shows that no sign has been sent a line that the script hasn't read.
+fn check_pings(edit signs: List<Sign>) {
+  expect_within(3s, "a PING from each sign", () => {
+    for sign in signs { sign.client.say("PING") }
+    warn_far_corner()
+    for edit sign in signs { sign.client.hear("PONG") }
+  })
+}
+
+fn stop(running: exec.Child) {
+  if exec.stop(running, :term, 10s) is not :exited(0) { panic("the broker didn't stop cleanly") }
+  io.remove_tree("data")
+}
+
+fn check_busy_city() {
+  running = start_broker(["--warning-distance", "12000"])
+  var operator = sign_in()
+  publish_hundred(edit operator)
+  var signs = connect_crowd()
+  check_pings(edit signs)
+  check_changes_near_no_sign(edit operator)
+  check_pings(edit signs)
+  stop(running)
+}
+
+fn main() {
+  if runtime.read(:handles) is some(files) and files < 13_000 {
+    skip_file = settings.path("SKIP_FILE") else panic("this needs 13,000 open files")
+    return io.save(skip_file, "this needs 13,000 open files")
+  }
+
+  io.save("city.roads", network_text())
+  check_busy_city()
+}
