@@ -24,11 +24,6 @@ pub spec fn Display.owed(self, name: Name) -> IncidentId? {
   @shown.get(name)?.id else @dropped.get(name)
 }
 
-// Whether `update` has anything to tell the sign.
-pub fn Display.is_behind(self, wanted: Warnings, open_id: fn(Name) -> IncidentId?) -> Bool {
-  wanted != @shown or @dropped.any((name, id) => open_id(name) != id)
-}
-
 // `open_id` says which incident is open under a name, whether or not it's in range.
 pub fn Display.update(edit self, take wanted: Warnings, open_id: fn(Name) -> IncidentId?) -> News {
   require every name, warning in wanted { open_id(name) == warning.id }

@@ -8,10 +8,7 @@ fn Display.hear(edit self, open: [(Name, IncidentId, Bool)]) -> Text {
     }
   }
 
-  was_behind = @is_behind(wanted, name => ids.get(name))
-  heard = @update(wanted, name => ids.get(name)).lines().join("")
-  expect was_behind == (heard != "")
-  heard
+  @update(wanted, name => ids.get(name)).lines().join("")
 }
 
 test "a warning is dropped once, comes back, and is cleared once" {

@@ -10,6 +10,7 @@ import server/config
 import server/listener
 import server/rules
 import server/saved_state
+import ./dispatcher { Dispatcher }
 import ./incidents { City, Mapped }
 import ./network { Network }
 import ./network_file
@@ -92,6 +93,7 @@ fn serve_signs(address: net.Address, city: City) {
     port => Console.line("listening for signs on {address.line_with_port(port)}"),
     connection => signs.handle_connection(edit connection, city),
     send_goodbye,
+    background: dispatcher.follow_changes,
   )
   if not has_listened { tasks.quit(1) }
 }
@@ -144,10 +146,12 @@ fn main() {
   with saved_state.Store = database.open_in(data), operators.Turns = semaphore.Semaphore.new(1) {
     database.upkeep().run(() => {
       map_saved_incidents(city)
-      _ = tasks.all(
-        () => serve_signs(options.signs, city),
-        () => serve_operators(options.operators, city, tokens),
-      )
+      with dispatcher.Dispatch = Dispatcher(database.state()) {
+        _ = tasks.all(
+          () => serve_signs(options.signs, city),
+          () => serve_operators(options.operators, city, tokens),
+        )
+      }
     })
   }
 }

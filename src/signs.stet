@@ -1,11 +1,12 @@
-// Handles a sign's connection. Nothing is queued for a sign. Its task compares what the sign should
-// be showing with what it has been sent, so a slow sign skips ahead and holds up nobody.
+// Handles a sign's connection. Nothing is queued for a sign. When it's woken, its task compares
+// what the sign should be showing with what it has been sent, so a slow sign skips ahead and holds
+// up nobody.
 import server/listener
+import ./dispatcher { Dispatch, Subscription }
 import ./display { Display, News }
 import ./incidents { City, Warning }
 import ./network { Place }
 import ./shortlist { Shortlists }
-import ./state { database }
 import ./words { Name, Position, parse_position }
 
 const max_line_size = 256
@@ -31,9 +32,10 @@ pub fn handle_connection(edit connection: listener.Connection, city: City) {
 
   // That happens before it waits for the next change.
   claim before listener.Connection.read_line_or(_, _, _, _) {
-    last Display.update returned news
-      and last listener.Connection.send(_, bytes) returned _
-      and bytes.ends_with(news.lines().join(""))
+    Display.update returned _
+      and after Display.update returned news {
+        any listener.Connection.send(_, bytes) returned _ { bytes.ends_with(news.lines().join("")) }
+      }
   }
 
   // A new display would forget what the sign was sent, and so leave out its clears.
@@ -47,31 +49,36 @@ pub fn handle_connection(edit connection: listener.Connection, city: City) {
   }
 
   connection.idle_timeout = forever  // A sign may only listen. TCP keepalive drops a dead one.
+  dispatcher.refresh()
+  subscription = Dispatch.subscribe(sign)
   var display = Display(), known: Shortlists = Map()
-  first = catch_up(edit display, edit known, city, sign)
+  first = catch_up(edit display, edit known, city, sign, subscription)
   connection.send("OK {first.warnings.size}\n{first.lines().join("")}")
 
   loop {
-    watch = database.watch(state => {
-      display.is_behind(state.warnings_for(sign, known), name => state.id_of(name))
-    }) catch failure {
-      Log.line("can't watch for incidents: {failure}")
-      fail listener.EndReason.aborted
+    connection.mark_idle()
+    request =
+      connection.read_line_or(max_line_size, subscription.key(), () => subscription.is_due())
+    if subscription.is_due() {
+      news = catch_up(edit display, edit known, city, sign, subscription)
+      connection.send(news.lines().join(""))
     }
 
-    connection.mark_idle()
-    if connection.read_line_or(max_line_size, watch.key, () => watch.is_due()) is some(request) {
-      if request != "PING" { return connection.send("ERR bad_request\n") }
+    if request is some(words) {
+      if words != "PING" { return connection.send("ERR bad_request\n") }
       connection.send("PONG\n")
     }
-
-    news = catch_up(edit display, edit known, city, sign)
-    connection.send(news.lines().join(""))
   }
 }
 
-fn catch_up(edit display: Display, edit known: Shortlists, city: City, sign: Place) -> News {
-  state = database.state()
+fn catch_up(
+  edit display: Display,
+  edit known: Shortlists,
+  city: City,
+  sign: Place,
+  subscription: Subscription,
+) -> News {
+  state = subscription.take_state()
   known = state.shortlists_for(city, sign, known)
   display.update(state.warnings_for(sign, known), name => state.id_of(name))
 }

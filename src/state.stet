@@ -43,7 +43,7 @@ ByPlace is store.Indexes<Name, Frozen<Mapped>> {
 
 // `mapped` depends on the network, so it isn't saved, and `map_next_incident` fills it at startup.
 pub type State {
-  incidents: store.Table<Name, Incident> = store.Table(),
+  incidents: store.Table<Name, Incident> = store.Table(max_history: 1),  // for `version`
   mapped: store.Table<Name, Frozen<Mapped>, store.Unsaved, ByPlace> = store.Table(),
 }
 
@@ -216,6 +216,55 @@ pub fn State.id_of(self, name: Name) -> IncidentId? {
 }
 
 pub fn State.open_incidents(self) -> List<(Name, Incident)> { @incidents.all().to_list() }
+
+pub fn State.mapped(self, name: Name) -> Frozen<Mapped>? { @mapped.get(name) }
+
+pub fn State.incidents_in_range(self, place: Place) -> List<Name> {
+  near = @mapped.all_with_key(it => it.road, place.road).to_list()
+  near.filter(((_, mapped)) => mapped.approach.distance_from(place) is not none).map(row => row.0)
+}
+
+// It's different after each change that's saved.
+pub fn State.version(self) -> Int { @incidents.watch_position() }
+
+// The incidents that were opened, changed or cleared, and the exits that were jammed or freed.
+pub data Changes { incidents: List<Name>, exits: Set<Place> }
+
+pub fn State.changes_since(self, before: State) -> Changes {
+  were = before.mapped.all().to_list()
+  are = @mapped.all().to_list()
+  incidents = names_that_differ(were, are)
+  var exits = Set<Place>()
+  for name in incidents {
+    for mapped in [before.mapped.get(name), @mapped.get(name)].filter_map(row => row) {
+      exits.extend(
+        mapped.exits_in_queue().filter(exit => @is_jammed(exit) != before.is_jammed(exit))
+      )
+    }
+  }
+
+  Changes { incidents, exits }
+}
+
+// Both lists are in order, so only the rows between the first difference and the last have to be
+// looked up, and usually that's one.
+fn names_that_differ(were: [Row], are: [Row]) -> List<Name> {
+  shorter = min(were.size, are.size)
+  var head = 0, tail = 0
+  while head < shorter and is_same(were[head], are[head]) { head += 1 }
+  while head + tail < shorter and is_same(were[were.size - 1 - tail], are[are.size - 1 - tail]) {
+    tail += 1
+  }
+
+  before = Map.of(were[head..were.size - tail], ((name, mapped)) => (name, mapped.incident))
+  after = Map.of(are[head..are.size - tail], ((name, mapped)) => (name, mapped.incident))
+  before.keys().filter(name => not after.has(name))
+    + after.keys().filter(name => before.get(name) != after.get(name))
+}
+
+type Row = (Name, Frozen<Mapped>)
+
+fn is_same(a: Row, b: Row) -> Bool { a.0 == b.0 and a.1.incident == b.1.incident }
 
 // Brings a sign's shortlists up to date. It only has them for incidents beyond the broker's own
 // warning distance, since for the rest they'd cost more memory than they're worth.

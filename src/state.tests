@@ -5,6 +5,7 @@ import random
 import system { FakeDisk }
 import tasks
 import server/rules
+import ./dispatcher { Dispatch, Dispatcher, Subscription }
 import ./display { Display }
 import ./network_file
 import ./words { Position }
@@ -191,13 +192,15 @@ fn take_step(edit model: Model, edit state: State, city: City, step: Step, id: T
 
 // A sign, which knows only what it has been sent.
 type Sign {
+  subscription: Subscription,
   display: Display = Display(),
   known: Shortlists = Map(),
   face: Map<Text, incidents.Warning> = Map(),
   uncleared: Map<Text, Text> = Map(),  // the id of each incident that it was warned of, by name
 }
 
-fn Sign.catch_up(edit self, state: State, city: City, place: Place, model: Model) {
+fn Sign.catch_up(edit self, city: City, place: Place, model: Model) {
+  state = @subscription.take_state()
   @known = state.shortlists_for(city, place, @known)
   news = @display.update(state.warnings_for(place, @known), name => state.id_of(name))
   open_ids = model.incidents.map((_, incident) => incident.id)
@@ -235,6 +238,7 @@ fn Model.is_in_range(self, point: Size, incident: ModelIncident, city: City) -> 
 fn Model.check_sign(self, point: Size, sign: Sign, city: City) {
   in_range = @incidents.filter((_, incident) => @is_in_range(point, incident, city))
   expect sign.face.size == in_range.size
+  expect sign.uncleared.all((_, id) => @incidents.any((_, incident) => incident.id == id))
   for name, incident in in_range {
     warning = sign.face.get("n{name}") else panic("a sign in range wasn't warned")
     expect warning.distance == @distances[point][incident.point] and warning.queue == incident.queue
@@ -242,7 +246,7 @@ fn Model.check_sign(self, point: Size, sign: Sign, city: City) {
   }
 }
 
-// Signs only catch up after each batch, as slow ones would.
+// Signs subscribe after different batches, and from then on only catch up if they've been woken.
 test "every sign shows what the model says, whatever the order of the network's lines" (
   roads: [ModelRoad; 7],
   order: u64,
@@ -257,15 +261,26 @@ test "every sign shows what the model says, whatever the order of the network's 
     lead,
   }
 
-  var signs = model.points.map(_ => Sign {})
-  for batch, steps in batches {
-    for at, step in steps {
-      take_step(edit model, edit state, city, step, "{batch}.{at}")
-    }
+  with Dispatch = Dispatcher(Frozen.of(copy state)) {
+    var signs = Map<Size, Sign>()
+    for batch, steps in batches {
+      for at, step in steps {
+        take_step(edit model, edit state, city, step, "{batch}.{at}")
+      }
 
-    for point, edit sign in signs {
-      sign.catch_up(state, city, city.network.locate(model.position(point)), model)
-      model.check_sign(point, sign, city)
+      Dispatch.move_to(Frozen.of(copy state))
+      for point in 0..model.points.size {
+        if batch < point % 3 { continue }
+        place = city.network.locate(model.position(point))
+        is_new = not signs.has(point)
+        if is_new {
+          signs[point] = Sign { subscription: Dispatch.subscribe(place) }
+        }
+
+        edit sign = signs[point]
+        if is_new or sign.subscription.is_due() { sign.catch_up(city, place, model) }
+        model.check_sign(point, sign, city)
+      }
     }
   }
 }

@@ -75,7 +75,10 @@ fn check_changes_near_no_sign(edit operator: Client) {
       warn_far_corner()
     })
   }
+}
 
+// The last of these is just in range of the crowd's corner.
+fn check_operators_at_once() {
   var operators = List.filled_by(4, _ => sign_in())
   expect_within(4s, "four PUBLISHes at once", () => {
     for j, other in operators { other.say("PUBLISH k{j} e156_{j} 100 0 Crash") }
@@ -105,6 +108,7 @@ fn check_busy_city() {
   check_pings(edit signs)
   check_changes_near_no_sign(edit operator)
   check_pings(edit signs)
+  check_operators_at_once()
   stop(running)
 }
 
