@@ -1515,6 +1515,32 @@ test "whatever fails, a confirmed diversion is kept, and signs suggest the one t
   })
 }
 
+test "the advice follows each queue to the metre, with any option and whether or not the sign PINGs" {
+  options = each<List<Text>>([], ["--warning-distance", "12000"])
+  sends_pings = each(false, true)
+  with_broker(() => {
+    start_on_one_road(options)
+    expect subscribe("m 7000") == "OK 0\n"
+    for (request, heard) in [
+      ("OPEN c m 19000 0 12000 - Crash", "WARN c 12000 0 C 9000 Crash\n"),
+      ("OPEN d m 16500 1000 0 - Fog", "WARN c 12000 0 B 5000 Crash\n"),
+      ("QUEUE d 499", "WARN c 12000 0 C 9000 Crash\n"),
+      ("QUEUE d 500", "WARN c 12000 0 B 5000 Crash\n"),
+      ("CLEAR d", "WARN c 12000 0 C 9000 Crash\n"),
+      ("QUEUE c 3000", "WARN c 12000 3000 B 5000 Crash\n"),
+      ("QUEUE c 2999", "WARN c 12000 2999 C 9000 Crash\n"),
+      ("QUEUE c 7000", "WARN c 12000 7000 A 2000 Crash\n"),
+      ("DIVERT c B", ""),
+      ("QUEUE c 0", "WARN c 12000 0 B 5000 Crash\n"),
+      ("CLEAR c", "CLEAR c\n"),
+    ] {
+      expect operate(request) == "OK\n"
+      expect receive("m 7000") == heard
+      if sends_pings { expect send("m 7000", "PING\n") == "PONG\n" }
+    }
+  })
+}
+
 // A scene takes no time, but its work is counted, and the count is the same on any machine.
 fn work_of(action: fn()) -> Int {
   before = runtime.read(:test_steps) else panic("only a test can count its work")

@@ -27,7 +27,7 @@ fn network_text() -> Text {
 }
 
 // It's at the start of the road that runs east from that junction.
-type Sign { x: Int, y: Int, client: Client, first_warnings: Int = 0 }
+type Sign { x: Int, y: Int, client: Client }
 
 fn connect_crowd() -> List<Sign> {
   var signs = List<Sign>()
@@ -36,8 +36,8 @@ fn connect_crowd() -> List<Sign> {
       var sign = Sign { x, y, client: Client.connect(sign_port()) }
       sign.client.say("SIGN e{x}_{y} 0")
       reply = sign.client.next_line()
-      sign.first_warnings = reply.trim_prefix("OK ").to_int() else panic("a sign got `{reply}`")
-      for _ in 0..sign.first_warnings { _ = sign.client.next_line() }
+      count = reply.trim_prefix("OK ").to_int() else panic("a sign got `{reply}`")
+      for _ in 0..count { _ = sign.client.next_line() }
       signs.push(sign)
     }
   }
@@ -60,8 +60,9 @@ fn expect_within<E>(limit: Duration, what: Str, work: fn() fails E) {
 }
 
 // Warns a sign that's far from everything else, which has to wait for whatever the broker is doing.
-fn warn_far_corner() {
-  var sign = Client(sign_port(), "SIGN e0_157 0", "OK 0"), operator = sign_in()
+fn warn_far_corner(warnings: Int = 0) {
+  var sign = Client(sign_port(), "SIGN e0_157 0", "OK {warnings}"), operator = sign_in()
+  for _ in 0..warnings { _ = sign.next_line() }
   operator.ask("OPEN y e0_157 100 0 100 - Crash", "OK")
   sign.hear("WARN y 100 0 - - Crash")
   operator.ask("CLEAR y", "OK")
@@ -95,6 +96,50 @@ fn check_pings(edit signs: List<Sign>) {
   })
 }
 
+// How far the sign is from 100 m along the road that runs east from that junction.
+fn Sign.distance_to(self, x: Int, y: Int) -> Int {
+  if (@x, @y) == (x, y) { 100 } else { 300 + 200 * ((@x + 1 - x).abs() + (@y - y).abs()) }
+}
+
+// An incident that's 100 m along the road that runs east from X_Y.
+data Incident { name: Text, x: Int, y: Int, range: Int }
+
+// Makes a request, and has each sign in range hear its new warning. Returns them by position.
+fn warnings_after(
+  request: Str,
+  incident: Incident,
+  queue: Int,
+  edit signs: List<Sign>,
+  limit: Duration,
+) -> Map<(Int, Int), Text> {
+  var heard = Map<(Int, Int), Text>(), operator = sign_in()
+  expect_within(limit, request, () => {
+    operator.ask(request, "OK")
+    for edit sign in signs {
+      distance = sign.distance_to(incident.x, incident.y)
+      if distance > incident.range { continue }
+      line = sign.client.next_line()
+      if not line.starts_with("WARN {incident.name} {distance} {queue} ") {
+        panic("a sign heard `{line}`")
+      }
+
+      heard[(sign.x, sign.y)] = line
+    }
+  })
+
+  heard
+}
+
+fn check_queue_report(edit signs: List<Sign>) {
+  c = Incident { name: "c", x: 77, y: 77, range: 12_000 }
+  for (request, queue) in [("PUBLISH c e77_77 100 500 Crash", 500), ("QUEUE c 510", 510)] {
+    heard = warnings_after(request, c, queue, edit signs, 5s)
+    if heard.size != 6_359 or heard[(70, 77)] != "WARN c 1500 {queue} Xe73_77 650 Crash" {
+      panic("the wrong warnings followed `{request}`")
+    }
+  }
+}
+
 fn stop(running: exec.Child) {
   if exec.stop(running, :term, 10s) is not :exited(0) { panic("the broker didn't stop cleanly") }
   io.remove_tree("data")
@@ -108,7 +153,39 @@ fn check_busy_city() {
   check_pings(edit signs)
   check_changes_near_no_sign(edit operator)
   check_pings(edit signs)
+  check_queue_report(edit signs)
+  check_pings(edit signs)
   check_operators_at_once()
+  stop(running)
+}
+
+fn check_far_incident() {
+  running = start_broker()
+  var signs = connect_crowd()
+  far = Incident { name: "far", x: 156, y: 156, range: 1_000_000 }
+  for (request, queue, exit, limit) in [
+    ("OPEN far e156_156 100 0 1000000 - Fog", 0, "Xe154_156 12450", 60s),
+    ("QUEUE far 3000", 3_000, "Xe139_156 9450", 60s),
+    ("QUEUE far 2990", 2_990, "Xe139_156 9450", 3s),
+    ("QUEUE far 2980", 2_980, "Xe139_156 9450", 3s),
+    ("QUEUE far 2979", 2_979, "Xe139_156 9450", 3s),
+    ("QUEUE far 0", 0, "Xe154_156 12450", 60s),
+  ] {
+    heard = warnings_after(request, far, queue, edit signs, limit)
+    if heard[(124, 124)] != "WARN far 12900 {queue} {exit} Fog" {
+      panic("the wrong warning followed `{request}`")
+    }
+  }
+
+  // Another incident's queue takes the far one's exits.
+  var operator = sign_in()
+  for request in ["PUBLISH d e156_156 50 0 Crash", "QUEUE d 1000", "QUEUE d 2000", "QUEUE d 3000"] {
+    expect_within(3s, request, () => {
+      operator.ask(request, "OK")
+      warn_far_corner(warnings: 1)
+    })
+  }
+
   stop(running)
 }
 
@@ -119,5 +196,6 @@ fn main() {
   }
 
   io.save("city.roads", network_text())
+  check_far_incident()
   check_busy_city()
 }
