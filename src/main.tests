@@ -1608,3 +1608,13 @@ test "a PING takes about as much work as with no incidents, whatever the sign ha
     }
   })
 }
+
+test "ten signs take about as much work as one, however long their drives are" (steps: [Step; 5]) {
+  with_broker(() => {
+    start_with_lane()
+    expect subscribe("lane0 0") == "OK 0\n"
+    with_one = work_on_lane(steps)
+    for i in 1..10 { expect subscribe("lane{i} 0") == "OK 0\n" }
+    for at, work in work_on_lane(steps) { expect work <= with_one[at] * 5 / 4 }
+  })
+}
