@@ -152,6 +152,25 @@ fn Approach.within_limit(self, distance: Size) -> Metres? {
   if distance <= @limit { distance } else { none }
 }
 
+// The same, from a junction.
+pub fn Approach.distance_at(self, junction: JunctionId) -> Metres? {
+  @within_limit((try @turns.get(junction)).distance)
+}
+
+// Where that place's road ends, or none if a driver comes to the target before that.
+pub fn Approach.junction_after(self, start: Place) -> JunctionId? {
+  require @network.contains(start)
+
+  if start.road == @target.road and start.offset <= @target.offset { return none }
+  @network.roads[start.road].to
+}
+
+pub fn Approach.junctions_nearest_first(self) -> List<JunctionId> {
+  var visits = @turns.map((junction, turn) => (junction, turn.distance))
+  visits.sort_by_int(visit => visit.1)
+  visits.map(visit => visit.0)
+}
+
 pub spec fn Approach.touches(self, road: RoadId) -> Bool {
   road == @target.road or (@network.roads.get(road) is some(stretch) and @turns.has(stretch.to))
 }
