@@ -1,6 +1,8 @@
 // Follows the saved incidents, and wakes the signs that a change may have news for. The store's own
 // watch isn't fine enough for that, since a change to a few hundred roads' keys ends every watch.
 import tasks
+import ./guide { Guide, Guides, roads_that_check }
+import ./incidents { City, Warning, Warnings }
 import ./network { Place, RoadId }
 import ./state { database, State }
 import ./words { Name }
@@ -12,7 +14,9 @@ type SignId = Int
 pub shared port Dispatch = Dispatcher
 
 pub port type Dispatcher {
+  city: City,
   state: Frozen<State>,
+  guides: Guides = Map(),  // An incident needs none until it has an audience.
   places: Map<SignId, Place> = Map(),
   on_road: Map<RoadId, Set<SignId>> = Map(),
   // The signs that have been in each open incident's range, and so may be owed its clear.
@@ -21,7 +25,9 @@ pub port type Dispatcher {
   last_id: SignId = 0,
 }
 
-pub fn Dispatcher.new(take state: Frozen<State>) -> Dispatcher { Dispatcher { state } }
+pub fn Dispatcher.new(take city: City, take state: Frozen<State>) -> Dispatcher {
+  Dispatcher { city, state }
+}
 
 // A connected sign. However its connection ends, the dispatcher forgets it.
 pub unique type Subscription { id: SignId } cleanup Dispatch.leave(id)
@@ -30,8 +36,20 @@ pub fn Subscription.key(self) -> tasks.Notify { news.derive(@id) }
 
 pub fn Subscription.is_due(self) -> Bool { Dispatch.is_due(@id) }
 
-// Returns what the sign should catch up with. It isn't due again until that has changed.
-pub fn Subscription.take_state(self) -> Frozen<State> { Dispatch.take_state(@id) }
+// Returns the open incidents, and what the sign should be showing of them. It isn't due again until
+// there's more news.
+pub fn Subscription.take_warnings(self) -> (Frozen<State>, Warnings) {
+  Dispatch.mark_told(@id)
+  Dispatch.warnings_for(@id)
+}
+
+// The sign will hear of every change that has been confirmed.
+pub fn subscribe(place: Place) -> Subscription {
+  // The first sign in range of hundreds of incidents mustn't hold up the rest.
+  while Dispatch.add_guide_near(place) and tasks.yield_now() {}
+  refresh()
+  Dispatch.join(place)
+}
 
 // Brings the dispatcher up to date with every change that has been confirmed.
 pub fn refresh() {
@@ -55,12 +73,13 @@ pub fn follow_changes() {
 
 internal fn Dispatcher.version(self) -> Int { @state.version() }
 
-internal fn Dispatcher.subscribe(edit self, place: Place) -> Subscription {
+internal fn Dispatcher.join(edit self, place: Place) -> Subscription {
   @last_id += 1
   @places[@last_id] = place
   @on_road.get_or_insert(place.road, Set()).add(@last_id)
   for name in @state.incidents_in_range(place) {
     @audiences.get_or_insert(name, Set()).add(@last_id)
+    @add_guide(name)
   }
 
   Subscription { id: @last_id }
@@ -76,35 +95,75 @@ internal fn Dispatcher.leave(edit self, sign: SignId) {
 
 internal fn Dispatcher.is_due(self, sign: SignId) -> Bool { @due.has(sign) }
 
-internal fn Dispatcher.take_state(edit self, sign: SignId) -> Frozen<State> {
-  @due.swap_remove(sign)
-  @state
+internal fn Dispatcher.mark_told(edit self, sign: SignId) { @due.swap_remove(sign) }
+
+internal fn Dispatcher.warnings_for(self, sign: SignId) -> (Frozen<State>, Warnings) {
+  (@state, @state.warnings_for(@places[sign], @guides))
+}
+
+// Returns false if each incident that's in range of that place already has its guide.
+internal fn Dispatcher.add_guide_near(edit self, place: Place) -> Bool {
+  names = @state.incidents_in_range(place)
+  @add_guide(names.first_where(name => not @guides.has(name)) else return false)
+  true
+}
+
+fn Dispatcher.add_guide(edit self, name: Name) {
+  if not @guides.has(name) and @state.mapped(name) is some(mapped) {
+    @guides[name] = @state.guide_for(mapped)
+  }
 }
 
 internal fn Dispatcher.move_to(edit self, take state: Frozen<State>) {
-  before = replace(edit @state, state)
-  changes = @state.changes_since(before)
-  for name in changes.incidents {
-    if @state.id_of(name) != before.id_of(name) { @wake(@audiences.swap_remove(name) else Set()) }
-
-    mapped = @state.mapped(name) else continue
-    edit audience = @audiences.get_or_insert(name, Set())
-    for road in mapped.approach.roads() {
-      for sign in @on_road.get(road) else continue {
-        if mapped.approach.distance_from(@places[sign]) is not none { audience.add(sign) }
-      }
-    }
+  changes = state.changes_since(@state)
+  var affected = Set.of(changes.incidents)
+  for name, guide in @guides {
+    if guide.has_checked_any(changes.exits) { affected.add(name) }
   }
 
-  var affected = Set.of(changes.incidents)
-  for exit in changes.exits { affected.extend(@state.incidents_in_range(exit)) }
+  var old_guides: Guides = Map()
   for name in affected {
-    if @audiences.get(name) is some(audience) { @wake(audience) }
+    if take @guides.swap_remove(name) is some(guide) { old_guides[name] = guide }
+  }
+
+  before = replace(edit @state, state)
+  for name in changes.incidents { @update_audience(name, before) }
+  for name in affected { @wake_if_changed(name, before, old_guides.get(name)) }
+  for exit in changes.exits {
+    for road in roads_that_check(@city.network, exit) {
+      for sign in @on_road.get(road) else continue { wake(edit @due, sign) }
+    }
   }
 }
 
-fn Dispatcher.wake(edit self, signs: Set<SignId>) {
-  for sign in signs {
-    if @due.add(sign) { news.derive(sign).wake_all() }
+fn Dispatcher.update_audience(edit self, name: Name, before: State) {
+  if @state.id_of(name) != before.id_of(name) and @audiences.swap_remove(name) is some(owed) {
+    for sign in owed { wake(edit @due, sign) }
   }
+
+  mapped = @state.mapped(name) else return
+  edit audience = @audiences.get_or_insert(name, Set())
+  for road in mapped.approach.roads() {
+    for sign in @on_road.get(road) else continue {
+      if mapped.approach.distance_from(@places[sign]) is not none { audience.add(sign) }
+    }
+  }
+}
+
+fn Dispatcher.wake_if_changed(edit self, name: Name, before: State, old_guide: read Guide?) {
+  if @audiences.get(name)?.is_empty() != false { return }
+  @add_guide(name)
+  for sign in @audiences[name] {
+    if @due.has(sign) { continue }
+    was = warning_in(before, name, @places[sign], old_guide)
+    if warning_in(@state, name, @places[sign], @guides.get(name)) != was { wake(edit @due, sign) }
+  }
+}
+
+fn warning_in(state: State, name: Name, sign: Place, guide: read Guide?) -> Warning? {
+  state.warning_about(try state.mapped(name), sign, guide)
+}
+
+fn wake(edit due: Set<SignId>, sign: SignId) {
+  if due.add(sign) { news.derive(sign).wake_all() }
 }

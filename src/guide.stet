@@ -40,6 +40,14 @@ pub fn Guide.has_checked_any(self, exits: Set<Place>) -> Bool {
   @checked.open.has_any(exits) or @checked.jammed.has_any(exits)
 }
 
+// Whether it's for that incident, which is `length` metres from the sign.
+pub fn Guide.fits(self, mapped: Mapped, sign: Place, length: Metres) -> Bool {
+  @mapped.approach.target == mapped.approach.target
+    and @mapped.incident.diversion == mapped.incident.diversion
+    and @mapped.approach.network.contains(sign)
+    and @mapped.approach.distance_from(sign) == length
+}
+
 // The incident is `length` metres from the sign.
 pub fn Guide.last_useful_exit(
   self,

@@ -146,7 +146,7 @@ fn main() {
   with saved_state.Store = database.open_in(data), operators.Turns = semaphore.Semaphore.new(1) {
     database.upkeep().run(() => {
       map_saved_incidents(city)
-      with dispatcher.Dispatch = Dispatcher(database.state()) {
+      with dispatcher.Dispatch = Dispatcher(city, database.state()) {
         _ = tasks.all(
           () => serve_signs(options.signs, city),
           () => serve_operators(options.operators, city, tokens),

@@ -1,6 +1,6 @@
 // The rules of NOTES.md about warnings, proved of what a sign's connection looks up. They're stated
 // in terms of the saved incidents and real drives. The map only says which drive a warning is
-// about. They hold whatever shortlists the connection has kept.
+// about. They hold whatever guides the dispatcher has kept.
 part of state
 
 // How far it is to the incident by that route, or none if traffic can't get there that way.
@@ -69,7 +69,7 @@ pub proof fn every_warning_is_true(
   state: State,
   city: City,
   sign: Place,
-  known: Shortlists,
+  known: Guides,
   name: Name,
 ) {
   require state.is_mapped_in(city)
@@ -89,7 +89,7 @@ pub proof fn no_incident_is_missed(
   state: State,
   city: City,
   sign: Place,
-  known: Shortlists,
+  known: Guides,
   name: Name,
   route: [RoadId],
 ) {
@@ -114,7 +114,7 @@ pub proof fn the_lead_is_kept(
   state: State,
   city: City,
   sign: Place,
-  known: Shortlists,
+  known: Guides,
   name: Name,
   route: [RoadId],
 ) {
@@ -133,14 +133,8 @@ pub proof fn the_lead_is_kept(
 
 // **The suggested exit is on a shortest drive and outside every queue.** By whatever route one
 // drives from it to any open incident, it's further than that incident's queue is long.
-pub proof fn the_exit_is_useful(
-  state: State,
-  city: City,
-  sign: Place,
-  known: Shortlists,
-  name: Name,
-) {
-  require state.is_mapped_in(city) and are_on(known, city.network)
+pub proof fn the_exit_is_useful(state: State, city: City, sign: Place, known: Guides, name: Name) {
+  require state.is_mapped_in(city) and state.is_guided_by(known, city)
   claim if state.warnings_for(sign, known).get(name) is some(warning)
       and warning.exit is some(advice) {
     any exit: ExitAhead {
@@ -168,10 +162,10 @@ pub proof fn the_exit_comes_first(
   state: State,
   city: City,
   sign: Place,
-  known: Shortlists,
+  known: Guides,
   name: Name,
 ) {
-  require state.is_mapped_in(city) and are_on(known, city.network)
+  require state.is_mapped_in(city) and state.is_guided_by(known, city)
   claim if state.warnings_for(sign, known).get(name) is some(warning)
       and warning.exit is some(advice) {
     0 < advice.distance < warning.distance - warning.queue
@@ -195,11 +189,11 @@ pub proof fn no_exit_is_better(
   state: State,
   city: City,
   sign: Place,
-  known: Shortlists,
+  known: Guides,
   name: Name,
   other: ExitAhead,
 ) {
-  require state.is_mapped_in(city) and are_on(known, city.network)
+  require state.is_mapped_in(city) and state.is_guided_by(known, city)
   claim if state.warnings_for(sign, known).get(name) is some(warning)
       and state.is_useful(city, sign, name, warning.distance, other) {
     is_no_worse(warning.exit, other, state.incidents.row(name)?.diversion)
@@ -213,11 +207,11 @@ pub proof fn the_diversion_is_suggested(
   state: State,
   city: City,
   sign: Place,
-  known: Shortlists,
+  known: Guides,
   name: Name,
   exit: ExitAhead,
 ) {
-  require state.is_mapped_in(city) and are_on(known, city.network)
+  require state.is_mapped_in(city) and state.is_guided_by(known, city)
   claim if state.warnings_for(sign, known).get(name) is some(warning)
       and state.incidents.row(name)?.diversion == exit.name
       and state.is_useful(city, sign, name, warning.distance, exit) {
@@ -245,12 +239,12 @@ pub proof fn a_diversion_only_changes_its_exit(
   after: State,
   city: City,
   sign: Place,
-  known_before: Shortlists,
-  known_after: Shortlists,
+  known_before: Guides,
+  known_after: Guides,
   name: Name,
 ) {
-  require before.is_mapped_in(city) and are_on(known_before, city.network)
-  require after.is_mapped_in(city) and are_on(known_after, city.network)
+  require before.is_mapped_in(city) and before.is_guided_by(known_before, city)
+  require after.is_mapped_in(city) and after.is_guided_by(known_after, city)
   require before.is_alike(after)
   claim if before.warnings_for(sign, known_before) returns were
       and after.warnings_for(sign, known_after) returns are {
@@ -277,8 +271,8 @@ proof fn is_warned_as_near(
   other: State,
   city: City,
   sign: Place,
-  known: Shortlists,
-  other_known: Shortlists,
+  known: Guides,
+  other_known: Guides,
   name: Name,
 ) {
   require one.is_mapped_in(city) and other.is_mapped_in(city) and one.is_alike(other)
@@ -300,12 +294,12 @@ proof fn is_advised_as_well(
   other: State,
   city: City,
   sign: Place,
-  known: Shortlists,
-  other_known: Shortlists,
+  known: Guides,
+  other_known: Guides,
   name: Name,
 ) {
-  require one.is_mapped_in(city) and are_on(known, city.network)
-  require other.is_mapped_in(city) and are_on(other_known, city.network)
+  require one.is_mapped_in(city) and one.is_guided_by(known, city)
+  require other.is_mapped_in(city) and other.is_guided_by(other_known, city)
   require one.is_alike(other)
   claim if one.warnings_for(sign, known).get(name) is some(warning)
       and other.warnings_for(sign, other_known).get(name) is some(its)

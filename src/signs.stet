@@ -2,11 +2,9 @@
 // what the sign should be showing with what it has been sent, so a slow sign skips ahead and holds
 // up nobody.
 import server/listener
-import ./dispatcher { Dispatch, Subscription }
+import ./dispatcher { Subscription }
 import ./display { Display, News }
 import ./incidents { City, Warning }
-import ./network { Place }
-import ./shortlist { Shortlists }
 import ./words { Name, Position, parse_position }
 
 const max_line_size = 256
@@ -49,10 +47,9 @@ pub fn handle_connection(edit connection: listener.Connection, city: City) {
   }
 
   connection.idle_timeout = forever  // A sign may only listen. TCP keepalive drops a dead one.
-  dispatcher.refresh()
-  subscription = Dispatch.subscribe(sign)
-  var display = Display(), known: Shortlists = Map()
-  first = catch_up(edit display, edit known, city, sign, subscription)
+  subscription = dispatcher.subscribe(sign)
+  var display = Display()
+  first = catch_up(edit display, subscription)
   connection.send("OK {first.warnings.size}\n{first.lines().join("")}")
 
   loop {
@@ -60,7 +57,7 @@ pub fn handle_connection(edit connection: listener.Connection, city: City) {
     request =
       connection.read_line_or(max_line_size, subscription.key(), () => subscription.is_due())
     if subscription.is_due() {
-      news = catch_up(edit display, edit known, city, sign, subscription)
+      news = catch_up(edit display, subscription)
       connection.send(news.lines().join(""))
     }
 
@@ -71,14 +68,7 @@ pub fn handle_connection(edit connection: listener.Connection, city: City) {
   }
 }
 
-fn catch_up(
-  edit display: Display,
-  edit known: Shortlists,
-  city: City,
-  sign: Place,
-  subscription: Subscription,
-) -> News {
-  state = subscription.take_state()
-  known = state.shortlists_for(city, sign, known)
-  display.update(state.warnings_for(sign, known), name => state.id_of(name))
+fn catch_up(edit display: Display, subscription: Subscription) -> News {
+  (state, warnings) = subscription.take_warnings()
+  display.update(warnings, name => state.id_of(name))
 }

@@ -6,10 +6,10 @@ import server/store
 import ./approach
 import ./drives { drive_length, has_drive, is_drive }
 import ./exits { ExitAhead, is_passed }
+import ./guide { Guide, Guides }
 import ./incidents { Advice, City, Incident, IncidentId, Mapped, Range, Warning, Warnings }
-import ./network { Place, RoadId }
+import ./network { Network, Place, RoadId }
 import ./rejection { Rejection }
-import ./shortlist { Shortlist, Shortlists, are_on, is_on }
 import ./words { Metres, Name }
 
 const max_incidents = 1_000
@@ -182,7 +182,11 @@ pub fn State.set_diversion(edit self, city: City, name: Name, diversion: Name?) 
 }
 
 fn State.put(edit self, city: City, name: Name, incident: Incident) {
-  @mapped.put(name, Frozen.of(Mapped(city, incident)))
+  // A guide would keep the old map alive beside an equal new one.
+  if @mapped.get(name)?.incident != incident {
+    @mapped.put(name, Frozen.of(Mapped(city, incident)))
+  }
+
   @incidents.put(name, incident)
 }
 
@@ -266,33 +270,29 @@ type Row = (Name, Frozen<Mapped>)
 
 fn is_same(a: Row, b: Row) -> Bool { a.0 == b.0 and a.1.incident == b.1.incident }
 
-// Brings a sign's shortlists up to date. It only has them for incidents beyond the broker's own
-// warning distance, since for the rest they'd cost more memory than they're worth.
-pub fn State.shortlists_for(self, city: City, sign: Place, take known: Shortlists) -> Shortlists {
-  claim if @is_mapped_in(city) and are_on(old known, city.network) { are_on(result, city.network) }
-
-  var lists: Shortlists = Map()
-  for (name, mapped) in @mapped.all_with_key(it => it.road, sign.road).to_list() {
-    invariant if @is_mapped_in(city) and are_on(old known, city.network) {
-      are_on(known, city.network) and are_on(lists, city.network)
-    }
-
-    length = mapped.approach.distance_from(sign) else continue
-    if length <= city.warning_distance { continue }
-    list = mapped.shortlist_for(sign, length, exit => @is_jammed(exit), known.swap_remove(name))
-    if take list is some(kept) { lists[name] = kept }
-  }
-
-  lists
+// Each guide is for this city's roads, and is right about the exits that it has checked.
+pub spec fn State.is_guided_by(self, guides: Guides, city: City) -> Bool {
+  every _, guide in guides { @agrees_with(guide, city.network) }
 }
 
-// What a sign at this place should be showing, in the order of the incidents' names.
-pub fn State.warnings_for(self, sign: Place, known: Shortlists = Map()) -> Warnings {
+spec fn State.agrees_with(self, guide: Guide, network: Frozen<Network>) -> Bool {
+  identical(guide.mapped.approach.network, network)
+    and (every exit in guide.checked.jammed { @has_jam_at(exit) })
+    and every exit in guide.checked.open { not @has_jam_at(exit) }
+}
+
+pub fn State.guide_for(self, mapped: Frozen<Mapped>) -> Guide {
+  Guide(mapped, exit => @is_jammed(exit))
+}
+
+// What a sign at this place should be showing, in the order of the incidents' names. The guides
+// only save time.
+pub fn State.warnings_for(self, sign: Place, guides: Guides = Map()) -> Warnings {
   // Each warning is for an incident that's on the map now.
   claim every name, warning in result {
     @mapped.row(name) is some(mapped)
       and mapped.approach.network.contains(sign)
-      and @warning_about(mapped, sign, known.get(name)) == warning
+      and @warning_about(mapped, sign, guides.get(name)) == warning
   }
 
   // The index leaves out none that's in range.
@@ -311,38 +311,29 @@ pub fn State.warnings_for(self, sign: Place, known: Shortlists = Map()) -> Warni
   for done, (name, mapped) in near {
     invariant every i in 0..done { not near[i].1.warns(sign) or warnings.has(near[i].0) }
 
-    if @warning_about(mapped, sign, known.get(name)) is some(warning) { warnings[name] = warning }
+    if @warning_about(mapped, sign, guides.get(name)) is some(warning) { warnings[name] = warning }
   }
 
   warnings
 }
 
-fn State.warning_about(self, mapped: Mapped, sign: Place, known: read Shortlist?) -> Warning? {
+pub fn State.warning_about(
+  self,
+  mapped: Frozen<Mapped>,
+  sign: Place,
+  known: read Guide?,
+) -> Warning? {
   require mapped.approach.network.contains(sign)
   claim (result is not none) == mapped.warns(sign)
-  claim if is_on(known, mapped.approach.network)
-      and result is some(warning)
-      and warning.exit is some(advice) {
-    any exit: ExitAhead {
-      advice.is_of(exit)
-        and is_passed(mapped.approach.network, sign, mapped.approach.target, warning.distance, exit)
-        and not @has_jam_at(exit.place)
-    }
+
+  length = try mapped.approach.distance_from(sign)
+  exit = if known is some(guide) and guide.fits(mapped, sign, length) {
+    guide.last_useful_exit(sign, length, exit => @is_jammed(exit))
+  } else {
+    @guide_for(mapped).last_useful_exit(sign, length, exit => @is_jammed(exit))
   }
 
-  claim every other: ExitAhead {
-    if is_on(known, mapped.approach.network)
-        and result is some(warning)
-        and is_passed(
-          mapped.approach.network, sign, mapped.approach.target, warning.distance, other,
-        )
-        and not mapped.jams(other.place)
-        and not @has_jam_at(other.place) {
-      is_no_worse(warning.exit, other, mapped.incident.diversion)
-    }
-  }
-
-  mapped.warning_for(sign, exit => @is_jammed(exit), known)
+  mapped.warning_for(sign, exit)
 }
 
 spec fn State.has_jam_at(self, exit: Place) -> Bool {

@@ -194,15 +194,13 @@ fn take_step(edit model: Model, edit state: State, city: City, step: Step, id: T
 type Sign {
   subscription: Subscription,
   display: Display = Display(),
-  known: Shortlists = Map(),
   face: Map<Text, incidents.Warning> = Map(),
   uncleared: Map<Text, Text> = Map(),  // the id of each incident that it was warned of, by name
 }
 
-fn Sign.catch_up(edit self, city: City, place: Place, model: Model) {
-  state = @subscription.take_state()
-  @known = state.shortlists_for(city, place, @known)
-  news = @display.update(state.warnings_for(place, @known), name => state.id_of(name))
+fn Sign.catch_up(edit self, model: Model) {
+  (state, warnings) = @subscription.take_warnings()
+  news = @display.update(warnings, name => state.id_of(name))
   open_ids = model.incidents.map((_, incident) => incident.id)
   ended = @uncleared.keys().filter(name => not open_ids.has(@uncleared[name]))
   expect news.cleared.sorted() == ended.sorted()
@@ -261,7 +259,7 @@ test "every sign shows what the model says, whatever the order of the network's 
     lead,
   }
 
-  with Dispatch = Dispatcher(Frozen.of(copy state)) {
+  with Dispatch = Dispatcher(city, Frozen.of(copy state)) {
     var signs = Map<Size, Sign>()
     for batch, steps in batches {
       for at, step in steps {
@@ -273,12 +271,10 @@ test "every sign shows what the model says, whatever the order of the network's 
         if batch < point % 3 { continue }
         place = city.network.locate(model.position(point))
         is_new = not signs.has(point)
-        if is_new {
-          signs[point] = Sign { subscription: Dispatch.subscribe(place) }
-        }
+        if is_new { signs[point] = Sign { subscription: Dispatch.join(place) } }
 
         edit sign = signs[point]
-        if is_new or sign.subscription.is_due() { sign.catch_up(city, place, model) }
+        if is_new or sign.subscription.is_due() { sign.catch_up(model) }
         model.check_sign(point, sign, city)
       }
     }
@@ -415,94 +411,83 @@ fn far_incident(road: Name, offset: Metres, queue: Metres) -> Incident {
   Incident { id: "1", position, queue, message: "Crash", range: Range { least: 1_000_000 } }
 }
 
-// The model's networks are too small for a shortlist to leave anything out.
-test "a shortlist never changes a warning, even if it was made for another incident, queue or diversion" (
+// The model's roads are too short to have more than a few exits each.
+test "the guides that are kept never change a warning, and a sign is woken if one has changed" (
   density: Few,
   parks: Few,
   steps: [(Bool, Few, Few, Short, Short, Few?); 8],
 ) {
   city = long_city([7_000, 1_000, 250, 100][density], parks * 10_000)
   sign = Place { road: 0, offset: 0 }
-  var state = State {}, known: Shortlists = Map()
-  for (moves, name, road, kilometres, queue, exit) in steps {
-    if moves or not state.incidents.has("n{name}") {
-      on: Name = "{["in", "left", "right", "out"][road]}"
-      state.put(city, "n{name}", far_incident(on, kilometres * 2_500, 0))
-    }
+  var state = State {}, shown: Warnings = Map()
+  with Dispatch = Dispatcher(city, Frozen.of(copy state)) {
+    subscription = Dispatch.join(sign)
+    for (moves, name, road, kilometres, queue, exit) in steps {
+      if moves or not state.incidents.has("n{name}") {
+        on: Name = "{["in", "left", "right", "out"][road]}"
+        state.put(city, "n{name}", far_incident(on, kilometres * 2_500, 0))
+      }
 
-    state.set_queue(city, "n{name}", queue * queue * 500)
-    if exit is some(choice) {
-      diversion = Name.of(["-", "Park", "right7000", "out21000"][choice])
-      was = state.incidents.get("n{name}") else panic("it was just saved")
-      state.put(city, "n{name}", Incident { ..was, diversion })
-    }
+      state.set_queue(city, "n{name}", queue * queue * 500)
+      if exit is some(choice) {
+        diversion = Name.of(["-", "Park", "right7000", "out21000"][choice])
+        was = state.incidents.get("n{name}") else panic("it was just saved")
+        state.put(city, "n{name}", Incident { ..was, diversion })
+      }
 
-    wanted = state.warnings_for(sign)
-    expect state.warnings_for(sign, known) == wanted
-    known = state.shortlists_for(city, sign, known)
-    expect state.warnings_for(sign, known) == wanted
+      Dispatch.move_to(Frozen.of(copy state))
+      if subscription.is_due() { shown = subscription.take_warnings().1 }
+      expect shown == state.warnings_for(sign)
+    }
   }
 }
 
-test "a shortlist is short, and outlasts changes elsewhere and small changes of its queue" {
-  city = long_city(1_000)
-  sign = Place { road: 0, offset: 0 }
-  var state = State {}
-  state.publish(city, "far", far_incident("out", 30_000, 10_000))
-  known = state.shortlists_for(city, sign, Map())
-  expect known["far"].exits.size == 11
-
-  state.publish(city, "near", far_incident("in", 5_000, 3_000))
-  for queue in [5_000, 15_000] {
-    state.set_queue(city, "far", queue)
-    expect state.shortlists_for(city, sign, known) == known
-  }
-
-  state.clear("far")
-  expect state.shortlists_for(city, sign, known).is_empty()
-}
-
-test "a sign keeps no shortlist of all the exits in another incident's very long queue" {
+test "the advice goes back past all the exits in another incident's very long queue" {
   city = long_city(100)
-  sign = Place { road: 0, offset: 0 }
   var state = State {}
   state.publish(city, "far", far_incident("out", 29_000, 0))
   state.publish(city, "jam", far_incident("out", 30_000, 80_000))
-  known = state.shortlists_for(city, sign, Map())
-  expect known.keys() == ["jam"] and known["jam"].exits.size <= 50
-  expect state.warnings_for(sign, known)["far"].exit?.name == "in9900"
+  expect state.warnings_for(Place { road: 0, offset: 0 })["far"].exit?.name == "in9900"
 }
 
-test "a shortlist outlasts a queue over the diversion exit, and the diversion's removal" {
+test "a far diversion is suggested until another incident's queue covers it" {
   (diversion, last) = each<(Name, Int)>(("in7000", 7_000), ("Park", 49_000))
   city = long_city(1_000, parks: 20_000)
   sign = Place { road: 0, offset: 0 }
   var state = State {}
   state.publish(city, "far", far_incident("out", 30_000, 10_000))
   state.set_diversion(city, "far", diversion)
-  known = state.shortlists_for(city, sign, Map())
-  expect state.warnings_for(sign, known)["far"].exit == Advice { name: diversion, distance: last }
+  expect state.warnings_for(sign)["far"].exit == Advice { name: diversion, distance: last }
 
   state.publish(city, "jam", Incident { ..far_incident("left", 20_000, 49_000), range: Range {} })
-  expect state.shortlists_for(city, sign, known) == known
-  expect state.warnings_for(sign, known)["far"].exit?.name == "out19000"
-
-  state.set_diversion(city, "far", none)
-  expect state.shortlists_for(city, sign, known) == known
+  expect state.warnings_for(sign)["far"].exit?.name == "out19000"
 }
 
-test "a shortlist stays short when hundreds of exits have the diversion's name, or none ahead does" {
-  (diversion, suggested, size) =
-    each<(Name, Name, Int)>(("Park", "Park", 32), ("in0", "out19900", 21))
+test "hundreds of exits may have the diversion's name, or none that's ahead" {
+  (diversion, suggested) = each<(Name, Name)>(("Park", "Park"), ("in0", "out19900"))
   city = long_city(100, parks: 20_000)
-  sign = Place { road: 0, offset: 0 }
   var state = State {}
   state.publish(city, "far", far_incident("out", 30_000, 10_000))
   state.set_diversion(city, "far", diversion)
-  list = state.shortlists_for(city, sign, Map())["far"]
-  expect list.exits.size == size and state.warnings_for(sign)["far"].exit?.name == suggested
+  expect state.warnings_for(Place { road: 0, offset: 0 })["far"].exit?.name == suggested
+}
 
-  // It's used, and not just kept.
-  state.set_queue(city, "far", 10_500)
-  expect state.shortlists_for(city, sign, Map.of_pairs([("far", list)]))["far"] == list
+test "a sign isn't woken for a queue in its incident's range, unless that changes its advice" {
+  city = long_city(1_000)
+  var state = State {}
+  state.publish(city, "far", far_incident("out", 500, 0))
+  with Dispatch = Dispatcher(city, Frozen.of(copy state)) {
+    left = Dispatch.join(Place { road: 1, offset: 0 })
+    right = Dispatch.join(Place { road: 2, offset: 0 })
+    jam = Incident { ..far_incident("out", 0, 0), range: Range { least: 0 } }
+    state.publish(city, "corner", jam)
+    Dispatch.move_to(Frozen.of(copy state))
+    expect left.take_warnings().1["far"].exit?.name == "left29000"
+    expect right.take_warnings().1["far"].exit?.name == "right29000"
+
+    position = Position { road: "right", offset: 29_500 }
+    state.publish(city, "jam", Incident { ..jam, position, queue: 2_000 })
+    Dispatch.move_to(Frozen.of(copy state))
+    expect right.is_due() and not left.is_due()
+  }
 }

@@ -163,15 +163,15 @@ fn check_far_incident() {
   running = start_broker()
   var signs = connect_crowd()
   far = Incident { name: "far", x: 156, y: 156, range: 1_000_000 }
-  for (request, queue, exit, limit) in [
-    ("OPEN far e156_156 100 0 1000000 - Fog", 0, "Xe154_156 12450", 60s),
-    ("QUEUE far 3000", 3_000, "Xe139_156 9450", 60s),
-    ("QUEUE far 2990", 2_990, "Xe139_156 9450", 3s),
-    ("QUEUE far 2980", 2_980, "Xe139_156 9450", 3s),
-    ("QUEUE far 2979", 2_979, "Xe139_156 9450", 3s),
-    ("QUEUE far 0", 0, "Xe154_156 12450", 60s),
+  for (request, queue, exit) in [
+    ("OPEN far e156_156 100 0 1000000 - Fog", 0, "Xe154_156 12450"),
+    ("QUEUE far 3000", 3_000, "Xe139_156 9450"),
+    ("QUEUE far 2990", 2_990, "Xe139_156 9450"),
+    ("QUEUE far 2980", 2_980, "Xe139_156 9450"),
+    ("QUEUE far 2979", 2_979, "Xe139_156 9450"),
+    ("QUEUE far 0", 0, "Xe154_156 12450"),
   ] {
-    heard = warnings_after(request, far, queue, edit signs, limit)
+    heard = warnings_after(request, far, queue, edit signs, 3s)
     if heard[(124, 124)] != "WARN far 12900 {queue} {exit} Fog" {
       panic("the wrong warning followed `{request}`")
     }
