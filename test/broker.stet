@@ -1,6 +1,8 @@
 // What the scripts share: starting the built broker, and talking to it.
 import exec
+import io
 import net
+import runtime
 import settings
 import streams
 
@@ -9,7 +11,7 @@ pub fn sign_port() -> net.Port { settings.port("PORT") else panic("PORT isn't se
 fn operator_port() -> net.Port { sign_port() + 1 }
 
 // It loads city.roads, from the script's folder.
-pub fn start_broker(options: [Text] = []) -> exec.Child {
+pub fn start_broker(options: [Text] = [], memory: Literal? = none) -> exec.Child {
   program = Env.get("PROGRAM") else panic("PROGRAM isn't set")
   var arguments: List<Text> = [
     "--network",
@@ -20,11 +22,17 @@ pub fn start_broker(options: [Text] = []) -> exec.Child {
     "127.0.0.1:{operator_port()}",
   ]
   arguments.extend(options)
-  tokens = exec.EnvVar { name: "OPERATOR_TOKENS", value: "ann:0123456789abcdef" }
+  var variables: List<exec.EnvVar> = [
+    exec.EnvVar { name: "OPERATOR_TOKENS", value: "ann:0123456789abcdef" },
+  ]
+  if memory is some(limit) {
+    variables.push(exec.EnvVar { name: "STET_MEMORY", value: "{limit}" })
+  }
+
   :started(broker) = exec.start(exec.any_program(program, arguments), exec.Start {
     output: :pipe,
     error: :inherit,
-    settings: [tokens],
+    settings: variables,
   }) else panic("the broker didn't start")
 
   // It prints a line for each of its ports.
@@ -35,6 +43,20 @@ pub fn start_broker(options: [Text] = []) -> exec.Child {
   }
 
   broker
+}
+
+// It also removes what the broker saved.
+pub fn stop(running: exec.Child) {
+  if exec.stop(running, :term, 10s) is not :exited(0) { panic("the broker didn't stop cleanly") }
+  io.remove_tree("data")
+}
+
+// The broker needs that many for 9,025 signs.
+pub fn is_skipped_for_few_files() -> Bool {
+  if runtime.read(:handles) is not some(0..13_000) { return false }
+  skip_file = settings.path("SKIP_FILE") else panic("this needs 13,000 open files")
+  io.save(skip_file, "this needs 13,000 open files")
+  true
 }
 
 pub type Client { socket: net.Conn, lines: streams.LineReader }

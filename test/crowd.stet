@@ -1,30 +1,8 @@
 // Runs the built broker on a grid of 99,224 roads where all drives tie, with 9,025 signs close
 // together. The limits on time leave room for a slow machine. README.md has the usual times.
-import exec
 import io
-import runtime
-import settings
-import ./broker { Client, sign_in, sign_port, start_broker }
-
-const side = 158
-
-// Junction X_Y has a road of 200 m to each neighbor, and every fifth has an exit on each of those.
-fn network_text() -> Text {
-  var text = ""
-  for x in 0..side {
-    for y in 0..side {
-      for (out, back, next_x, next_y) in [("e", "w", x + 1, y), ("n", "s", x, y + 1)] {
-        if next_x == side or next_y == side { continue }
-        text.add("road {out}{x}_{y} {x}_{y} {next_x}_{next_y} 200\n")
-        text.add("road {back}{x}_{y} {next_x}_{next_y} {x}_{y} 200\n")
-        if (x + y) % 5 != 0 { continue }
-        for way in [out, back] { text.add("exit X{way}{x}_{y} {way}{x}_{y} 50\n") }
-      }
-    }
-  }
-
-  text
-}
+import ./broker { Client, is_skipped_for_few_files, sign_in, sign_port, start_broker, stop }
+import ./grid
 
 // It's at the start of the road that runs east from that junction.
 type Sign { x: Int, y: Int, client: Client }
@@ -140,11 +118,6 @@ fn check_queue_report(edit signs: List<Sign>) {
   }
 }
 
-fn stop(running: exec.Child) {
-  if exec.stop(running, :term, 10s) is not :exited(0) { panic("the broker didn't stop cleanly") }
-  io.remove_tree("data")
-}
-
 fn check_busy_city() {
   running = start_broker(["--warning-distance", "12000"])
   var operator = sign_in()
@@ -190,12 +163,8 @@ fn check_far_incident() {
 }
 
 fn main() {
-  if runtime.read(:handles) is some(files) and files < 13_000 {
-    skip_file = settings.path("SKIP_FILE") else panic("this needs 13,000 open files")
-    return io.save(skip_file, "this needs 13,000 open files")
-  }
-
-  io.save("city.roads", network_text())
+  if is_skipped_for_few_files() { return }
+  io.save("city.roads", grid.network_text(158))
   check_far_incident()
   check_busy_city()
 }
