@@ -165,6 +165,9 @@ pub fn Approach.junction_after(self, start: Place) -> JunctionId? {
   @network.roads[start.road].to
 }
 
+// The junctions within the limit are numbered from 0, so a list can hold something for each.
+pub fn Approach.slot_of(self, junction: JunctionId) -> Int? { @turns.position(junction) }
+
 pub fn Approach.junctions_nearest_first(self) -> List<JunctionId> {
   var visits = @turns.map((junction, turn) => (junction, turn.distance))
   visits.sort_by_int(visit => visit.1)

@@ -77,7 +77,7 @@ internal fn Dispatcher.join(edit self, place: Place) -> Subscription {
   @last_id += 1
   @places[@last_id] = place
   @on_road.get_or_insert(place.road, Set()).add(@last_id)
-  for name in @state.incidents_in_range(place) {
+  for (name, _) in @state.incidents_in_range(place) {
     @audiences.get_or_insert(name, Set()).add(@last_id)
     @add_guide(name)
   }
@@ -103,7 +103,7 @@ internal fn Dispatcher.warnings_for(self, sign: SignId) -> (Frozen<State>, Warni
 
 // Returns false if each incident that's in range of that place already has its guide.
 internal fn Dispatcher.add_guide_near(edit self, place: Place) -> Bool {
-  names = @state.incidents_in_range(place)
+  names = @state.incidents_in_range(place).map(row => row.0)
   @add_guide(names.first_where(name => not @guides.has(name)) else return false)
   true
 }
@@ -117,8 +117,10 @@ fn Dispatcher.add_guide(edit self, name: Name) {
 internal fn Dispatcher.move_to(edit self, take state: Frozen<State>) {
   changes = state.changes_since(@state)
   var affected = Set.of(changes.incidents)
-  for name, guide in @guides {
-    if guide.has_checked_any(changes.exits) { affected.add(name) }
+  for exit in changes.exits {
+    for (name, _) in @state.incidents_in_range(exit) {
+      if @guides.get(name) is some(guide) and guide.depends_on(exit) { affected.add(name) }
+    }
   }
 
   var old_guides: Guides = Map()

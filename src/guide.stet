@@ -12,14 +12,11 @@ data ExitBefore { name: Name, place: Place, left: Int }
 // Many junctions have the same one.
 type Choice = Frozen<ExitBefore>?
 
-// The exits that were looked up in the queues. Most aren't, since a better one is known to be open.
-pub data Checked { open: Set<Place> = Set(), jammed: Set<Place> = Set() }
-
-// It stays right for as long as the incident and the exits that it checked stay as they were.
+// It stays right for as long as the incident and the exits that it depends on stay as they were.
+// It takes little memory whatever the queues are, since clearing an incident may have to remake it.
 pub type Guide {
   pub readonly mapped: Frozen<Mapped>,
-  pub readonly checked: Checked,
-  choices: Map<JunctionId, Frozen<ExitBefore>>,
+  choices: List<Choice>,  // by the junctions' slots
 }
 
 // They're kept under their incidents' names.
@@ -27,17 +24,40 @@ pub type Guides = Map<Name, Guide>
 
 // `is_jammed` says whether an exit is in any queue, including this incident's.
 pub fn Guide.new(mapped: Frozen<Mapped>, is_jammed: fn(Place) -> Bool) -> Guide {
-  var choices = Map<JunctionId, Frozen<ExitBefore>>(), checked = Checked {}
-  for junction in mapped.approach.junctions_nearest_first() {
-    best = best_from_junction(mapped, choices, junction, 0, is_jammed, edit checked)
-    if best is some(exit) { choices[junction] = exit }
+  junctions = mapped.approach.junctions_nearest_first()
+  var choices = List.filled<Choice>(junctions.size, none)
+  for junction in junctions {
+    slot = mapped.approach.slot_of(junction) else panic("the junction was just listed")
+    choices[slot] = best_from_junction(mapped, choices, junction, 0, is_jammed)
   }
 
-  Guide { mapped, checked, choices }
+  Guide { mapped, choices }
 }
 
-pub fn Guide.has_checked_any(self, exits: Set<Place>) -> Bool {
-  @checked.open.has_any(exits) or @checked.jammed.has_any(exits)
+fn choice_at(mapped: Mapped, choices: [Choice], junction: JunctionId) -> Choice {
+  choices[try mapped.approach.slot_of(junction)]
+}
+
+// Whether it matters to any junction that the exits at that place are jammed, or that they aren't.
+pub fn Guide.depends_on(self, place: Place) -> Bool {
+  require @mapped.approach.network.contains(place)
+
+  road = @mapped.approach.network.roads[place.road]
+  length = @mapped.approach.distance_at(road.from) else return false
+  if @mapped.approach.distance_from(Place { road: place.road, offset: 0 }) != length {
+    return false
+  }
+
+  if place.offset >= length { return false }
+  choice = choice_at(@mapped, @choices, road.from)
+  choice?.place == place or road.exits.any(exit => {
+    exit.offset == place.offset
+      and beats(
+        ExitBefore { name: exit.name, place, left: length - place.offset },
+        choice,
+        @mapped.incident.diversion,
+      )
+  })
 }
 
 // Whether it's for that incident, which is `length` metres from the sign.
@@ -58,19 +78,18 @@ pub fn Guide.last_useful_exit(
   require @mapped.approach.network.contains(sign) and @mapped.approach.distance_from(sign) == length
 
   // A junction's own choice may be level with a sign that's right at it.
-  var checked = Checked {}
   best = if @mapped.approach.junction_after(sign) is some(junction)
       and sign.offset == @mapped.approach.network.roads[sign.road].length {
-    best_from_junction(@mapped, @choices, junction, 1, is_jammed, edit checked)
+    best_from_junction(@mapped, @choices, junction, 1, is_jammed)
   } else {
-    best_from(@mapped, @choices, sign, length, 1, none, is_jammed, edit checked)
+    best_from(@mapped, @choices, sign, length, 1, none, is_jammed)
   }
 
   exit = try best
   ExitAhead { name: exit.name, place: exit.place, distance: length - exit.left }
 }
 
-// The roads whose signs may check that exit for themselves, though no guide has.
+// The roads whose signs may check that exit for themselves, though no guide depends on it.
 pub fn roads_that_check(network: Network, exit: Place) -> List<RoadId> {
   feeders = network.roads_into.get(network.roads[exit.road].from) else return [exit.road]
   feeders + [exit.road]
@@ -79,17 +98,16 @@ pub fn roads_that_check(network: Network, exit: Place) -> List<RoadId> {
 // The best exit that's at least `gap` metres past the junction.
 fn best_from_junction(
   mapped: Mapped,
-  choices: Map<JunctionId, Frozen<ExitBefore>>,
+  choices: [Choice],
   junction: JunctionId,
   gap: Gap,
   is_jammed: fn(Place) -> Bool,
-  edit checked: Checked,
 ) -> Choice {
   length = try mapped.approach.distance_at(junction)
   var best: Choice = none
   for road in mapped.approach.best_roads_from(junction) {
     start = Place { road, offset: 0 }
-    best = best_from(mapped, choices, start, length, gap, best, is_jammed, edit checked)
+    best = best_from(mapped, choices, start, length, gap, best, is_jammed)
   }
 
   best
@@ -100,18 +118,17 @@ type Gap = Int where 0 <= it <= 1
 // The best of `known` and the exits that are at least `gap` metres past `start`.
 fn best_from(
   mapped: Mapped,
-  choices: Map<JunctionId, Frozen<ExitBefore>>,
+  choices: [Choice],
   start: Place,
   length: Metres,
   gap: Gap,
   take known: Choice,
   is_jammed: fn(Place) -> Bool,
-  edit checked: Checked,
 ) -> Choice {
   diversion = mapped.incident.diversion
   var best = known
   if mapped.approach.junction_after(start) is some(junction)
-      and choices.get(junction) is some(onward)
+      and choice_at(mapped, choices, junction) is some(onward)
       and beats(onward, best, diversion) {
     best = onward
   }
@@ -121,13 +138,7 @@ fn best_from(
     distance = offset - start.offset
     if distance < gap or distance >= length { continue }
     exit = ExitBefore { name, place: Place { road: start.road, offset }, left: length - distance }
-    if not beats(exit, best, diversion) { continue }
-    if is_jammed(exit.place) {
-      checked.jammed.add(exit.place)
-    } else {
-      checked.open.add(exit.place)
-      best = Frozen.of(exit)
-    }
+    if beats(exit, best, diversion) and not is_jammed(exit.place) { best = Frozen.of(exit) }
   }
 
   best

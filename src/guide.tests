@@ -39,10 +39,9 @@ test "a guide gives the last open exit, or the diversion if that's open" {
 }
 
 // Otherwise every queue in its range would put it out of date.
-test "a guide doesn't check an exit when a better one further on is open" {
+test "a guide only depends on the exits that are the best from a junction, or would be if open" {
   mapped = grid_incident()
-  guide = Guide(mapped, _ => false)
-  expect guide.has_checked_any(Set.of([place_of(mapped, "east8-9")]))
-  expect not guide.has_checked_any(Set.of([place_of(mapped, "east7-9")]))
-  expect guide.checked.open.size == 10 and guide.checked.jammed.is_empty()  // the last of each row
+  guide = Guide(mapped, exit => exit == place_of(mapped, "east8-9"))
+  expect guide.depends_on(place_of(mapped, each<Name>("east8-9", "east7-9", "east8-8")))
+  expect not guide.depends_on(place_of(mapped, each<Name>("east6-9", "east7-8", "east0-0")))
 }

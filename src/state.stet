@@ -223,9 +223,9 @@ pub fn State.open_incidents(self) -> List<(Name, Incident)> { @incidents.all().t
 
 pub fn State.mapped(self, name: Name) -> Frozen<Mapped>? { @mapped.get(name) }
 
-pub fn State.incidents_in_range(self, place: Place) -> List<Name> {
+pub fn State.incidents_in_range(self, place: Place) -> List<Row> {
   near = @mapped.all_with_key(it => it.road, place.road).to_list()
-  near.filter(((_, mapped)) => mapped.approach.distance_from(place) is not none).map(row => row.0)
+  near.filter(((_, mapped)) => mapped.approach.distance_from(place) is not none)
 }
 
 // It's different after each change that's saved.
@@ -266,7 +266,7 @@ fn names_that_differ(were: [Row], are: [Row]) -> List<Name> {
     + after.keys().filter(name => before.get(name) != after.get(name))
 }
 
-type Row = (Name, Frozen<Mapped>)
+pub type Row = (Name, Frozen<Mapped>)
 
 fn is_same(a: Row, b: Row) -> Bool { a.0 == b.0 and a.1.incident == b.1.incident }
 
@@ -277,8 +277,6 @@ pub spec fn State.is_guided_by(self, guides: Guides, city: City) -> Bool {
 
 spec fn State.agrees_with(self, guide: Guide, network: Frozen<Network>) -> Bool {
   identical(guide.mapped.approach.network, network)
-    and (every exit in guide.checked.jammed { @has_jam_at(exit) })
-    and every exit in guide.checked.open { not @has_jam_at(exit) }
 }
 
 pub fn State.guide_for(self, mapped: Frozen<Mapped>) -> Guide {
