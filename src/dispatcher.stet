@@ -2,14 +2,26 @@
 // watch isn't fine enough for that, since a change to a few hundred roads' keys ends every watch.
 import tasks
 import ./guide { Guide, Guides, roads_that_check }
-import ./incidents { City, Warning, Warnings }
+import ./incidents { City, Incident, Warning, Warnings }
 import ./network { Place, RoadId }
 import ./state { database, State }
 import ./words { Name }
 
 const news = tasks.Notify.new()
 
+// What a sign's connection holds, besides the long-lived part that the runtime counts. It was
+// measured. Each update builds all of a sign's warnings afresh, so their text is there twice.
+const bytes_per_sign = 4_500
+const bytes_per_warning = 750
+
 type SignId = Int
+
+// The signs that have been in an open incident's range, and so may be owed its clear.
+data Audience { signs: Set<SignId> = Set(), bytes_each: Size }
+
+fn Audience.new(name: Name, incident: Incident) -> Audience {
+  Audience { bytes_each: bytes_per_warning + 2 * (name.size + incident.message.size) }
+}
 
 pub shared port Dispatch = Dispatcher
 
@@ -19,10 +31,10 @@ pub port type Dispatcher {
   guides: Guides = Map(),  // An incident needs none until it has an audience.
   places: Map<SignId, Place> = Map(),
   on_road: Map<RoadId, Set<SignId>> = Map(),
-  // The signs that have been in each open incident's range, and so may be owed its clear.
-  audiences: Map<Name, Set<SignId>> = Map(),
+  audiences: Map<Name, Audience> = Map(),
   due: Set<SignId> = Set(),
   last_id: SignId = 0,
+  is_refusing: Bool = false,
 }
 
 pub fn Dispatcher.new(take city: City, take state: Frozen<State>) -> Dispatcher {
@@ -41,14 +53,6 @@ pub fn Subscription.is_due(self) -> Bool { Dispatch.is_due(@id) }
 pub fn Subscription.take_warnings(self) -> (Frozen<State>, Warnings) {
   Dispatch.mark_told(@id)
   Dispatch.warnings_for(@id)
-}
-
-// The sign will hear of every change that has been confirmed.
-pub fn subscribe(place: Place) -> Subscription {
-  // The first sign in range of hundreds of incidents mustn't hold up the rest.
-  while Dispatch.add_guide_near(place) and tasks.yield_now() {}
-  refresh()
-  Dispatch.join(place)
 }
 
 // Brings the dispatcher up to date with every change that has been confirmed.
@@ -74,15 +78,26 @@ pub fn follow_changes() {
 internal fn Dispatcher.version(self) -> Int { @state.version() }
 
 internal fn Dispatcher.join(edit self, place: Place) -> Subscription {
+  @is_refusing = false
   @last_id += 1
   @places[@last_id] = place
   @on_road.get_or_insert(place.road, Set()).add(@last_id)
-  for (name, _) in @state.incidents_in_range(place) {
-    @audiences.get_or_insert(name, Set()).add(@last_id)
+  for (name, mapped) in @state.incidents_in_range(place) {
+    @audiences.get_or_insert(name, Audience(name, mapped.incident)).signs.add(@last_id)
     @add_guide(name)
   }
 
   Subscription { id: @last_id }
+}
+
+// Returns true for the first since a sign last joined.
+internal fn Dispatcher.note_refusal(edit self) -> Bool { not replace(edit @is_refusing, true) }
+
+// What the connected signs will hold once they've all caught up.
+internal fn Dispatcher.bytes_for_signs(self) -> Int {
+  var total = @places.size * bytes_per_sign
+  for _, audience in @audiences { total += audience.signs.size * audience.bytes_each }
+  total
 }
 
 internal fn Dispatcher.leave(edit self, sign: SignId) {
@@ -90,7 +105,7 @@ internal fn Dispatcher.leave(edit self, sign: SignId) {
   @on_road[place.road].swap_remove(sign)
   if @on_road[place.road].is_empty() { @on_road.swap_remove(place.road) }
   @due.swap_remove(sign)
-  for _, edit audience in @audiences { audience.swap_remove(sign) }
+  for _, edit audience in @audiences { audience.signs.swap_remove(sign) }
 }
 
 internal fn Dispatcher.is_due(self, sign: SignId) -> Bool { @due.has(sign) }
@@ -140,22 +155,22 @@ internal fn Dispatcher.move_to(edit self, take state: Frozen<State>) {
 
 fn Dispatcher.update_audience(edit self, name: Name, before: State) {
   if @state.id_of(name) != before.id_of(name) and @audiences.swap_remove(name) is some(owed) {
-    for sign in owed { wake(edit @due, sign) }
+    for sign in owed.signs { wake(edit @due, sign) }
   }
 
   mapped = @state.mapped(name) else return
-  edit audience = @audiences.get_or_insert(name, Set())
+  edit audience = @audiences.get_or_insert(name, Audience(name, mapped.incident))
   for road in mapped.approach.roads() {
     for sign in @on_road.get(road) else continue {
-      if mapped.approach.distance_from(@places[sign]) is not none { audience.add(sign) }
+      if mapped.approach.distance_from(@places[sign]) is not none { audience.signs.add(sign) }
     }
   }
 }
 
 fn Dispatcher.wake_if_changed(edit self, name: Name, before: State, old_guide: read Guide?) {
-  if @audiences.get(name)?.is_empty() != false { return }
+  if @audiences.get(name)?.signs.is_empty() != false { return }
   @add_guide(name)
-  for sign in @audiences[name] {
+  for sign in @audiences[name].signs {
     if @due.has(sign) { continue }
     was = warning_in(before, name, @places[sign], old_guide)
     if warning_in(@state, name, @places[sign], @guides.get(name)) != was { wake(edit @due, sign) }

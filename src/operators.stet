@@ -1,6 +1,5 @@
 // Handles an operator's connection. A change gets its reply only once it's on disk.
 import error
-import runtime
 import semaphore
 import tasks
 import server/auth_throttle
@@ -8,7 +7,9 @@ import server/config
 import server/listener
 import server/rules
 import server/saved_state
+import ./dispatcher
 import ./incidents { City, Incident, Range }
+import ./memory
 import ./network { PlaceError }
 import ./rejection { Rejection }
 import ./state { database }
@@ -17,9 +18,6 @@ import ./words { Message, Metres, Name, Position, parse_metres, parse_position }
 const max_line_size = 1_024
 const max_token_size = 16_384  // the longest that OPERATOR_TOKENS may hold
 const max_wait = 1m            // for a turn
-
-// About what it takes to change an incident that reaches every road.
-const spare_bytes_per_road = 400
 
 pub const options: listener.Options = listener.Options {
   max_connections: 256,
@@ -209,18 +207,9 @@ fn needs_more_memory(change: Change, city: City) -> Bool {
   }
 }
 
-// The store's own limit, at three quarters of memory, leaves too little room to clear a large
-// incident, or to restart, which may pack the indexes less tightly. So this stops at half.
-fn has_memory_to_spare(city: City) -> Bool {
-  spare = spare_bytes_per_road * city.network.roads.size
-  match (runtime.read(:memory_long_lived), runtime.read(:memory_limit)) {
-    (some(used), some(limit)) => used + spare <= limit / 2
-    else => config.has_memory_for_growth(spare)
-  }
-}
-
 fn save(change: Change, city: City, operator: Str) {
-  if needs_more_memory(change, city) and not has_memory_to_spare(city) {
+  dispatcher.refresh()  // so that the signs' share of the last change is counted
+  if needs_more_memory(change, city) and not memory.has_room_for_change(city) {
     fail error.new(507, "memory is nearly full")
   }
 

@@ -1,10 +1,13 @@
 // Handles a sign's connection. Nothing is queued for a sign. When it's woken, its task compares
 // what the sign should be showing with what it has been sent, so a slow sign skips ahead and holds
 // up nobody.
+import tasks
 import server/listener
-import ./dispatcher { Subscription }
+import ./dispatcher { Dispatch, Subscription }
 import ./display { Display, News }
 import ./incidents { City, Warning }
+import ./memory
+import ./network { Place }
 import ./words { Name, Position, parse_position }
 
 const max_line_size = 256
@@ -47,25 +50,48 @@ pub fn handle_connection(edit connection: listener.Connection, city: City) {
   }
 
   connection.idle_timeout = forever  // A sign may only listen. TCP keepalive drops a dead one.
-  subscription = dispatcher.subscribe(sign)
+  subscription = subscribe(city, sign) else return refuse(edit connection)
   var display = Display()
-  first = catch_up(edit display, subscription)
-  connection.send("OK {first.warnings.size}\n{first.lines().join("")}")
+  connection.send(first_update(edit display, subscription))
 
   loop {
     connection.mark_idle()
     request =
       connection.read_line_or(max_line_size, subscription.key(), () => subscription.is_due())
-    if subscription.is_due() {
-      news = catch_up(edit display, subscription)
-      connection.send(news.lines().join(""))
-    }
-
+    if subscription.is_due() { connection.send(next_update(edit display, subscription)) }
     if request is some(words) {
       if words != "PING" { return connection.send("ERR bad_request\n") }
       connection.send("PONG\n")
     }
   }
+}
+
+// Returns none if memory is too short. Otherwise the sign will hear of every confirmed change.
+fn subscribe(city: City, place: Place) -> Subscription? {
+  // It makes one guide at a time, so the first sign near hundreds of incidents holds up nobody.
+  loop {
+    dispatcher.refresh()
+    if not memory.has_room_for_sign(city) { return none }
+    if not Dispatch.add_guide_near(place) or not tasks.yield_now() { return Dispatch.join(place) }
+  }
+}
+
+// The listener would keep the connection for seconds, and a crowd of those would take memory too.
+fn refuse(edit connection: listener.Connection) {
+  if Dispatch.note_refusal() { Log.line("can't take more signs: memory is nearly full") }
+  connection.send("ERR full\n")
+  connection.flush()
+  Net.close(connection.socket)
+}
+
+// These return just the text, which is then all that a slow sign holds while it's being sent.
+fn first_update(edit display: Display, subscription: Subscription) -> Text {
+  news = catch_up(edit display, subscription)
+  "OK {news.warnings.size}\n{news.lines().join("")}"
+}
+
+fn next_update(edit display: Display, subscription: Subscription) -> Text {
+  catch_up(edit display, subscription).lines().join("")
 }
 
 fn catch_up(edit display: Display, subscription: Subscription) -> News {

@@ -82,7 +82,9 @@ pub fn Client.next_line(edit self) -> Text {
 
 pub fn Client.hear(edit self, expected: Str) {
   line = @next_line()
-  if line != expected { panic("expected `{expected}`, but got `{line}`") }
+  if line == expected { return }
+  Console.print("expected `{expected}`, but got `{line}`")
+  panic("the broker sent the wrong line")
 }
 
 pub fn Client.ask(edit self, request: Str, answer: Str) {

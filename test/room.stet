@@ -2,6 +2,7 @@
 // sign may be cut off, and every incident can be cleared.
 import io
 import random
+import tasks
 import ./broker { Client, is_skipped_for_few_files, sign_in, sign_port, start_broker, stop }
 import ./grid
 
@@ -9,8 +10,7 @@ import ./grid
 type Sign { client: Client, owed: Set<Text> = Set() }
 
 // The sign acts on all that it has been sent. This panics if it has been cut off.
-fn Sign.catch_up(edit self) {
-  @client.say("PING")
+fn Sign.read_to_pong(edit self) {
   loop {
     line = @client.next_line()
     match line.words().list() {
@@ -65,7 +65,8 @@ fn Load.open_all(edit self, incidents: [(Text, Text)], is_batch: Bool) -> Bool {
 }
 
 fn Load.catch_up(edit self) {
-  for edit sign in @signs { sign.catch_up() }
+  for sign in @signs { sign.client.say("PING") }
+  for edit sign in @signs { sign.read_to_pong() }
 }
 
 fn Load.expect_all_can_be_cleared(edit self) {
@@ -86,8 +87,11 @@ fn Load.expect_all_can_be_cleared(edit self) {
   operator.ask("LIST", "OK 0")
   @catch_up()
   if @signs.any(sign => not sign.owed.is_empty()) { panic("a sign didn't hear a clear") }
-  if @refused.first() is some(place) { _ = Client(sign_port(), "SIGN {place}", "OK 0") }
   Console.print("{@open.size} incidents and {@signs.size} signs, with {@refused.size} refused")
+}
+
+fn Load.expect_room_for_a_refused_sign(self) {
+  if @refused.first() is some(place) { _ = Client(sign_port(), "SIGN {place}", "OK 0") }
 }
 
 fn crowd() -> List<Text> {
@@ -116,6 +120,7 @@ fn check_incidents_first() {
   if not load.open_all(incidents(60), false) { panic("an incident was refused with no signs") }
   load.connect(crowd())
   load.expect_all_can_be_cleared()
+  load.expect_room_for_a_refused_sign()
   stop(running)
 }
 
@@ -157,6 +162,11 @@ fn check_drawn_load(seed: u64) {
   }
 
   load.expect_all_can_be_cleared()
+
+  // The port itself may be full, which no clear can mend, so one sign leaves.
+  _ = load.signs.pop()
+  _ = tasks.sleep(500ms)
+  load.expect_room_for_a_refused_sign()
   stop(running)
 }
 
