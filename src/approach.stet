@@ -168,7 +168,14 @@ pub fn Approach.junction_after(self, start: Place) -> JunctionId? {
 // The junctions within the limit are numbered from 0, so a list can hold something for each.
 pub fn Approach.slot_of(self, junction: JunctionId) -> Int? { @turns.position(junction) }
 
+pub fn Approach.slot_count(self) -> Size { @turns.size }
+
 pub fn Approach.junctions_nearest_first(self) -> List<JunctionId> {
+  claim every junction: JunctionId { result.has(junction) == (@distance_at(junction) is not none) }
+  claim every i in 0..result.size, j in 0..i {
+    (@distance_at(result[j]) else 0) <= (@distance_at(result[i]) else 0)
+  }
+
   var visits = @turns.map((junction, turn) => (junction, turn.distance))
   visits.sort_by_int(visit => visit.1)
   visits.map(visit => visit.0)
@@ -257,6 +264,26 @@ pub proof fn no_drive_is_shorter(approach: Approach, start: Place, route: [RoadI
 
   if route.size > 1 {
     no_drive_is_shorter(approach, Place { road: route[1], offset: 0 }, route[1..])
+  }
+}
+
+// Nor is it shorter to drive somewhere else, and go on from there.
+pub proof fn no_detour_is_shorter(
+  approach: Approach,
+  start: Place,
+  route: [RoadId],
+  via: Place,
+  left: Int,
+) {
+  spec length = drive_length(approach.network, start, route, via) + left
+
+  require is_drive(approach.network, start, route, via) and approach.distance_from(via) == left
+  require length <= approach.limit
+
+  claim approach.distance_from(start) is some(distance) and distance <= length
+
+  if route.size > 1 {
+    no_detour_is_shorter(approach, Place { road: route[1], offset: 0 }, route[1..], via, left)
   }
 }
 

@@ -44,32 +44,24 @@ pub proof fn drive_of(network: Network, from: Place, route: [RoadId], to: Place,
   claim has_drive(network, from, to, length)
 }
 
-// A drive can go on along its last road, or onto any road that follows that one.
-pub proof fn drive_on(
-  network: Network,
-  from: Place,
-  to: Place,
-  length: Int,
-  next: Place,
-  more: Int,
-) {
-  require has_drive(network, from, to, length) and network.contains(to) and network.contains(next)
-  require (next.road == to.road and more == next.offset - to.offset and more >= 0)
-    or (network.roads[next.road].from == network.roads[to.road].to
-      and more == network.roads[to.road].length - to.offset + next.offset)
-  claim has_drive(network, from, next, length + more)
+// A drive can begin earlier, on any road that leads to its first one.
+pub proof fn drive_before(network: Network, from: Place, next: RoadId, to: Place, length: Int) {
+  spec entry = Place { road: next, offset: 0 }
+  spec whole = network.roads[from.road].length - from.offset + length
+
+  require network.contains(from)
+    and network.contains(entry)
+    and has_drive(network, entry, to, length)
+  require network.roads[next].from == network.roads[from.road].to
+
+  claim has_drive(network, from, to, whole)
 
   prove every route: Route {
-    if is_drive(network, from, route.roads, to)
-        and drive_length(network, from, route.roads, to) == length {
-      has_drive(network, from, next, length + more)
+    if is_drive(network, entry, route.roads, to)
+        and drive_length(network, entry, route.roads, to) == length {
+      has_drive(network, from, to, whole)
     }
   } by {
-    if next.road == to.road and more == next.offset - to.offset and more >= 0 {
-      // Along its last road, the route stays the same.
-      drive_of(network, from, route.roads, next, length + more)
-    } else {
-      drive_of(network, from, route.roads + [next.road], next, length + more)
-    }
+    drive_of(network, from, [from.road] + route.roads, to, whole)
   }
 }

@@ -1,6 +1,7 @@
 // The exits that a driver can pass on the way to an incident, by any of the shortest drives.
-import ./drives { has_drive }
-import ./network { Exit, Network, Place }
+import ./approach as approaches { Approach }
+import ./drives { Route, drive_length, has_drive, is_drive }
+import ./network { Exit, JunctionId, Network, Place, RoadId }
 import ./words { Name }
 
 // An exit that's `distance` metres from where the driver starts.
@@ -23,4 +24,130 @@ pub spec fn is_passed(
     and 0 < exit.distance < length
     and has_drive(network, start, exit.place, exit.distance)
     and has_drive(network, exit.place, end, length - exit.distance)
+}
+
+// An exit that's `left` metres before the target, which is the same for every driver.
+pub data ExitBefore { name: Name, place: Place, left: Int }
+
+// The same exit, on a drive that's `length` metres long.
+pub spec fn ExitAhead.before(self, length: Int) -> ExitBefore {
+  ExitBefore { name: @name, place: @place, left: length - @distance }
+}
+
+spec fn is_real(approach: Approach, exit: ExitBefore) -> Bool {
+  approach.network.contains(exit.place)
+    and approach.network.roads[exit.place.road].exits.has(Exit {
+      name: exit.name,
+      offset: exit.place.offset,
+    })
+    and exit.left > 0
+}
+
+// Whether it's on a shortest drive from `start`, even if it's level with that.
+pub spec fn is_ahead(approach: Approach, start: Place, exit: ExitBefore) -> Bool {
+  is_real(approach, exit)
+    and approach.distance_from(exit.place) == exit.left
+    and approach.network.contains(start)
+    and approach.distance_from(start) is some(length)
+    and has_drive(approach.network, start, exit.place, length - exit.left)
+}
+
+// The same, before the drive leaves its first road.
+pub spec fn is_on_road(approach: Approach, start: Place, exit: ExitBefore) -> Bool {
+  is_real(approach, exit)
+    and approach.network.contains(start)
+    and exit.place.road == start.road
+    and start.offset <= exit.place.offset
+    and approach.distance_from(start) == exit.left + exit.place.offset - start.offset
+}
+
+// The same, on a shortest drive from a junction.
+pub spec fn is_beyond(approach: Approach, junction: JunctionId, exit: ExitBefore) -> Bool {
+  any road: RoadId {
+    approach.is_best_road(junction, road) and is_ahead(approach, Place { road, offset: 0 }, exit)
+  }
+}
+
+// So the exits ahead can be found a road at a time.
+pub proof fn ahead_by_steps(approach: Approach, start: Place, exit: ExitBefore) {
+  require approach.network.contains(start) and approach.distance_from(start) is not none
+  claim is_ahead(approach, start, exit)
+    == (is_on_road(approach, start, exit)
+      or (approach.junction_after(start) is some(junction) and is_beyond(approach, junction, exit)))
+
+  spec length = (approach.distance_from(start) else 0) - exit.left
+  if is_on_road(approach, start, exit) {
+    drives.drive_of(approach.network, start, [start.road], exit.place, length)
+  } else if is_ahead(approach, start, exit) {
+    prove every route: Route {
+      if is_drive(approach.network, start, route.roads, exit.place)
+          and drive_length(approach.network, start, route.roads, exit.place) == length {
+        approach.junction_after(start) is some(junction) and is_beyond(approach, junction, exit)
+      }
+    } by {
+      drive_takes_a_best_road(approach, start, route.roads, exit)
+    }
+  } else if approach.junction_after(start) is some(junction) {
+    prove every road: RoadId {
+      if approach.is_best_road(junction, road)
+          and is_ahead(approach, Place { road, offset: 0 }, exit) {
+        is_ahead(approach, start, exit)
+      }
+    } by {
+      onward = (approach.distance_at(junction) else 0) - exit.left
+      drives.drive_before(approach.network, start, road, exit.place, onward)
+    }
+  }
+}
+
+proof fn drive_takes_a_best_road(
+  approach: Approach,
+  start: Place,
+  route: [RoadId],
+  exit: ExitBefore,
+) {
+  require is_ahead(approach, start, exit) and not is_on_road(approach, start, exit)
+  require is_drive(approach.network, start, route, exit.place)
+  require approach.distance_from(start)
+    == drive_length(approach.network, start, route, exit.place) + exit.left
+  claim approach.junction_after(start) is some(junction) and is_beyond(approach, junction, exit)
+
+  prove route.size > 1
+
+  next = Place { road: route[1], offset: 0 }
+  spec onward = drive_length(approach.network, next, route[1..], exit.place)
+  approaches.no_detour_is_shorter(approach, next, route[1..], exit.place, exit.left)
+  drives.drive_of(approach.network, next, route[1..], exit.place, onward)
+  prove approach.is_best_road(approach.network.roads[start.road].to, next.road)
+  prove is_ahead(approach, next, exit)
+}
+
+// The exits that a driver passes are those that are ahead, and not level with the start.
+pub proof fn passed_is_ahead(approach: Approach, start: Place, length: Int, exit: ExitAhead) {
+  spec before = exit.before(length)
+
+  require approach.network.contains(start) and approach.distance_from(start) == length
+  require 0 < exit.distance < length
+
+  claim is_passed(approach.network, start, approach.target, length, exit)
+    == is_ahead(approach, start, before)
+
+  if is_ahead(approach, start, before) { approaches.distance_is_real(approach, exit.place) }
+  if is_passed(approach.network, start, approach.target, length, exit) {
+    approaches.distance_is_least(approach, exit.place, before.left)
+    prove every route: Route {
+      if is_drive(approach.network, start, route.roads, exit.place)
+          and drive_length(approach.network, start, route.roads, exit.place) == exit.distance {
+        approach.distance_from(exit.place) == before.left
+      }
+    } by {
+      approaches.no_detour_is_shorter(
+        approach,
+        start,
+        route.roads,
+        exit.place,
+        approach.distance_from(exit.place) else 0,
+      )
+    }
+  }
 }

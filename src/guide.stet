@@ -1,13 +1,9 @@
 // The exit to suggest for an incident, from each junction in its range. That's worked out once,
 // back from the incident, and shared by all its signs, so none of them has to follow its own drive.
-import ./approach { Approach }
-import ./exits { ExitAhead }
+import ./exits { ExitAhead, ExitBefore, is_ahead, is_beyond, is_on_road, is_passed }
 import ./incidents { Mapped }
 import ./network { Exit, JunctionId, Network, Place, RoadId }
 import ./words { Metres, Name }
-
-// An exit that's `left` metres before the incident.
-data ExitBefore { name: Name, place: Place, left: Int }
 
 // Many junctions have the same one.
 type Choice = Frozen<ExitBefore>?
@@ -18,15 +14,90 @@ pub type Guide {
   pub readonly mapped: Frozen<Mapped>,
   choices: List<Choice>,  // by the junctions' slots
 }
+  claim @choices.size == @mapped.approach.slot_count()
+  claim are_on_the_way(@mapped, @choices)
+
+  // A junction's choice is no worse than that of the next one on a shortest drive.
+  claim every junction: JunctionId, road: RoadId {
+    if @mapped.approach.is_best_road(junction, road) {
+      is_no_worse(
+        choice_at(@mapped, @choices, junction),
+        choice_after(@mapped, @choices, start_of(road)),
+        @mapped.incident.diversion,
+      )
+    }
+  }
 
 // They're kept under their incidents' names.
 pub type Guides = Map<Name, Guide>
 
+spec fn are_on_the_way(mapped: Mapped, choices: [Choice]) -> Bool {
+  every junction: JunctionId {
+    if choice_at(mapped, choices, junction) is some(exit) {
+      is_beyond(mapped.approach, junction, exit)
+    }
+  }
+}
+
+// Whether some junction's choice is at that place.
+pub spec fn Guide.picks(self, place: Place) -> Bool {
+  any junction: JunctionId { choice_at(@mapped, @choices, junction)?.place == place }
+}
+
+// Whether an exit at that place would beat the choice at the start of its road.
+pub spec fn Guide.passes_over(self, place: Place) -> Bool {
+  any exit: ExitBefore {
+    exit.place == place
+      and @is_first(exit)
+      and beats(exit, @choice_before(place), @mapped.incident.diversion)
+  }
+}
+
+// Whether a shortest drive from the start of the exit's road passes it.
+spec fn Guide.is_first(self, exit: ExitBefore) -> Bool {
+  is_on_road(@mapped.approach, start_of(exit.place.road), exit)
+    and @mapped.approach.is_best_road(
+      @mapped.approach.network.roads[exit.place.road].from,
+      exit.place.road,
+    )
+}
+
+spec fn Guide.choice_before(self, place: Place) -> Choice {
+  choice_at(@mapped, @choices, (try @mapped.approach.network.roads.get(place.road)).from)
+}
+
 // `is_jammed` says whether an exit is in any queue, including this incident's.
 pub fn Guide.new(mapped: Frozen<Mapped>, is_jammed: fn(Place) -> Bool) -> Guide {
+  claim identical(result.mapped, mapped)
+  claim every place: Place {
+    if result.picks(place) { not is_jammed(place) }
+  }
+
+  claim every place: Place {
+    if result.passes_over(place) { is_jammed(place) }
+  }
+
+  var choices = List.filled<Choice>(mapped.approach.slot_count(), none)
   junctions = mapped.approach.junctions_nearest_first()
-  var choices = List.filled<Choice>(junctions.size, none)
-  for junction in junctions {
+  for done, junction in junctions {
+    invariant choices.size == mapped.approach.slot_count() and are_on_the_way(mapped, choices)
+    invariant every other: JunctionId {
+      if choice_at(mapped, choices, other) is some(exit) { not is_jammed(exit.place) }
+    }
+
+    invariant every i in 0..done, road: RoadId {
+      if mapped.approach.is_best_road(junctions[i], road) {
+        is_unbeaten(
+          choice_at(mapped, choices, junctions[i]),
+          mapped,
+          choices,
+          start_of(road),
+          0,
+          is_jammed,
+        )
+      }
+    }
+
     slot = mapped.approach.slot_of(junction) else panic("the junction was just listed")
     choices[slot] = best_from_junction(mapped, choices, junction, 0, is_jammed)
   }
@@ -38,26 +109,53 @@ fn choice_at(mapped: Mapped, choices: [Choice], junction: JunctionId) -> Choice 
   choices[try mapped.approach.slot_of(junction)]
 }
 
-// Whether it matters to any junction that the exits at that place are jammed, or that they aren't.
+// The choice at the end of that place's road.
+fn choice_after(mapped: Mapped, choices: [Choice], start: Place) -> Choice {
+  choice_at(mapped, choices, try mapped.approach.junction_after(start))
+}
+
+fn start_of(road: RoadId) -> Place { Place { road, offset: 0 } }
+
+// Whether it may matter to a junction that the exits at that place are jammed, or that they aren't.
 pub fn Guide.depends_on(self, place: Place) -> Bool {
   require @mapped.approach.network.contains(place)
+  claim if @picks(place) or @passes_over(place) { result }
+
+  prove every junction: JunctionId {
+    if choice_at(@mapped, @choices, junction) is some(exit) {
+      @is_first(exit)
+        and is_no_worse(
+          choice_at(@mapped, @choices, junction),
+          @choice_before(exit.place),
+          @mapped.incident.diversion,
+        )
+    }
+  } by {
+    if choice_at(@mapped, @choices, junction) is some(exit) {
+      choice_is_no_worse(self, junction, exit)
+    }
+  }
 
   road = @mapped.approach.network.roads[place.road]
   length = @mapped.approach.distance_at(road.from) else return false
-  if @mapped.approach.distance_from(Place { road: place.road, offset: 0 }) != length {
-    return false
-  }
-
-  if place.offset >= length { return false }
+  if @mapped.approach.distance_from(start_of(place.road)) != length { return false }
+  left = length - place.offset
   choice = choice_at(@mapped, @choices, road.from)
-  choice?.place == place or road.exits.any(exit => {
+  left > 0 and road.exits.any(exit => {
     exit.offset == place.offset
-      and beats(
-        ExitBefore { name: exit.name, place, left: length - place.offset },
-        choice,
-        @mapped.incident.diversion,
-      )
+      and (choice is not some(best)
+        or not is_better(
+          best,
+          ExitBefore { name: exit.name, place, left },
+          @mapped.incident.diversion,
+        ))
   })
+}
+
+// The roads whose signs may check that exit for themselves, though no guide depends on it.
+pub fn roads_that_check(network: Network, exit: Place) -> List<RoadId> {
+  feeders = network.roads_into.get(network.roads[exit.road].from) else return [exit.road]
+  feeders + [exit.road]
 }
 
 // Whether it's for that incident, which is `length` metres from the sign.
@@ -77,23 +175,91 @@ pub fn Guide.last_useful_exit(
 ) -> ExitAhead? {
   require @mapped.approach.network.contains(sign) and @mapped.approach.distance_from(sign) == length
 
-  // A junction's own choice may be level with a sign that's right at it.
-  best = if @mapped.approach.junction_after(sign) is some(junction)
-      and sign.offset == @mapped.approach.network.roads[sign.road].length {
-    best_from_junction(@mapped, @choices, junction, 1, is_jammed)
-  } else {
-    best_from(@mapped, @choices, sign, length, 1, none, is_jammed)
+  // **The exit is on a shortest drive,** and was found to be open, now or when the guide was made.
+  claim if result is some(exit) {
+    is_passed(@mapped.approach.network, sign, @mapped.approach.target, length, exit)
+      and (not is_jammed(exit.place) or @picks(exit.place))
   }
 
-  exit = try best
-  ExitAhead { name: exit.name, place: exit.place, distance: length - exit.left }
+  // Any that's better was found to be jammed.
+  claim every other: ExitAhead {
+    if is_passed(@mapped.approach.network, sign, @mapped.approach.target, length, other)
+        and not is_jammed(other.place)
+        and not @passes_over(other.place) {
+      result is some(exit)
+        and not is_better(other.before(length), exit.before(length), @mapped.incident.diversion)
+    }
+  } by {
+    exits.passed_is_ahead(@mapped.approach, sign, length, other)
+  }
+
+  best = try @best_past(sign, length, is_jammed)
+  exit = ExitAhead { name: best.name, place: best.place, distance: length - best.left }
+  proof exits.passed_is_ahead(@mapped.approach, sign, length, exit)
+  exit
 }
 
-// The roads whose signs may check that exit for themselves, though no guide depends on it.
-pub fn roads_that_check(network: Network, exit: Place) -> List<RoadId> {
-  feeders = network.roads_into.get(network.roads[exit.road].from) else return [exit.road]
-  feeders + [exit.road]
+fn Guide.best_past(self, sign: Place, length: Metres, is_jammed: fn(Place) -> Bool) -> Choice {
+  require @mapped.approach.network.contains(sign) and @mapped.approach.distance_from(sign) == length
+  claim if result is some(exit) {
+    is_ahead(@mapped.approach, sign, exit)
+      and exit.left < length
+      and (not is_jammed(exit.place) or @picks(exit.place))
+  } by {
+    if result is some(exit) { exits.ahead_by_steps(@mapped.approach, sign, exit) }
+  }
+
+  claim every other: ExitBefore {
+    if is_ahead(@mapped.approach, sign, other)
+        and other.left < length
+        and not is_jammed(other.place)
+        and not @passes_over(other.place) {
+      not beats(other, result, @mapped.incident.diversion)
+    }
+  }
+
+  // A junction's own choice may be level with a sign that's right at it.
+  if @mapped.approach.junction_after(sign) is some(junction)
+      and sign.offset == @mapped.approach.network.roads[sign.road].length {
+    best = best_from_junction(@mapped, @choices, junction, 1, is_jammed)
+    prove every other: ExitBefore {
+      if is_ahead(@mapped.approach, sign, other)
+          and other.left < length
+          and not is_jammed(other.place)
+          and not @passes_over(other.place) {
+        not beats(other, best, @mapped.incident.diversion)
+      }
+    } by {
+      exits.ahead_by_steps(@mapped.approach, sign, other)
+      prove every road: RoadId {
+        if @mapped.approach.is_best_road(junction, road)
+            and is_ahead(@mapped.approach, start_of(road), other) {
+          not beats(other, best, @mapped.incident.diversion)
+        }
+      } by {
+        none_ahead_is_better(self, best, start_of(road), 1, is_jammed, other)
+      }
+    }
+
+    return best
+  }
+
+  best = best_from(@mapped, @choices, sign, length, 1, none, is_jammed)
+  prove every other: ExitBefore {
+    if is_ahead(@mapped.approach, sign, other)
+        and other.left < length
+        and not is_jammed(other.place)
+        and not @passes_over(other.place) {
+      not beats(other, best, @mapped.incident.diversion)
+    }
+  } by {
+    none_ahead_is_better(self, best, sign, 1, is_jammed, other)
+  }
+
+  best
 }
+
+type Gap = Int where 0 <= it <= 1
 
 // The best exit that's at least `gap` metres past the junction.
 fn best_from_junction(
@@ -103,17 +269,43 @@ fn best_from_junction(
   gap: Gap,
   is_jammed: fn(Place) -> Bool,
 ) -> Choice {
+  proved require choices.size == mapped.approach.slot_count() and are_on_the_way(mapped, choices)
+  claim if result is some(exit) {
+    is_beyond(mapped.approach, junction, exit)
+      and mapped.approach.distance_at(junction) is some(length)
+      and exit.left <= length - gap
+      and (not is_jammed(exit.place) or is_chosen(mapped, choices, exit))
+  }
+
+  claim every road: RoadId {
+    if mapped.approach.is_best_road(junction, road) {
+      is_unbeaten(result, mapped, choices, start_of(road), gap, is_jammed)
+    }
+  }
+
   length = try mapped.approach.distance_at(junction)
   var best: Choice = none
-  for road in mapped.approach.best_roads_from(junction) {
-    start = Place { road, offset: 0 }
-    best = best_from(mapped, choices, start, length, gap, best, is_jammed)
+  roads = mapped.approach.best_roads_from(junction)
+  for at, road in roads {
+    invariant if best is some(exit) {
+      is_beyond(mapped.approach, junction, exit)
+        and exit.left <= length - gap
+        and (not is_jammed(exit.place) or is_chosen(mapped, choices, exit))
+    }
+
+    invariant every taken in roads[..at] {
+      is_unbeaten(best, mapped, choices, start_of(taken), gap, is_jammed)
+    }
+
+    best = best_from(mapped, choices, start_of(road), length, gap, best, is_jammed)
   }
 
   best
 }
 
-type Gap = Int where 0 <= it <= 1
+spec fn is_chosen(mapped: Mapped, choices: [Choice], exit: ExitBefore) -> Bool {
+  any junction: JunctionId { choice_at(mapped, choices, junction)?.place == exit.place }
+}
 
 // The best of `known` and the exits that are at least `gap` metres past `start`.
 fn best_from(
@@ -122,19 +314,47 @@ fn best_from(
   start: Place,
   length: Metres,
   gap: Gap,
-  take known: Choice,
+  known: Choice,
   is_jammed: fn(Place) -> Bool,
 ) -> Choice {
-  diversion = mapped.incident.diversion
-  var best = known
-  if mapped.approach.junction_after(start) is some(junction)
-      and choice_at(mapped, choices, junction) is some(onward)
-      and beats(onward, best, diversion) {
-    best = onward
+  proved require choices.size == mapped.approach.slot_count() and are_on_the_way(mapped, choices)
+  proved require mapped.approach.network.contains(start)
+    and mapped.approach.distance_from(start) == length
+  proved require mapped.approach.junction_after(start) is none
+    or start.offset < mapped.approach.network.roads[start.road].length
+  claim is_no_worse(result, known, mapped.incident.diversion)
+  claim is_unbeaten(result, mapped, choices, start, gap, is_jammed)
+  claim result == known
+      or (result is some(exit)
+        and is_ahead(mapped.approach, start, exit)
+        and exit.left <= length - gap
+        and (not is_jammed(exit.place) or is_chosen(mapped, choices, exit))) by {
+    if result is some(exit) { exits.ahead_by_steps(mapped.approach, start, exit) }
   }
 
-  // The far ones mostly come last, so going backward saves checking the rest.
-  for Exit { name, offset } in reverse mapped.approach.network.roads[start.road].exits {
+  diversion = mapped.incident.diversion
+  var best = choice_after(mapped, choices, start)
+  spec onward = best
+  if best is not some(exit) or not beats(exit, known, diversion) { best = known }
+
+  // The far ones mostly come last, so going backward saves looking the rest up in the queues.
+  exits_here = mapped.approach.network.roads[start.road].exits
+  for at, Exit { name, offset } in reverse exits_here {
+    invariant is_no_worse(best, known, diversion) and is_no_worse(best, onward, diversion)
+    invariant best == known
+      or best == onward
+      or (best is some(exit)
+        and is_on_road(mapped.approach, start, exit)
+        and exit.left <= length - gap
+        and not is_jammed(exit.place))
+    invariant every other: ExitBefore {
+      if is_on_road(mapped.approach, start, other)
+          and exits_here[at..].has(Exit { name: other.name, offset: other.place.offset })
+          and other.place.offset >= start.offset + gap {
+        is_jammed(other.place) or not beats(other, best, diversion)
+      }
+    }
+
     distance = offset - start.offset
     if distance < gap or distance >= length { continue }
     exit = ExitBefore { name, place: Place { road: start.road, offset }, left: length - distance }
@@ -144,8 +364,82 @@ fn best_from(
   best
 }
 
-fn beats(exit: ExitBefore, best: Choice, diversion: Name?) -> Bool {
-  other = best else return true
-  if (exit.name == diversion) != (other.name == diversion) { return exit.name == diversion }
-  exit.left < other.left or (exit.left == other.left and exit.name < other.name)
+// Whether `best` is as good as each open exit on the rest of that road, and as the choice at its
+// end.
+spec fn is_unbeaten(
+  best: Choice,
+  mapped: Mapped,
+  choices: [Choice],
+  start: Place,
+  gap: Int,
+  is_jammed: fn(Place) -> Bool,
+) -> Bool {
+  is_no_worse(best, choice_after(mapped, choices, start), mapped.incident.diversion)
+    and every other: ExitBefore {
+      if is_on_road(mapped.approach, start, other) and other.place.offset >= start.offset + gap {
+        is_jammed(other.place) or not beats(other, best, mapped.incident.diversion)
+      }
+    }
+}
+
+pub fn is_better(a: ExitBefore, b: ExitBefore, diversion: Name?) -> Bool {
+  if (a.name == diversion) != (b.name == diversion) { return a.name == diversion }
+  a.left < b.left or (a.left == b.left and a.name < b.name)
+}
+
+fn beats(exit: ExitBefore, choice: Choice, diversion: Name?) -> Bool {
+  is_better(exit, choice else return true, diversion)
+}
+
+spec fn is_no_worse(choice: Choice, other: Choice, diversion: Name?) -> Bool {
+  if other is some(exit) { not beats(exit, choice, diversion) } else { true }
+}
+
+// The choices only get worse along a shortest drive, as the exits run out.
+proof fn choice_is_no_worse(guide: Guide, junction: JunctionId, exit: ExitBefore) {
+  spec choice = choice_at(guide.mapped, guide.choices, junction)
+  spec holds = guide.is_first(exit)
+    and is_no_worse(choice, guide.choice_before(exit.place), guide.mapped.incident.diversion)
+
+  require is_beyond(guide.mapped.approach, junction, exit)
+
+  claim holds
+
+  decreases guide.mapped.approach.distance_at(junction) else 0
+
+  prove every road: RoadId {
+    if guide.mapped.approach.is_best_road(junction, road)
+        and is_ahead(guide.mapped.approach, start_of(road), exit) {
+      holds
+    }
+  } by {
+    exits.ahead_by_steps(guide.mapped.approach, start_of(road), exit)
+    if not is_on_road(guide.mapped.approach, start_of(road), exit)
+        and guide.mapped.approach.junction_after(start_of(road)) is some(next) {
+      choice_is_no_worse(guide, next, exit)
+    }
+  }
+}
+
+// So it's enough to look at one road, and the choice at its end.
+proof fn none_ahead_is_better(
+  guide: Guide,
+  best: Choice,
+  start: Place,
+  gap: Gap,
+  is_jammed: fn(Place) -> Bool,
+  other: ExitBefore,
+) {
+  require is_ahead(guide.mapped.approach, start, other)
+  require is_unbeaten(best, guide.mapped, guide.choices, start, gap, is_jammed)
+  require guide.mapped.approach.distance_from(start) is some(length) and other.left <= length - gap
+  claim is_jammed(other.place)
+    or guide.passes_over(other.place)
+    or not beats(other, best, guide.mapped.incident.diversion)
+
+  exits.ahead_by_steps(guide.mapped.approach, start, other)
+  if not is_on_road(guide.mapped.approach, start, other)
+      and guide.mapped.approach.junction_after(start) is some(next) {
+    choice_is_no_worse(guide, next, other)
+  }
 }

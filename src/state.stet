@@ -183,9 +183,7 @@ pub fn State.set_diversion(edit self, city: City, name: Name, diversion: Name?) 
 
 fn State.put(edit self, city: City, name: Name, incident: Incident) {
   // A guide would keep the old map alive beside an equal new one.
-  if @mapped.get(name)?.incident != incident {
-    @mapped.put(name, Frozen.of(Mapped(city, incident)))
-  }
+  if @incidents.get(name) != incident { @mapped.put(name, Frozen.of(Mapped(city, incident))) }
 
   @incidents.put(name, incident)
 }
