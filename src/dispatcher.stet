@@ -36,8 +36,18 @@ pub port type Dispatcher {
   last_id: SignId = 0,
   is_refusing: Bool = false,
 }
+  // **No guide that's kept is out of date,** which is what promises.stet asks of them.
+  claim every method {
+    if (old self).is_sound() and @state.is_mapped_in(@city) { @is_sound() }
+  }
+
+pub spec fn Dispatcher.is_sound(self) -> Bool {
+  @state.is_mapped_in(@city) and @state.is_guided_by(@guides, @city)
+}
 
 pub fn Dispatcher.new(take city: City, take state: Frozen<State>) -> Dispatcher {
+  claim if (old state).is_mapped_in(old city) { result.is_sound() }
+
   Dispatcher { city, state }
 }
 
@@ -125,32 +135,50 @@ internal fn Dispatcher.add_guide_near(edit self, place: Place) -> Bool {
 
 fn Dispatcher.add_guide(edit self, name: Name) {
   if not @guides.has(name) and @state.mapped(name) is some(mapped) {
-    @guides[name] = @state.guide_for(mapped)
+    @guides[name] = Guide(mapped, @state)
   }
 }
 
 internal fn Dispatcher.move_to(edit self, take state: Frozen<State>) {
   changes = state.changes_since(@state)
-  var affected = Set.of(changes.incidents)
-  for exit in changes.exits {
-    for (name, _) in @state.incidents_in_range(exit) {
-      if @guides.get(name) is some(guide) and guide.depends_on(exit) { affected.add(name) }
-    }
-  }
-
-  var old_guides: Guides = Map()
-  for name in affected {
-    if take @guides.swap_remove(name) is some(guide) { old_guides[name] = guide }
-  }
-
+  affected = @state.affected_by(changes, @guides)
+  old_guides = take_guides(edit @guides, affected)
   before = replace(edit @state, state)
-  for name in changes.incidents { @update_audience(name, before) }
-  for name in affected { @wake_if_changed(name, before, old_guides.get(name)) }
+  spec is_sound = @is_sound()
+  for name in changes.incidents {
+    invariant if is_sound { @is_sound() }
+
+    @update_audience(name, before)
+  }
+
+  for name in affected {
+    invariant if is_sound { @is_sound() }
+
+    @wake_if_changed(name, before, old_guides.get(name))
+  }
+
   for exit in changes.exits {
     for road in roads_that_check(@city.network, exit) {
       for sign in @on_road.get(road) else continue { wake(edit @due, sign) }
     }
   }
+}
+
+fn take_guides(edit guides: Guides, names: Set<Name>) -> Guides {
+  claim every name, guide in guides {
+    not names.has(name) and identical((old guides).get(name), guide)
+  }
+
+  var taken: Guides = Map()
+  for name in names {
+    invariant every other, guide in guides {
+      (_rest.has(other) or not names.has(other)) and identical((old guides).get(other), guide)
+    }
+
+    if take guides.swap_remove(name) is some(guide) { taken[name] = guide }
+  }
+
+  taken
 }
 
 fn Dispatcher.update_audience(edit self, name: Name, before: State) {
@@ -168,6 +196,8 @@ fn Dispatcher.update_audience(edit self, name: Name, before: State) {
 }
 
 fn Dispatcher.wake_if_changed(edit self, name: Name, before: State, old_guide: read Guide?) {
+  claim if (old self).is_sound() { @is_sound() }
+
   if @audiences.get(name)?.signs.is_empty() != false { return }
   @add_guide(name)
   for sign in @audiences[name].signs {

@@ -3,6 +3,7 @@
 import ./exits { ExitAhead, ExitBefore, is_ahead, is_beyond, is_on_road, is_passed }
 import ./incidents { Mapped }
 import ./network { Exit, JunctionId, Network, Place, RoadId }
+import ./state { State }
 import ./words { Metres, Name }
 
 // Many junctions have the same one.
@@ -40,17 +41,32 @@ spec fn are_on_the_way(mapped: Mapped, choices: [Choice]) -> Bool {
 }
 
 // Whether some junction's choice is at that place.
-pub spec fn Guide.picks(self, place: Place) -> Bool {
+spec fn Guide.picks(self, place: Place) -> Bool {
   any junction: JunctionId { choice_at(@mapped, @choices, junction)?.place == place }
 }
 
 // Whether an exit at that place would beat the choice at the start of its road.
-pub spec fn Guide.passes_over(self, place: Place) -> Bool {
+spec fn Guide.passes_over(self, place: Place) -> Bool {
   any exit: ExitBefore {
     exit.place == place
       and @is_first(exit)
       and beats(exit, @choice_before(place), @mapped.incident.diversion)
   }
+}
+
+pub spec fn Guide.needs(self, place: Place) -> Bool {
+  opaque
+  @picks(place) or @passes_over(place)
+}
+
+// Whether it's right about the queues, which include its own incident's.
+pub spec fn Guide.agrees_with(self, state: State) -> Bool {
+  (every place: Place {
+    if @picks(place) { not state.has_jam_at(place) }
+  })
+    and every place: Place {
+      if @passes_over(place) { state.has_jam_at(place) }
+    }
 }
 
 // Whether a shortest drive from the start of the exit's road passes it.
@@ -66,23 +82,15 @@ spec fn Guide.choice_before(self, place: Place) -> Choice {
   choice_at(@mapped, @choices, (try @mapped.approach.network.roads.get(place.road)).from)
 }
 
-// `is_jammed` says whether an exit is in any queue, including this incident's.
-pub fn Guide.new(mapped: Frozen<Mapped>, is_jammed: fn(Place) -> Bool) -> Guide {
-  claim identical(result.mapped, mapped)
-  claim every place: Place {
-    if result.picks(place) { not is_jammed(place) }
-  }
-
-  claim every place: Place {
-    if result.passes_over(place) { is_jammed(place) }
-  }
+pub fn Guide.new(mapped: Frozen<Mapped>, state: State) -> Guide {
+  claim identical(result.mapped, mapped) and result.agrees_with(state)
 
   var choices = List.filled<Choice>(mapped.approach.slot_count(), none)
   junctions = mapped.approach.junctions_nearest_first()
   for done, junction in junctions {
     invariant choices.size == mapped.approach.slot_count() and are_on_the_way(mapped, choices)
     invariant every other: JunctionId {
-      if choice_at(mapped, choices, other) is some(exit) { not is_jammed(exit.place) }
+      if choice_at(mapped, choices, other) is some(exit) { not state.has_jam_at(exit.place) }
     }
 
     invariant every i in 0..done, road: RoadId {
@@ -93,13 +101,13 @@ pub fn Guide.new(mapped: Frozen<Mapped>, is_jammed: fn(Place) -> Bool) -> Guide 
           choices,
           start_of(road),
           0,
-          is_jammed,
+          state,
         )
       }
     }
 
     slot = mapped.approach.slot_of(junction) else panic("the junction was just listed")
-    choices[slot] = best_from_junction(mapped, choices, junction, 0, is_jammed)
+    choices[slot] = best_from_junction(mapped, choices, junction, 0, state)
   }
 
   Guide { mapped, choices }
@@ -119,7 +127,7 @@ fn start_of(road: RoadId) -> Place { Place { road, offset: 0 } }
 // Whether it may matter to a junction that the exits at that place are jammed, or that they aren't.
 pub fn Guide.depends_on(self, place: Place) -> Bool {
   require @mapped.approach.network.contains(place)
-  claim if @picks(place) or @passes_over(place) { result }
+  claim if @needs(place) { result }
 
   prove every junction: JunctionId {
     if choice_at(@mapped, @choices, junction) is some(exit) {
@@ -167,25 +175,20 @@ pub fn Guide.fits(self, mapped: Mapped, sign: Place, length: Metres) -> Bool {
 }
 
 // The incident is `length` metres from the sign.
-pub fn Guide.last_useful_exit(
-  self,
-  sign: Place,
-  length: Metres,
-  is_jammed: fn(Place) -> Bool,
-) -> ExitAhead? {
+pub fn Guide.last_useful_exit(self, sign: Place, length: Metres, state: State) -> ExitAhead? {
   require @mapped.approach.network.contains(sign) and @mapped.approach.distance_from(sign) == length
 
-  // **The exit is on a shortest drive,** and was found to be open, now or when the guide was made.
-  claim if result is some(exit) {
+  // **The exit is on a shortest drive,** and outside every queue.
+  claim if @agrees_with(state) and result is some(exit) {
     is_passed(@mapped.approach.network, sign, @mapped.approach.target, length, exit)
-      and (not is_jammed(exit.place) or @picks(exit.place))
+      and not state.has_jam_at(exit.place)
   }
 
-  // Any that's better was found to be jammed.
+  // If there are any such exits, it's the best of them.
   claim every other: ExitAhead {
-    if is_passed(@mapped.approach.network, sign, @mapped.approach.target, length, other)
-        and not is_jammed(other.place)
-        and not @passes_over(other.place) {
+    if @agrees_with(state)
+        and is_passed(@mapped.approach.network, sign, @mapped.approach.target, length, other)
+        and not state.has_jam_at(other.place) {
       result is some(exit)
         and not is_better(other.before(length), exit.before(length), @mapped.incident.diversion)
     }
@@ -193,18 +196,18 @@ pub fn Guide.last_useful_exit(
     exits.passed_is_ahead(@mapped.approach, sign, length, other)
   }
 
-  best = try @best_past(sign, length, is_jammed)
+  best = try @best_past(sign, length, state)
   exit = ExitAhead { name: best.name, place: best.place, distance: length - best.left }
   proof exits.passed_is_ahead(@mapped.approach, sign, length, exit)
   exit
 }
 
-fn Guide.best_past(self, sign: Place, length: Metres, is_jammed: fn(Place) -> Bool) -> Choice {
+fn Guide.best_past(self, sign: Place, length: Metres, state: State) -> Choice {
   require @mapped.approach.network.contains(sign) and @mapped.approach.distance_from(sign) == length
   claim if result is some(exit) {
     is_ahead(@mapped.approach, sign, exit)
       and exit.left < length
-      and (not is_jammed(exit.place) or @picks(exit.place))
+      and (not state.has_jam_at(exit.place) or @picks(exit.place))
   } by {
     if result is some(exit) { exits.ahead_by_steps(@mapped.approach, sign, exit) }
   }
@@ -212,7 +215,7 @@ fn Guide.best_past(self, sign: Place, length: Metres, is_jammed: fn(Place) -> Bo
   claim every other: ExitBefore {
     if is_ahead(@mapped.approach, sign, other)
         and other.left < length
-        and not is_jammed(other.place)
+        and not state.has_jam_at(other.place)
         and not @passes_over(other.place) {
       not beats(other, result, @mapped.incident.diversion)
     }
@@ -221,11 +224,11 @@ fn Guide.best_past(self, sign: Place, length: Metres, is_jammed: fn(Place) -> Bo
   // A junction's own choice may be level with a sign that's right at it.
   if @mapped.approach.junction_after(sign) is some(junction)
       and sign.offset == @mapped.approach.network.roads[sign.road].length {
-    best = best_from_junction(@mapped, @choices, junction, 1, is_jammed)
+    best = best_from_junction(@mapped, @choices, junction, 1, state)
     prove every other: ExitBefore {
       if is_ahead(@mapped.approach, sign, other)
           and other.left < length
-          and not is_jammed(other.place)
+          and not state.has_jam_at(other.place)
           and not @passes_over(other.place) {
         not beats(other, best, @mapped.incident.diversion)
       }
@@ -237,23 +240,23 @@ fn Guide.best_past(self, sign: Place, length: Metres, is_jammed: fn(Place) -> Bo
           not beats(other, best, @mapped.incident.diversion)
         }
       } by {
-        none_ahead_is_better(self, best, start_of(road), 1, is_jammed, other)
+        none_ahead_is_better(self, best, start_of(road), 1, state, other)
       }
     }
 
     return best
   }
 
-  best = best_from(@mapped, @choices, sign, length, 1, none, is_jammed)
+  best = best_from(@mapped, @choices, sign, length, 1, none, state)
   prove every other: ExitBefore {
     if is_ahead(@mapped.approach, sign, other)
         and other.left < length
-        and not is_jammed(other.place)
+        and not state.has_jam_at(other.place)
         and not @passes_over(other.place) {
       not beats(other, best, @mapped.incident.diversion)
     }
   } by {
-    none_ahead_is_better(self, best, sign, 1, is_jammed, other)
+    none_ahead_is_better(self, best, sign, 1, state, other)
   }
 
   best
@@ -267,19 +270,19 @@ fn best_from_junction(
   choices: [Choice],
   junction: JunctionId,
   gap: Gap,
-  is_jammed: fn(Place) -> Bool,
+  state: State,
 ) -> Choice {
   proved require choices.size == mapped.approach.slot_count() and are_on_the_way(mapped, choices)
   claim if result is some(exit) {
     is_beyond(mapped.approach, junction, exit)
       and mapped.approach.distance_at(junction) is some(length)
       and exit.left <= length - gap
-      and (not is_jammed(exit.place) or is_chosen(mapped, choices, exit))
+      and (not state.has_jam_at(exit.place) or is_chosen(mapped, choices, exit))
   }
 
   claim every road: RoadId {
     if mapped.approach.is_best_road(junction, road) {
-      is_unbeaten(result, mapped, choices, start_of(road), gap, is_jammed)
+      is_unbeaten(result, mapped, choices, start_of(road), gap, state)
     }
   }
 
@@ -290,14 +293,14 @@ fn best_from_junction(
     invariant if best is some(exit) {
       is_beyond(mapped.approach, junction, exit)
         and exit.left <= length - gap
-        and (not is_jammed(exit.place) or is_chosen(mapped, choices, exit))
+        and (not state.has_jam_at(exit.place) or is_chosen(mapped, choices, exit))
     }
 
     invariant every taken in roads[..at] {
-      is_unbeaten(best, mapped, choices, start_of(taken), gap, is_jammed)
+      is_unbeaten(best, mapped, choices, start_of(taken), gap, state)
     }
 
-    best = best_from(mapped, choices, start_of(road), length, gap, best, is_jammed)
+    best = best_from(mapped, choices, start_of(road), length, gap, best, state)
   }
 
   best
@@ -315,7 +318,7 @@ fn best_from(
   length: Metres,
   gap: Gap,
   known: Choice,
-  is_jammed: fn(Place) -> Bool,
+  state: State,
 ) -> Choice {
   proved require choices.size == mapped.approach.slot_count() and are_on_the_way(mapped, choices)
   proved require mapped.approach.network.contains(start)
@@ -323,12 +326,12 @@ fn best_from(
   proved require mapped.approach.junction_after(start) is none
     or start.offset < mapped.approach.network.roads[start.road].length
   claim is_no_worse(result, known, mapped.incident.diversion)
-  claim is_unbeaten(result, mapped, choices, start, gap, is_jammed)
+  claim is_unbeaten(result, mapped, choices, start, gap, state)
   claim result == known
       or (result is some(exit)
         and is_ahead(mapped.approach, start, exit)
         and exit.left <= length - gap
-        and (not is_jammed(exit.place) or is_chosen(mapped, choices, exit))) by {
+        and (not state.has_jam_at(exit.place) or is_chosen(mapped, choices, exit))) by {
     if result is some(exit) { exits.ahead_by_steps(mapped.approach, start, exit) }
   }
 
@@ -346,19 +349,19 @@ fn best_from(
       or (best is some(exit)
         and is_on_road(mapped.approach, start, exit)
         and exit.left <= length - gap
-        and not is_jammed(exit.place))
+        and not state.has_jam_at(exit.place))
     invariant every other: ExitBefore {
       if is_on_road(mapped.approach, start, other)
           and exits_here[at..].has(Exit { name: other.name, offset: other.place.offset })
           and other.place.offset >= start.offset + gap {
-        is_jammed(other.place) or not beats(other, best, diversion)
+        state.has_jam_at(other.place) or not beats(other, best, diversion)
       }
     }
 
     distance = offset - start.offset
     if distance < gap or distance >= length { continue }
     exit = ExitBefore { name, place: Place { road: start.road, offset }, left: length - distance }
-    if beats(exit, best, diversion) and not is_jammed(exit.place) { best = Frozen.of(exit) }
+    if beats(exit, best, diversion) and not state.is_jammed(exit.place) { best = Frozen.of(exit) }
   }
 
   best
@@ -372,12 +375,12 @@ spec fn is_unbeaten(
   choices: [Choice],
   start: Place,
   gap: Int,
-  is_jammed: fn(Place) -> Bool,
+  state: State,
 ) -> Bool {
   is_no_worse(best, choice_after(mapped, choices, start), mapped.incident.diversion)
     and every other: ExitBefore {
       if is_on_road(mapped.approach, start, other) and other.place.offset >= start.offset + gap {
-        is_jammed(other.place) or not beats(other, best, mapped.incident.diversion)
+        state.has_jam_at(other.place) or not beats(other, best, mapped.incident.diversion)
       }
     }
 }
@@ -427,13 +430,13 @@ proof fn none_ahead_is_better(
   best: Choice,
   start: Place,
   gap: Gap,
-  is_jammed: fn(Place) -> Bool,
+  state: State,
   other: ExitBefore,
 ) {
   require is_ahead(guide.mapped.approach, start, other)
-  require is_unbeaten(best, guide.mapped, guide.choices, start, gap, is_jammed)
+  require is_unbeaten(best, guide.mapped, guide.choices, start, gap, state)
   require guide.mapped.approach.distance_from(start) is some(length) and other.left <= length - gap
-  claim is_jammed(other.place)
+  claim state.has_jam_at(other.place)
     or guide.passes_over(other.place)
     or not beats(other, best, guide.mapped.incident.diversion)
 

@@ -1,5 +1,5 @@
 // The open incidents, and the changes that operators make to them.
-part promises
+part changes, promises
 
 import server/saved_state
 import server/store
@@ -219,9 +219,17 @@ pub fn State.id_of(self, name: Name) -> IncidentId? {
 
 pub fn State.open_incidents(self) -> List<(Name, Incident)> { @incidents.all().to_list() }
 
+pub type Row = (Name, Frozen<Mapped>)
+
 pub fn State.mapped(self, name: Name) -> Frozen<Mapped>? { @mapped.get(name) }
 
 pub fn State.incidents_in_range(self, place: Place) -> List<Row> {
+  claim every name: Name {
+    if @mapped.row(name) is some(mapped) and mapped.warns(place) {
+      any row in result { row.0 == name }
+    }
+  }
+
   near = @mapped.all_with_key(it => it.road, place.road).to_list()
   near.filter(((_, mapped)) => mapped.approach.distance_from(place) is not none)
 }
@@ -229,56 +237,20 @@ pub fn State.incidents_in_range(self, place: Place) -> List<Row> {
 // It's different after each change that's saved.
 pub fn State.version(self) -> Int { @incidents.watch_position() }
 
-// The incidents that were opened, changed or cleared, and the exits that were jammed or freed.
-pub data Changes { incidents: List<Name>, exits: Set<Place> }
-
-pub fn State.changes_since(self, before: State) -> Changes {
-  were = before.mapped.all().to_list()
-  are = @mapped.all().to_list()
-  incidents = names_that_differ(were, are)
-  var exits = Set<Place>()
-  for name in incidents {
-    for mapped in [before.mapped.get(name), @mapped.get(name)].filter_map(row => row) {
-      exits.extend(
-        mapped.exits_in_queue().filter(exit => @is_jammed(exit) != before.is_jammed(exit))
-      )
-    }
-  }
-
-  Changes { incidents, exits }
-}
-
-// Both lists are in order, so only the rows between the first difference and the last have to be
-// looked up, and usually that's one.
-fn names_that_differ(were: [Row], are: [Row]) -> List<Name> {
-  shorter = min(were.size, are.size)
-  var head = 0, tail = 0
-  while head < shorter and is_same(were[head], are[head]) { head += 1 }
-  while head + tail < shorter and is_same(were[were.size - 1 - tail], are[are.size - 1 - tail]) {
-    tail += 1
-  }
-
-  before = Map.of(were[head..were.size - tail], ((name, mapped)) => (name, mapped.incident))
-  after = Map.of(are[head..are.size - tail], ((name, mapped)) => (name, mapped.incident))
-  before.keys().filter(name => not after.has(name))
-    + after.keys().filter(name => before.get(name) != after.get(name))
-}
-
-pub type Row = (Name, Frozen<Mapped>)
-
-fn is_same(a: Row, b: Row) -> Bool { a.0 == b.0 and a.1.incident == b.1.incident }
-
-// Each guide is for this city's roads, and is right about the exits that it has checked.
+// Each guide is for its incident as it's saved, and is right about the exits that it depends on.
 pub spec fn State.is_guided_by(self, guides: Guides, city: City) -> Bool {
-  every _, guide in guides { @agrees_with(guide, city.network) }
+  every name, guide in guides { @suits(guide, name, city) }
 }
 
-spec fn State.agrees_with(self, guide: Guide, network: Frozen<Network>) -> Bool {
-  identical(guide.mapped.approach.network, network)
+pub spec fn State.suits(self, guide: Guide, name: Name, city: City) -> Bool {
+  @incidents.row(name) == guide.mapped.incident
+    and guide.mapped.is_in(city)
+    and guide.agrees_with(self)
 }
 
-pub fn State.guide_for(self, mapped: Frozen<Mapped>) -> Guide {
-  Guide(mapped, exit => @is_jammed(exit))
+spec fn State.can_trust(self, known: Guide?, network: Frozen<Network>) -> Bool {
+  guide = known else return true
+  identical(guide.mapped.approach.network, network) and guide.agrees_with(self)
 }
 
 // What a sign at this place should be showing, in the order of the incidents' names. The guides
@@ -321,22 +293,43 @@ pub fn State.warning_about(
 ) -> Warning? {
   require mapped.approach.network.contains(sign)
   claim (result is not none) == mapped.warns(sign)
+  claim if @can_trust(known, mapped.approach.network)
+      and result is some(warning)
+      and warning.exit is some(advice) {
+    any exit: ExitAhead {
+      advice.is_of(exit)
+        and is_passed(mapped.approach.network, sign, mapped.approach.target, warning.distance, exit)
+        and not @has_jam_at(exit.place)
+    }
+  }
+
+  claim every other: ExitAhead {
+    if @can_trust(known, mapped.approach.network)
+        and result is some(warning)
+        and is_passed(
+          mapped.approach.network, sign, mapped.approach.target, warning.distance, other,
+        )
+        and not @has_jam_at(other.place) {
+      is_no_worse(warning.exit, other, mapped.incident.diversion)
+    }
+  }
 
   length = try mapped.approach.distance_from(sign)
   exit = if known is some(guide) and guide.fits(mapped, sign, length) {
-    guide.last_useful_exit(sign, length, exit => @is_jammed(exit))
+    guide.last_useful_exit(sign, length, self)
   } else {
-    @guide_for(mapped).last_useful_exit(sign, length, exit => @is_jammed(exit))
+    Guide(mapped, self).last_useful_exit(sign, length, self)
   }
 
   mapped.warning_for(sign, exit)
 }
 
-spec fn State.has_jam_at(self, exit: Place) -> Bool {
+pub spec fn State.has_jam_at(self, exit: Place) -> Bool {
+  opaque
   any name: Name { @mapped.row(name) is some(mapped) and mapped.jams(exit) }
 }
 
-fn State.is_jammed(self, exit: Place) -> Bool {
+pub fn State.is_jammed(self, exit: Place) -> Bool {
   claim result == @has_jam_at(exit)
 
   @mapped.count_by(it => it.jammed_exit, (exit.road, exit.offset)) > 0
