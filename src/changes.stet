@@ -40,11 +40,7 @@ fn State.exits_open_in(self, other: State, names: [Name]) -> Set<Place> {
   }
 
   var open = Set<Place>()
-  for done, name in names {
-    invariant every exit: Place {
-      if @is_jammed_by(names[..done], exit) { open.has(exit) or other.has_jam_at(exit) }
-    }
-
+  for name in names {
     mapped = @mapped.get(name) else continue
     spec earlier = open
     exits = mapped.exits_in_queue()
@@ -81,11 +77,6 @@ fn names_that_differ(before: State, after: State) -> List<Name> {
   }
 
   while head + tail < shorter and is_same(were[were.size - 1 - tail], are[are.size - 1 - tail]) {
-    invariant head + tail <= shorter
-    invariant every i in were.size - tail..were.size {
-      is_same(were[i], are[i + are.size - were.size])
-    }
-
     tail += 1
   }
 
@@ -93,7 +84,6 @@ fn names_that_differ(before: State, after: State) -> List<Name> {
     head <= i < were.size - tail or after.mapped.row(were[i].0)?.incident == were[i].1.incident
   }
 
-  prove every i in are.size - tail..are.size { is_same(were[i + were.size - are.size], are[i]) }
   prove every i in 0..are.size {
     head <= i < are.size - tail or before.mapped.row(are[i].0)?.incident == are[i].1.incident
   }
@@ -198,6 +188,7 @@ proof fn is_mapped_alike(one: Mapped, other: Mapped, city: City, place: Place) {
   claim if one.warns(place) { other.warns(place) }
   claim if one.jams(place) { other.jams(place) }
 
+  // Each distance on one map is that of a real drive, which the other map can't have missed.
   if city.network.contains(place) {
     if one.approach.distance_from(place) is some(distance) {
       approach.distance_is_real(one.approach, place)

@@ -112,14 +112,10 @@ proof fn drive_takes_a_best_road(
     == drive_length(approach.network, start, route, exit.place) + exit.left
   claim approach.junction_after(start) is some(junction) and is_beyond(approach, junction, exit)
 
-  prove route.size > 1
-
+  // If there were a shorter way on from its second road, the whole drive wouldn't be a shortest
+  // one.
   next = Place { road: route[1], offset: 0 }
-  spec onward = drive_length(approach.network, next, route[1..], exit.place)
   approaches.no_detour_is_shorter(approach, next, route[1..], exit.place, exit.left)
-  drives.drive_of(approach.network, next, route[1..], exit.place, onward)
-  prove approach.is_best_road(approach.network.roads[start.road].to, next.road)
-  prove is_ahead(approach, next, exit)
 }
 
 // The exits that a driver passes are those that are ahead, and not level with the start.

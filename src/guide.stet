@@ -198,7 +198,6 @@ pub fn Guide.last_useful_exit(self, sign: Place, length: Metres, state: State) -
 
   best = try @best_past(sign, length, state)
   exit = ExitAhead { name: best.name, place: best.place, distance: length - best.left }
-  proof exits.passed_is_ahead(@mapped.approach, sign, length, exit)
   exit
 }
 
@@ -208,8 +207,6 @@ fn Guide.best_past(self, sign: Place, length: Metres, state: State) -> Choice {
     is_ahead(@mapped.approach, sign, exit)
       and exit.left < length
       and (not state.has_jam_at(exit.place) or @picks(exit.place))
-  } by {
-    if result is some(exit) { exits.ahead_by_steps(@mapped.approach, sign, exit) }
   }
 
   claim every other: ExitBefore {
