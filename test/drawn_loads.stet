@@ -2,7 +2,7 @@
 import io
 import random
 import tasks
-import ./broker { is_skipped_for_few_files, sign_in, start_broker, stop }
+import ./broker { Client, is_skipped_for_few_files, sign_in, sign_port, start_broker, stop }
 import ./grid
 import ./load { Load }
 
@@ -18,6 +18,12 @@ fn draw_incidents(edit rng: random.Rng, first: Int, count: Size) -> List<(Text, 
   List.filled_by(count, i => {
     ("{prefix}{first + i}", "{draw_road(edit rng)} 100 {rng.below(2_000)} {least} - {message}")
   })
+}
+
+// They're enough to fill the port, and never say where they are.
+fn clear_beside_silent_callers(edit load: Load) {
+  _silent = List.filled_by(3_000, _ => Client.connect(sign_port()))
+  load.expect_all_can_be_cleared()
 }
 
 // Waves of signs and of incidents come in any order. Between them the signs may stop reading, and
@@ -41,7 +47,7 @@ fn check_drawn_load(seed: u64) {
     }
   }
 
-  load.expect_all_can_be_cleared()
+  clear_beside_silent_callers(edit load)
 
   // The port itself may be full, which no clear can mend, so one sign leaves.
   _ = load.signs.pop()
