@@ -42,6 +42,7 @@ pub fn handle_connection(edit connection: listener.Connection, city: City) {
   // A new display would forget what the sign was sent, and so leave out its clears.
   claim Display.new.calls.size <= 1
 
+  if not memory.has_room_for_caller(city) { return refuse(edit connection) }
   connection.mark_idle()
   line = connection.read_line(max_line_size)
   position = parse_subscription(line) else return connection.send("ERR bad_request\n")
