@@ -115,90 +115,45 @@ fn names_that_differ(before: State, after: State) -> List<Name> {
 fn is_same(a: Row, b: Row) -> Bool { a.0 == b.0 and a.1.incident == b.1.incident }
 
 // The incidents that have changed, and those whose guides depend on an exit that has.
-pub fn State.affected_by(self, changes: Changes, guides: Guides) -> Set<Name> {
+pub fn Changes.affected(self, guides: Guides) -> Set<Name> {
   // **Every other guide is still right afterward.**
-  claim every city: City, after: State {
-    if @is_mapped_in(city) and @is_guided_by(guides, city) and changes.lead(self, after) {
+  claim every city: City, before: State, after: State {
+    if before.is_guided_by(guides, city) and @lead(before, after) {
       every name, guide in guides { result.has(name) or after.suits(guide, name, city) }
-    }
-  } by {
-    prove every name, guide in guides {
-      if @is_mapped_in(city)
-          and @suits(guide, name, city)
-          and changes.lead(self, after)
-          and not result.has(name) {
-        after.suits(guide, name, city)
-      }
-    } by {
-      guide_stays_right(self, after, changes, city, name, guide)
     }
   }
 
-  var affected = Set.of(changes.incidents)
-  for exit in changes.exits {
-    invariant every name in changes.incidents { affected.has(name) }
-    invariant every name, guide in guides {
-      affected.has(name)
-        or every done in changes.exits { _rest.has(done) or not @upsets(done, name, guide) }
+  var affected = Set.of(@incidents)
+  for name, guide in guides {
+    invariant every changed in @incidents { affected.has(changed) }
+    invariant every other, its in guides {
+      _rest.has(other) or affected.has(other) or every exit in @exits { not its.needs(exit) }
     }
 
-    spec earlier = affected
-    near = @incidents_in_range(exit)
-    for at, (name, _) in near {
-      invariant every other in earlier { affected.has(other) }
-      invariant every row in near[..at] {
-        if guides.get(row.0) is some(guide) and guide.needs(exit) { affected.has(row.0) }
-      }
-
-      if guides.get(name) is some(guide) and guide.depends_on(exit) { affected.add(name) }
-    }
+    if @upset(guide) { affected.add(name) }
   }
 
   affected
 }
 
-spec fn State.upsets(self, exit: Place, name: Name, guide: Guide) -> Bool {
-  @mapped.row(name) is some(mapped) and mapped.warns(exit) and guide.needs(exit)
-}
+fn Changes.upset(self, guide: Guide) -> Bool {
+  claim result or every exit in @exits { not guide.needs(exit) }
 
-proof fn guide_stays_right(
-  before: State,
-  after: State,
-  changes: Changes,
-  city: City,
-  name: Name,
-  guide: Guide,
-) {
-  require before.is_mapped_in(city) and before.suits(guide, name, city)
-  require changes.lead(before, after) and not changes.incidents.has(name)
-  require every exit in changes.exits { not before.upsets(exit, name, guide) }
-  claim after.suits(guide, name, city)
-
-  prove every exit: Place {
-    if guide.needs(exit) { before.has_jam_at(exit) == after.has_jam_at(exit) }
-  } by {
-    prove guide.mapped.warns(exit)
-    if before.mapped.row(name) is some(mapped) { is_mapped_alike(guide.mapped, mapped, city, exit) }
+  for exit in @exits {
+    if guide.depends_on(exit) { return true }
   }
+
+  false
 }
 
-// Two maps of one incident cover the same places.
+// Two maps of one incident have the same queue, since each distance on one is that of a real drive.
 proof fn is_mapped_alike(one: Mapped, other: Mapped, city: City, place: Place) {
   require one.is_in(city) and other.is_in(city) and one.incident == other.incident
-  claim if one.warns(place) { other.warns(place) }
   claim if one.jams(place) { other.jams(place) }
 
-  // Each distance on one map is that of a real drive, which the other map can't have missed.
-  if city.network.contains(place) {
-    if one.approach.distance_from(place) is some(distance) {
-      approach.distance_is_real(one.approach, place)
-      approach.distance_is_least(other.approach, place, distance)
-    }
-
-    if one.queued.distance_from(place) is some(distance) {
-      approach.distance_is_real(one.queued, place)
-      approach.distance_is_least(other.queued, place, distance)
-    }
+  if city.network.contains(place) and one.queued.distance_from(place) is some(distance) {
+    approach.distance_is_real(one.queued, place)
+    approach.distance_is_least(other.queued, place, distance)
   }
 }
 

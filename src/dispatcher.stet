@@ -141,7 +141,7 @@ fn Dispatcher.add_guide(edit self, name: Name) {
 
 internal fn Dispatcher.move_to(edit self, take state: Frozen<State>) {
   changes = state.changes_since(@state)
-  affected = @state.affected_by(changes, @guides)
+  affected = changes.affected(@guides)
   old_guides = take_guides(edit @guides, affected)
   before = replace(edit @state, state)
   spec is_sound = @is_sound()

@@ -54,10 +54,7 @@ spec fn Guide.passes_over(self, place: Place) -> Bool {
   }
 }
 
-pub spec fn Guide.needs(self, place: Place) -> Bool {
-  opaque
-  @picks(place) or @passes_over(place)
-}
+pub spec fn Guide.needs(self, place: Place) -> Bool { @picks(place) or @passes_over(place) }
 
 // Whether it's right about the queues, which include its own incident's.
 pub spec fn Guide.agrees_with(self, state: State) -> Bool {

@@ -224,12 +224,6 @@ pub type Row = (Name, Frozen<Mapped>)
 pub fn State.mapped(self, name: Name) -> Frozen<Mapped>? { @mapped.get(name) }
 
 pub fn State.incidents_in_range(self, place: Place) -> List<Row> {
-  claim every name: Name {
-    if @mapped.row(name) is some(mapped) and mapped.warns(place) {
-      any row in result { row.0 == name }
-    }
-  }
-
   near = @mapped.all_with_key(it => it.road, place.road).to_list()
   near.filter(((_, mapped)) => mapped.approach.distance_from(place) is not none)
 }

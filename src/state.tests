@@ -545,3 +545,33 @@ test "a guide only depends on the exits that are the best from a junction, or wo
   expect guide.depends_on(place_of(guide.mapped, each<Name>("east8-9", "east7-9", "east8-8")))
   expect not guide.depends_on(place_of(guide.mapped, each<Name>("east6-9", "east7-8", "east0-0")))
 }
+
+// No guide depends on Late, since Level beats it from the junction. And no shortest drive from the
+// start of the side road takes that road.
+test "a sign is woken when a queue takes an exit that only it would suggest" {
+  (road, offset, name) = each<(Name, Metres, Name)>(("in", 10, "Late"), ("side", 0, "Side"))
+  text = """
+    road in a b 10
+    road main b c 100
+    road side b c 200
+    exit Level main 0
+    exit Late main 50
+    exit Side side 50
+    road out c d 10
+    """
+  city = City { network: Frozen.of(network_file.parse(text)), warning_distance: 500 }
+  position = Position { road: "out", offset: 5 }
+  var state = State {}
+  state.publish(city, "crash", Incident { id: "1", position, queue: 0, message: "Crash" })
+  state.set_diversion(city, "crash", "Level")
+  with Dispatch = Dispatcher(city, Frozen.of(copy state)) {
+    sign = Dispatch.join(city.network.locate(Position { road, offset }))
+    expect sign.take_warnings().1["crash"].exit?.name == name
+
+    on: Name = if name == "Late" { "main" } else { "side" }
+    jam = Incident { ..far_incident(on, 50, 0), id: "2", range: Range { least: 0 } }
+    state.publish(city, "jam", jam)
+    Dispatch.move_to(Frozen.of(copy state))
+    expect sign.is_due() and sign.take_warnings().1["crash"].exit is none
+  }
+}
