@@ -1,11 +1,5 @@
 # Notes
 
-## Open question
-- Should a diversion exit be suggested while it's in a queue? The ticket for `DIVERT` prefers it on
-  any sign that has it ahead, and says nothing of queues. But SPEC.md and rule 3 never allow an exit
-  in a queue, so they win: it's passed over while any incident's queue covers it. The sign gets an
-  earlier exit of that name, or else the usual one. The diversion is kept, and the operator isn't told.
-
 ## Rules that must always hold
 1. A sign is warned only while its traffic can reach the incident within that incident's own warning
    distance.
@@ -23,6 +17,9 @@
    of the incident, is warned, however the queue changes.
 9. A diversion changes only the exit in its own incident's warnings, and never who is warned.
 10. A confirmed diversion survives a crash, and ends when its incident clears.
+11. However many incidents and signs the broker has accepted, an operator can clear an incident, and
+    every connected sign that was warned hears of it.
+12. A `PING` while nothing changes, or a change that's near no sign, doesn't make any warning late.
 
 ## Other rules
 - A sign that's level with an incident is warned, at distance 0. One that's past it is warned only if
@@ -35,13 +32,17 @@
 - A warned sign that falls out of range gets `DROP`, and `WARN` again if it comes back. It's still
   owed one `CLEAR`, but only on that connection.
 - In one update, clears come first, then drops, then warnings.
+- A `PONG` comes after any update that the sign was due.
 - When memory is too short for a longer queue, `OPEN` and a `RANGE` that lengthens the present distance
   get `ERR down`. Any other `RANGE` is taken, and so is `DIVERT`.
+- A sign that's refused for memory is disconnected at once, and when memory is very short that may be
+  before its `SIGN` is read. The log says so once, until another sign has got in.
+- A dropped warning counts toward memory in full, until its incident clears or its sign leaves.
 - `DIVERT` takes any exit that the network has, even one that's in a queue or on no sign's way.
 - A diversion whose exit has gone from the network at a restart is kept and listed, and applies again
   if the exit comes back. Until then a new `DIVERT` to it gets `ERR no_such_exit`.
-- One incident's long warning distance doesn't slow changes elsewhere in the city, except that they
-  wait while its signs work out their drives to it. README.md says when that is, and how long it takes.
+- One incident's long warning distance doesn't slow changes elsewhere in the city, unless they jam or
+  free one of its last exits. README.md says how long that takes.
 - A queue reaches its full length up every road that feeds it.
 - An exit in any incident's queue isn't useful, even if that incident is out of the sign's range.
 - An exit that's level with the sign, or with the back of a queue, isn't suggested.
