@@ -9,10 +9,10 @@ import ./words { Name }
 
 const news = tasks.Notify.new()
 
-// What a sign's connection holds, besides the long-lived part that the runtime counts. It was
-// measured. Each update builds all of a sign's warnings afresh, so their text is there twice.
-const bytes_per_sign = 4_500
-const bytes_per_warning = 750
+// What a sign's connection was measured to hold when it's busy, besides the long-lived part that
+// the runtime counts. Each update builds all its warnings afresh, and the old ones are freed late.
+const bytes_per_sign = 6_000
+const bytes_per_warning = 1_200
 
 type SignId = Int
 
@@ -20,7 +20,7 @@ type SignId = Int
 data Audience { signs: Set<SignId> = Set(), bytes_each: Size }
 
 fn Audience.new(name: Name, incident: Incident) -> Audience {
-  Audience { bytes_each: bytes_per_warning + 2 * (name.size + incident.message.size) }
+  Audience { bytes_each: bytes_per_warning + 3 * (name.size + incident.message.size) }
 }
 
 pub shared port Dispatch = Dispatcher
