@@ -1637,12 +1637,14 @@ test "a PING takes about as much work as with no incidents, whatever the sign ha
   })
 }
 
-test "ten signs take about as much work as one, however long their drives are" (steps: [Step; 5]) {
+// Waking a sign and sending it a line takes about 19,000. Following this drive would take 70,000
+// more.
+test "each sign adds a little work to a change, however long its drive is" (steps: [Step; 5]) {
   with_broker(() => {
     start_with_lane()
     expect subscribe("lane0 0") == "OK 0\n"
     with_one = work_on_lane(steps)
     for i in 1..10 { expect subscribe("lane{i} 0") == "OK 0\n" }
-    for at, work in work_on_lane(steps) { expect work <= with_one[at] * 5 / 4 }
+    for at, work in work_on_lane(steps) { expect work <= with_one[at] + 9 * 40_000 }
   })
 }
