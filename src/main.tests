@@ -228,45 +228,51 @@ fn lines_about(incident: Str, text: Str) -> List<Text> {
   text.lines().filter(line => line.words().get(1) == incident).map(line => "{line}")
 }
 
+const long_message = "x".repeat(250)
+
+// Makes a request for each of the incidents n0 to n399. Their warnings are more than a sign's
+// connection can hold.
+fn flood(request_about: fn(Str) -> Text) {
+  requests = List.filled_by(400, i => request_about("n{i}") + "\n").join("")
+  wanted = "OK\n".repeat(400)
+  expect sign_in("flood") == "OK\n"
+  replies =
+    scenarios.write_bytes_until("flood", requests, 10s, reply => reply.bytes().size >= wanted.size)
+  expect replies.bytes() == wanted
+  scenarios.close("flood")
+}
+
+fn flood_the_ramp() { flood(name => "PUBLISH {name} ramp 100 0 {long_message}") }
+
 test "a sign that has stopped reading holds up nobody, and hears each clear when it catches up" {
-  message = "x".repeat(250)
   with_broker(() => {
-    // These warnings are more than the slow sign's connection can hold.
     expect subscribe("ramp 0") == "OK 0\n"
-    publish_all = List.filled_by(400, i => "PUBLISH n{i} ramp 100 0 {message}").join("\n")
-    expect operate(publish_all) == "OK\n".repeat(400)
+    flood_the_ramp()
 
     // The new n0 looks just like the old one.
     expect subscribe("lower-2 0") == "OK 0\n"
-    expect operate("CLEAR n0\nCLEAR n1\nPUBLISH n0 ramp 100 0 {message}") == "OK\nOK\nOK\n"
+    expect operate("CLEAR n0\nCLEAR n1\nPUBLISH n0 ramp 100 0 {long_message}") == "OK\nOK\nOK\n"
     expect operate("PUBLISH fog lower-2 9 0 Fog") == "OK\n"
     expect receive("lower-2 0") == "WARN fog 9 0 - - Fog\n"
 
     heard = receive("ramp 0")
-    warning = "WARN n0 100 0 - - {message}"
+    warning = "WARN n0 100 0 - - {long_message}"
     expect lines_about("n0", heard) == [warning, "CLEAR n0", warning]
-    expect lines_about("n1", heard) == ["WARN n1 100 0 - - {message}", "CLEAR n1"]
+    expect lines_about("n1", heard) == ["WARN n1 100 0 - - {long_message}", "CLEAR n1"]
   })
 }
 
 test "a sign hears of the changes made while its line was blocked, even with as many warnings" {
-  message = "x".repeat(250)
   with_broker(() => {
-    publish_all = List.filled_by(400, i => "PUBLISH n{i} ramp 100 0 {message}").join("\n")
-    expect operate(publish_all) == "OK\n".repeat(400)
+    flood_the_ramp()
     expect subscribe("ramp 0").lines().size == 401
 
-    // These updates are more than the sign's connection can hold.
-    expect sign_in("camera") == "OK\n"
-    queue_all = List.filled_by(400, i => "QUEUE n{i} 5\n").join("")
-    replies =
-      scenarios.write_bytes_until("camera", queue_all, 10s, reply => reply.bytes().size >= 1_200)
-    expect replies.bytes() == "OK\n".repeat(400)
+    flood(name => "QUEUE {name} 5")
     expect operate("CLEAR n0\nPUBLISH fog ramp 9 0 Fog\nQUEUE n1 6") == "OK\nOK\nOK\n"
 
     heard = receive("ramp 0")
-    expect lines_about("n0", heard) == ["WARN n0 100 5 - - {message}", "CLEAR n0"]
-    expect lines_about("n1", heard).last() == "WARN n1 100 6 - - {message}"
+    expect lines_about("n0", heard) == ["WARN n0 100 5 - - {long_message}", "CLEAR n0"]
+    expect lines_about("n1", heard).last() == "WARN n1 100 6 - - {long_message}"
     expect lines_about("fog", heard) == ["WARN fog 9 0 - - Fog"]
   })
 }
@@ -566,10 +572,8 @@ fn sign_in(connection: Str, given: Str = token) -> Text {
 test "a sign is dropped once it has read nothing for a minute, and not before" {
   (pause, is_dropped) = each((55s, false), (65s, true))
   with_broker(() => {
-    // These warnings are more than the sign's connection can hold.
     expect subscribe("ramp 0") == "OK 0\n"
-    publish_all = List.filled_by(400, i => "PUBLISH n{i} ramp 100 0 {"x".repeat(250)}").join("\n")
-    expect operate(publish_all) == "OK\n".repeat(400)
+    flood_the_ramp()
     expect operate("CLEAR n0") == "OK\n"
 
     // It's never left connected without the clear.
@@ -767,19 +771,21 @@ test "after each change, a connected sign shows just what a new one would" (
   })
 }
 
-test "after a lost reply, LIST waits for the change that's still on its way to a slow disk" {
-  (request, wanted) = each(
-    ("PUBLISH new ramp 9 0 New", "OK 2\nINCIDENT new ramp 9 0 New\nINCIDENT old ramp 5 0 Old\n"),
-    ("QUEUE old 70", "OK 1\nINCIDENT old ramp 5 70 Old\n"),
-    ("CLEAR old", "OK 0\n"),
+test "after a lost reply, a listing waits for the change that's still on its way to a slow disk" {
+  (request, listing, wanted) = each(
+    ("PUBLISH b ramp 9 0 New", "LIST", "OK 2\nINCIDENT b ramp 9 0 New\nINCIDENT c ramp 5 0 Old\n"),
+    ("QUEUE c 70", "LIST", "OK 1\nINCIDENT c ramp 5 70 Old\n"),
+    ("CLEAR c", "LIST", "OK 0\n"),
+    ("RANGE c 70 -", "RANGES", "OK 1\nRANGE c 70 - 70\n"),
+    ("DIVERT c Docks", "DIVERSIONS", "OK 1\nDIVERSION c Docks\n"),
   )
   with_broker(() => {
-    expect operate("PUBLISH old ramp 5 0 Old") == "OK\n"
+    expect operate("PUBLISH c ramp 5 0 Old") == "OK\n"
     expect sign_in("lost") == "OK\n" and sign_in("again") == "OK\n"
     set_disk_fault(:slow(5s))
     expect send("lost", "{request}\n") == ""
     scenarios.close("lost")
-    expect write_bytes("again", "LIST\n", 20s).bytes().utf8_lossy() == wanted
+    expect write_bytes("again", "{listing}\n", 20s).bytes() == wanted
   })
 }
 
@@ -1141,7 +1147,6 @@ test "a sign that connects again isn't owed the clear for what was dropped befor
 }
 
 test "a slow sign skips drops that are out of date, but hears each clear that it's owed" {
-  message = "x".repeat(250)
   with_broker(() => {
     expect subscribe("ramp 0") == "OK 0\n"
     for name in ["back", "early", "late", "out"] {
@@ -1151,9 +1156,7 @@ test "a slow sign skips drops that are out of date, but hears each clear that it
     expect operate("RANGE early 0 -") == "OK\n"
     expect receive("ramp 0").ends_with("WARN out 9 0 - - Fog\nDROP early\n")
 
-    // These warnings are more than the sign's connection can hold.
-    publish_all = List.filled_by(400, i => "PUBLISH n{i} ramp 100 0 {message}").join("\n")
-    expect operate(publish_all) == "OK\n".repeat(400)
+    flood_the_ramp()
     for requests in [
       "RANGE back 0 -\nRANGE back - -",
       "CLEAR early\nOPEN early ramp 9 0 0 - Fog",
@@ -1246,17 +1249,6 @@ test "the distance stops at 1,000 km, and a request that's refused changes nothi
   })
 }
 
-test "after a lost reply, RANGES waits for the change that's still on its way to a slow disk" {
-  with_broker(() => {
-    expect operate("PUBLISH c ramp 5 0 Crash") == "OK\n"
-    expect sign_in("lost") == "OK\n" and sign_in("again") == "OK\n"
-    set_disk_fault(:slow(5s))
-    expect send("lost", "RANGE c 70 -\n") == ""
-    scenarios.close("lost")
-    expect write_bytes("again", "RANGES\n", 20s).bytes() == "OK 1\nRANGE c 70 - 70\n"
-  })
-}
-
 // This runs many times, with a crash, a power loss, a full disk or a failed sync at each step.
 test "whatever fails, confirmed settings are kept, and no sign hears of more than they allow" {
   with_broker(() => {
@@ -1315,17 +1307,6 @@ test "old data has no diversions, and LIST and RANGES don't show one" {
     listed = "OK 1\nINCIDENT a m 19000 1000 Crash\nOK 1\nRANGE a 8000 500 8000\n"
     expect operate("DIVERSIONS\nLIST\nRANGES") == "OK 0\n{listed}"
     expect operate("DIVERT a B\nDIVERSIONS\nLIST\nRANGES") == "OK\nOK 1\nDIVERSION a B\n{listed}"
-  })
-}
-
-test "after a lost reply, DIVERSIONS waits for the change that's still on its way to a slow disk" {
-  with_broker(() => {
-    expect operate("PUBLISH c ramp 5 0 Crash") == "OK\n"
-    expect sign_in("lost") == "OK\n" and sign_in("again") == "OK\n"
-    set_disk_fault(:slow(5s))
-    expect send("lost", "DIVERT c Docks\n") == ""
-    scenarios.close("lost")
-    expect write_bytes("again", "DIVERSIONS\n", 20s).bytes() == "OK 1\nDIVERSION c Docks\n"
   })
 }
 
