@@ -5,41 +5,80 @@ import tasks
 import server/scenarios {
   checkpoint, power_loss, send_sigterm, set_disk_fault, start, wait, write_bytes,
 }
+import ./scenes/helpers/clients {
+  face_after, flood, flood_the_ramp, lines_about, long_message, operate, receive, send, sign_in,
+  subscribe,
+}
+import ./scenes/helpers/one_road {
+  expect_news, far_at_first, far_to_b, mid_at_first, mid_to_b, near_at_first, one_road,
+  start_on_one_road, twelve_km, with_crash, with_three_signs,
+}
+import ./scenes/helpers/steps { Few, Step, request_for }
 
 with scenarios
 
-const token = "0123456789abcdef0123456789abcdef"
-const city: [u8] = embed "../examples/city.roads"
+pub const token = "0123456789abcdef0123456789abcdef"
+pub const city: [u8] = embed "../examples/city.roads"
 
-fn arguments(network: Str = "city.roads") -> List<Text> {
+pub fn arguments(network: Str = "city.roads") -> List<Text> {
   ["--network", network, "--signs", "127.0.0.1:8090", "--operators", "127.0.0.1:9000"]
 }
 
-fn with_broker(scene: fn()) {
+pub fn with_broker(scene: fn()) { run_scene(main, scene) }
+
+pub fn with_broker_on_the_internet(scene: fn()) { run_scene(main_on_the_internet, scene) }
+
+fn run_scene(program: fn() -> u8, scene: fn()) {
   scenarios.run(
-    main,
+    program,
     settings: (arguments() + ["OPERATOR_TOKENS=ann:{token}"]).map(argument => argument[..]),
     files: [("city.roads", city), ("village.roads", "road lane a b 100")],
     scene,
   )
 }
 
-// Sends text on the named connection, which stays open, and returns what arrives within a second.
-fn send(connection: Str, text: Str) -> Text {
-  write_bytes(connection, text, 1s).bytes().utf8_lossy()
+// Starts the broker again, on a network file with these lines.
+pub fn start_on(lines: [Text]) {
+  scenarios.write_file("other.roads", lines.join("\n"))
+  start(arguments("other.roads"))
 }
 
-fn receive(connection: Str) -> Text { send(connection, "") }
+// Guesses are only limited for a public address, and a scene's clients are all local.
+type FromTheInternet {}
 
-// Connects a sign at a position such as "upper-1 500", which is also the connection's name.
-fn subscribe(sign: Str) -> Text { send(sign, "SIGN {sign}\n") }
+FromTheInternet is Net {
+  fn peer_key(self, _connection: net.Conn) -> net.PeerKey? {
+    net.PeerKey { network: 1, subnet: 1, is_public: true }
+  }
 
-// Makes one request as an operator, on a connection of its own.
-fn operate(request: Str, connection: Str = "operator") -> Text {
-  scenarios.connect_to(connection, 9000)
-  reply = send(connection, "AUTH {token}\n{request}\n")
-  scenarios.close(connection)
-  reply.trim_prefix("OK\n")  // That's the answer to AUTH.
+  forward listen,
+    listen_as,
+    accept,
+    connect,
+    connect_public,
+    read,
+    read_some,
+    peek,
+    write,
+    write_pieces,
+    write_counted,
+    write_some,
+    wait_for_any,
+    wait_for_close,
+    bytes_written,
+    unacked_bytes,
+    cancel_on_close,
+    shutdown,
+    cancel_holder,
+    close,
+    reset_on_close,
+    is_open,
+    keep_open,
+    attach_to_task
+}
+
+fn main_on_the_internet() -> u8 {
+  with Net = FromTheInternet {} { main() }
 }
 
 test "a published incident outlasts a power failure" {
@@ -224,26 +263,6 @@ test "a sign that subscribes during a clear is never left with the warning" {
   })
 }
 
-fn lines_about(incident: Str, text: Str) -> List<Text> {
-  text.lines().filter(line => line.words().get(1) == incident).map(line => "{line}")
-}
-
-const long_message = "x".repeat(250)
-
-// Makes a request for each of the incidents n0 to n399. Their warnings are more than a sign's
-// connection can hold.
-fn flood(request_about: fn(Str) -> Text) {
-  requests = List.filled_by(400, i => request_about("n{i}") + "\n").join("")
-  wanted = "OK\n".repeat(400)
-  expect sign_in("flood") == "OK\n"
-  replies =
-    scenarios.write_bytes_until("flood", requests, 10s, reply => reply.bytes().size >= wanted.size)
-  expect replies.bytes() == wanted
-  scenarios.close("flood")
-}
-
-fn flood_the_ramp() { flood(name => "PUBLISH {name} ramp 100 0 {long_message}") }
-
 test "a sign that has stopped reading holds up nobody, and hears each clear when it catches up" {
   with_broker(() => {
     expect subscribe("ramp 0") == "OK 0\n"
@@ -288,27 +307,6 @@ test "signs never hear of a change that couldn't be saved" {
     expect operate("PUBLISH crash ramp 200 0 Crash") == "OK\n"
     expect receive("ramp 0") == "WARN crash 200 0 - - Crash\n"
   })
-}
-
-// The lines that a sign is left showing once it has acted on these in order, sorted by name.
-fn face_after(heard: Str) -> List<Text> {
-  var face = Map<Text, Text>(), dropped = Set<Text>()
-  for line in heard.lines() {
-    match line.words().list() {
-      ["WARN", name, ..] => {
-        face[name] = line
-        dropped.swap_remove(name)
-      }
-      ["DROP", name] => {
-        expect face.swap_remove(name) is not none
-        dropped.add(name)
-      }
-      ["CLEAR", name] => expect (face.swap_remove(name) is not none) != dropped.swap_remove(name)
-      else => expect line.starts_with("OK ")
-    }
-  }
-
-  face.values().sorted()
 }
 
 // This runs many times, with a crash, a power loss, a full disk or a failed sync at each step.
@@ -563,12 +561,6 @@ test "the broker won't start without a network that it can read, and says why" {
   })
 }
 
-// Signs in on a connection that stays open.
-fn sign_in(connection: Str, given: Str = token) -> Text {
-  scenarios.connect_to(connection, 9000)
-  send(connection, "AUTH {given}\n")
-}
-
 test "a sign is dropped once it has read nothing for a minute, and not before" {
   (pause, is_dropped) = each((55s, false), (65s, true))
   with_broker(() => {
@@ -616,63 +608,19 @@ test "the 257th operator is told that the port is full, and signs are still serv
   })
 }
 
-// Guesses are only limited for a public address, and a scene's clients are all local.
-type FromTheInternet {}
-
-FromTheInternet is Net {
-  fn peer_key(self, _connection: net.Conn) -> net.PeerKey? {
-    net.PeerKey { network: 1, subnet: 1, is_public: true }
-  }
-
-  forward listen,
-    listen_as,
-    accept,
-    connect,
-    connect_public,
-    read,
-    read_some,
-    peek,
-    write,
-    write_pieces,
-    write_counted,
-    write_some,
-    wait_for_any,
-    wait_for_close,
-    bytes_written,
-    unacked_bytes,
-    cancel_on_close,
-    shutdown,
-    cancel_holder,
-    close,
-    reset_on_close,
-    is_open,
-    keep_open,
-    attach_to_task
-}
-
-fn main_on_the_internet() -> u8 {
-  with Net = FromTheInternet {} { main() }
-}
-
 test "a stranger who keeps guessing is told to try later, and doesn't lock an operator out" {
-  settings = arguments() + ["OPERATOR_TOKENS=ann:{token}"]
-  scenarios.run(
-    main_on_the_internet,
-    settings: settings.map(setting => setting[..]),
-    files: [("city.roads", city)],
-    () => {
-      guesses = tasks.map_index(30, i => sign_in("guess-{i}", "wrong-{i}"))
-      expect guesses.all(reply => reply == "ERR denied\n")
+  with_broker_on_the_internet(() => {
+    guesses = tasks.map_index(30, i => sign_in("guess-{i}", "wrong-{i}"))
+    expect guesses.all(reply => reply == "ERR denied\n")
 
-      scenarios.connect_to("stranger", 9000)
-      reply = write_bytes("stranger", "AUTH wrong\nPUBLISH fog ramp 0 0 Fog\n", 1s)
-      expect reply.bytes() == "ERR try_later\n" and reply.is_closed()
-      expect operate("LIST") == "OK 0\n"
+    scenarios.connect_to("stranger", 9000)
+    reply = write_bytes("stranger", "AUTH wrong\nPUBLISH fog ramp 0 0 Fog\n", 1s)
+    expect reply.bytes() == "ERR try_later\n" and reply.is_closed()
+    expect operate("LIST") == "OK 0\n"
 
-      wait(5s)
-      expect sign_in("patient", "wrong") == "ERR denied\n"
-    },
-  )
+    wait(5s)
+    expect sign_in("patient", "wrong") == "ERR denied\n"
+  })
 }
 
 test "with several operators at work on the same names, each sign ends up showing what's open" {
@@ -715,37 +663,6 @@ test "a token is never logged, saved or sent back, even if it's mistyped or sent
     // The same searches do find what should be there.
     expect since.places_reached("ann") == [:log] and scenarios.count_writes_containing("Crash") > 0
   })
-}
-
-type Few = Int where 0 <= it <= 2
-type Spot = Int where 0 <= it <= 4
-type Queue = Int where 0 <= it <= 12  // in steps of 700 m
-
-type Step =
-  | publish(Few, Spot, Queue)
-  | queue(Few, Queue)
-  | range(Few, Queue?, Queue?)
-  | divert(Few, Spot)
-  | clear(Few)
-
-const diversions: List<Text> = ["-", "Airport", "Market", "Docks", "Stadium"]
-
-const spots: List<Text> = [
-  "upper-1 3500", "upper-2 1500", "upper-3 6000", "ramp 100", "lower-2 1500",
-]
-
-fn request_for(step: Step) -> Text {
-  match step {
-    :publish(name, spot, queue) => "PUBLISH n{name} {spots[spot]} {queue * 700} Crash"
-    :queue(name, queue) => "QUEUE n{name} {queue * 700}"
-    :range(name, least, lead) => "RANGE n{name} {setting_for(least)} {setting_for(lead)}"
-    :divert(name, exit) => "DIVERT n{name} {diversions[exit]}"
-    :clear(name) => "CLEAR n{name}"
-  }
-}
-
-fn setting_for(steps: Queue?) -> Text {
-  if steps is some(count) { "{count * 700}" } else { "-" }
 }
 
 // What a sign is told when it subscribes is proved right, but waking it for each change isn't.
@@ -871,12 +788,6 @@ test "an operator can sign in with any token that the broker starts with" {
       scenarios.close("stranger")
     }
   })
-}
-
-// Starts the broker again, on a network file with these lines.
-fn start_on(lines: [Text]) {
-  scenarios.write_file("other.roads", lines.join("\n"))
-  start(arguments("other.roads"))
 }
 
 // Express and local lanes run side by side, and only the local ones have an exit. A test that calls
@@ -1021,33 +932,6 @@ test "a start reports just the junctions where roads only end or only start" (li
   }
 
   with_broker(() => { expect report_on(lines) == wanted })
-}
-
-const one_road = "road m a b 20000\nexit A m 9000\nexit B m 12000\nexit C m 16000"
-
-fn start_on_one_road(options: List<Text> = []) {
-  scenarios.write_file("m.roads", one_road)
-  start(arguments("m.roads") + options)
-}
-
-// Starts the broker on that road, with three signs: near, mid and far.
-fn with_three_signs(options: List<Text>, scene: fn()) {
-  with_broker(() => {
-    start_on_one_road(options)
-    for (sign, offset) in [("near", 15_000), ("mid", 11_000), ("far", 7_000)] {
-      expect send(sign, "SIGN m {offset}\n") == "OK 0\n"
-    }
-
-    scene()
-  })
-}
-
-// Expects the requests to be taken, and each of the three signs to hear just those lines.
-fn expect_news(requests: Str, near: Str = "", mid: Str = "", far: Str = "") {
-  expect operate(requests) == "OK\n".repeat(requests.lines().size)
-  for (sign, lines) in [("near", near), ("mid", mid), ("far", far)] {
-    expect receive(sign) == if lines == "" { "" } else { "{lines}\n" }
-  }
 }
 
 test "with a lead, the warning keeps ahead of the queue, and is dropped as that shrinks" {
@@ -1307,21 +1191,6 @@ test "old data has no diversions, and LIST and RANGES don't show one" {
     listed = "OK 1\nINCIDENT a m 19000 1000 Crash\nOK 1\nRANGE a 8000 500 8000\n"
     expect operate("DIVERSIONS\nLIST\nRANGES") == "OK 0\n{listed}"
     expect operate("DIVERT a B\nDIVERSIONS\nLIST\nRANGES") == "OK\nOK 1\nDIVERSION a B\n{listed}"
-  })
-}
-
-const twelve_km: List<Text> = ["--warning-distance", "12000"]
-const near_at_first = "WARN c 4000 0 C 1000 Crash"
-const mid_at_first = "WARN c 8000 0 C 5000 Crash"
-const far_at_first = "WARN c 12000 0 C 9000 Crash"
-const mid_to_b = "WARN c 8000 0 B 1000 Crash"
-const far_to_b = "WARN c 12000 0 B 5000 Crash"
-
-// All three signs have been warned of the crash.
-fn with_crash(scene: fn()) {
-  with_three_signs(twelve_km, () => {
-    expect_news("PUBLISH c m 19000 0 Crash", near_at_first, mid_at_first, far_at_first)
-    scene()
   })
 }
 
