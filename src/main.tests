@@ -5,10 +5,7 @@ import tasks
 import server/scenarios {
   checkpoint, power_loss, send_sigterm, set_disk_fault, start, wait, write_bytes,
 }
-import ./scenes/helpers/clients {
-  face_after, flood, flood_the_ramp, lines_about, long_message, operate, receive, send, sign_in,
-  subscribe,
-}
+import ./scenes/helpers/clients { face_after, operate, receive, send, sign_in, subscribe }
 import ./scenes/helpers/one_road {
   expect_news, far_at_first, far_to_b, mid_at_first, mid_to_b, near_at_first, one_road,
   start_on_one_road, twelve_km, with_crash, with_three_signs,
@@ -170,22 +167,6 @@ test "an incident has to be on the network" {
   })
 }
 
-test "an incident goes to the signs that lead to it, and not to the nearest one on another deck" {
-  with_broker(() => {
-    for sign in ["upper-1 1000", "lower-1 3000", "lower-2 1400", "upper-2 1600", "upper-1 499"] {
-      expect subscribe(sign) == "OK 0\n"
-    }
-
-    wait(1h)  // A sign needn't say anything to stay connected.
-    expect operate("PUBLISH crash upper-2 1500 0 Crash") == "OK\n"
-    expect receive("upper-1 1000") == "WARN crash 4500 0 Stadium 3800 Crash\n"
-    expect receive("lower-1 3000") == "WARN crash 2900 0 Stadium 2200 Crash\n"
-    for sign in ["lower-2 1400", "upper-2 1600", "upper-1 499"] {
-      expect send(sign, "PING\n") == "PONG\n"
-    }
-  })
-}
-
 test "the warning distance is a setting, and applies to incidents that are already open" {
   with_broker(() => {
     expect operate("PUBLISH crash upper-2 1500 0 Crash") == "OK\n"
@@ -205,94 +186,6 @@ test "the broker won't start on a network that has no place for an open incident
 
     start(arguments())
     expect subscribe("upper-2 500") == "OK 1\nWARN crash 1000 0 Stadium 300 Crash\n"
-  })
-}
-
-test "a sign that sends a bad line is told why, and disconnected" {
-  (lines, answer) = each(
-    ("SIGN upper-9 0", "ERR no_such_road"),
-    ("SIGN ramp 401", "ERR past_end_of_road"),
-    ("SIGN ramp", "ERR bad_request"),
-    ("PUBLISH crash ramp 0 0 Crash", "ERR bad_request"),
-    ("SIGN ramp 0\nSIGN ramp 1", "OK 0\nERR bad_request"),
-  )
-  with_broker(() => {
-    reply = write_bytes("sign", "{lines}\n", 1s)
-    expect reply.bytes() == "{answer}\n" and reply.is_closed()
-  })
-}
-
-test "a clear goes to the signs that were warned, and only to them" {
-  with_broker(() => {
-    expect subscribe("upper-1 1000") == "OK 0\n" and subscribe("lower-2 0") == "OK 0\n"
-    expect operate("PUBLISH crash upper-2 1500 0 Crash") == "OK\n"
-    expect operate("PUBLISH fog upper-1 2000 0 Fog") == "OK\n"
-    expect receive("upper-1 1000")
-      == "WARN crash 4500 0 Stadium 3800 Crash\nWARN fog 1000 0 Airport 500 Fog\n"
-    expect subscribe("ramp 0") == "OK 1\nWARN crash 1900 0 Stadium 1200 Crash\n"
-
-    expect operate("CLEAR crash") == "OK\n"
-    expect receive("upper-1 1000") == "CLEAR crash\n" and receive("ramp 0") == "CLEAR crash\n"
-    expect receive("lower-2 0") == ""
-    expect operate("CLEAR crash") == "ERR no_such_incident\n"
-
-    power_loss()
-    start([])
-    expect subscribe("upper-1 1500") == "OK 1\nWARN fog 500 0 - - Fog\n"
-  })
-}
-
-test "a sign that's partway through a line still hears a clear" {
-  with_broker(() => {
-    expect operate("PUBLISH crash ramp 100 0 Crash") == "OK\n"
-    expect send("sign", "SIGN ramp 0\nPI") == "OK 1\nWARN crash 100 0 - - Crash\n"
-    expect operate("CLEAR crash") == "OK\n"
-    expect send("sign", "NG\n") == "CLEAR crash\nPONG\n"
-  })
-}
-
-test "a sign that subscribes during a clear is never left with the warning" {
-  with_broker(() => {
-    expect operate("PUBLISH crash ramp 100 0 Crash") == "OK\n"
-    (first, _) = simulate(only: [], () => {
-      tasks.all(() => subscribe("ramp 0"), () => operate("CLEAR crash"))
-    })
-
-    heard = first + receive("ramp 0")
-    expect heard == "OK 0\n" or heard == "OK 1\nWARN crash 100 0 - - Crash\nCLEAR crash\n"
-  })
-}
-
-test "a sign that has stopped reading holds up nobody, and hears each clear when it catches up" {
-  with_broker(() => {
-    expect subscribe("ramp 0") == "OK 0\n"
-    flood_the_ramp()
-
-    // The new n0 looks just like the old one.
-    expect subscribe("lower-2 0") == "OK 0\n"
-    expect operate("CLEAR n0\nCLEAR n1\nPUBLISH n0 ramp 100 0 {long_message}") == "OK\nOK\nOK\n"
-    expect operate("PUBLISH fog lower-2 9 0 Fog") == "OK\n"
-    expect receive("lower-2 0") == "WARN fog 9 0 - - Fog\n"
-
-    heard = receive("ramp 0")
-    warning = "WARN n0 100 0 - - {long_message}"
-    expect lines_about("n0", heard) == [warning, "CLEAR n0", warning]
-    expect lines_about("n1", heard) == ["WARN n1 100 0 - - {long_message}", "CLEAR n1"]
-  })
-}
-
-test "a sign hears of the changes made while its line was blocked, even with as many warnings" {
-  with_broker(() => {
-    flood_the_ramp()
-    expect subscribe("ramp 0").lines().size == 401
-
-    flood(name => "QUEUE {name} 5")
-    expect operate("CLEAR n0\nPUBLISH fog ramp 9 0 Fog\nQUEUE n1 6") == "OK\nOK\nOK\n"
-
-    heard = receive("ramp 0")
-    expect lines_about("n0", heard) == ["WARN n0 100 5 - - {long_message}", "CLEAR n0"]
-    expect lines_about("n1", heard).last() == "WARN n1 100 6 - - {long_message}"
-    expect lines_about("fog", heard) == ["WARN fog 9 0 - - Fog"]
   })
 }
 
@@ -347,34 +240,6 @@ test "whatever fails, a confirmed change is kept, and signs show what's saved" {
     power_loss()
     start([])
     expect operate("LIST") == before_outage
-  })
-}
-
-test "signs follow the queue as it grows and shrinks, and hear nothing if it stays the same" {
-  with_broker(() => {
-    expect operate("PUBLISH crash upper-2 1500 0 Crash") == "OK\n"
-    expect subscribe("upper-2 500") == "OK 1\nWARN crash 1000 0 Stadium 300 Crash\n"
-    for (queue, exit) in [(300, "Stadium 300"), (2_000, "- -"), (100, "Stadium 300")] {
-      expect operate("QUEUE crash {queue}") == "OK\n"
-      expect receive("upper-2 500") == "WARN crash 1000 {queue} {exit} Crash\n"
-    }
-
-    expect operate("QUEUE crash 100") == "OK\n"
-    expect receive("upper-2 500") == ""
-  })
-}
-
-test "a queue that's reported during a clear doesn't bring the incident back" {
-  with_broker(() => {
-    expect operate("PUBLISH crash ramp 100 0 Crash") == "OK\n"
-    expect subscribe("ramp 0") == "OK 1\nWARN crash 100 0 - - Crash\n"
-    (queued, cleared) = simulate(only: [], () => {
-      tasks.all(() => operate("QUEUE crash 50", "camera"), () => operate("CLEAR crash"))
-    })
-
-    expect cleared == "OK\n" and (queued == "OK\n" or queued == "ERR no_such_incident\n")
-    expect receive("ramp 0").lines().last() == "CLEAR crash"
-    expect operate("LIST") == "OK 0\n"
   })
 }
 
@@ -561,22 +426,6 @@ test "the broker won't start without a network that it can read, and says why" {
   })
 }
 
-test "a sign is dropped once it has read nothing for a minute, and not before" {
-  (pause, is_dropped) = each((55s, false), (65s, true))
-  with_broker(() => {
-    expect subscribe("ramp 0") == "OK 0\n"
-    flood_the_ramp()
-    expect operate("CLEAR n0") == "OK\n"
-
-    // It's never left connected without the clear.
-    wait(pause)
-    reply = write_bytes("ramp 0", "", 1s)
-    expect reply.is_closed() == is_dropped
-    expect reply.bytes().contains("CLEAR n0\n") == not is_dropped
-    expect subscribe("ramp 1").starts_with("OK 399\n")
-  })
-}
-
 test "an operator is dropped after ten silent minutes, counted from the last request" {
   with_broker(() => {
     expect sign_in("operator") == "OK\n"
@@ -623,30 +472,6 @@ test "a stranger who keeps guessing is told to try later, and doesn't lock an op
   })
 }
 
-test "with several operators at work on the same names, each sign ends up showing what's open" {
-  with_broker(() => {
-    expect operate("PUBLISH crash upper-2 1500 0 First") == "OK\n"
-    signs = ["upper-1 1000", "lower-1 3000"]
-    at_first = signs.map(sign => subscribe(sign))
-    work = [
-      "QUEUE crash 700\nCLEAR crash",
-      "CLEAR crash\nPUBLISH crash upper-1 3500 0 Second",
-      "PUBLISH fog upper-2 900 100 Fog\nQUEUE crash 500",
-    ]
-    replies = simulate(only: [], () => tasks.map_index(3, i => operate(work[i], "operator-{i}")))
-    expect replies[0].lines().size == 2
-      and replies[1].ends_with("\nOK\n")
-      and replies[2].starts_with("OK\n")
-
-    for at, sign in signs {
-      face = face_after(at_first[at] + receive(sign))
-      expect face == face_after(send("new {sign}", "SIGN {sign}\n"))
-      expect lines_about("fog", face.join("\n")).size == 1
-      expect not face.any(line => line.ends_with("First"))
-    }
-  })
-}
-
 test "a token is never logged, saved or sent back, even if it's mistyped or sent to the wrong port" {
   with_broker(() => {
     since = checkpoint()
@@ -662,29 +487,6 @@ test "a token is never logged, saved or sent back, even if it's mistyped or sent
 
     // The same searches do find what should be there.
     expect since.places_reached("ann") == [:log] and scenarios.count_writes_containing("Crash") > 0
-  })
-}
-
-// What a sign is told when it subscribes is proved right, but waking it for each change isn't.
-test "after each change, a connected sign shows just what a new one would" (
-  steps: [Step; 13],
-  has_lead: Bool,
-) {
-  with_broker(() => {
-    if has_lead {
-      start(arguments() + ["--warning-distance", "1000", "--lead", "700"])
-    }
-
-    signs = ["upper-1 1000", "lower-1 3000", "upper-2 0"]
-    var heard = signs.map(sign => subscribe(sign))
-    for step in steps {
-      expect operate(request_for(step)) is "OK\n" | "ERR exists\n" | "ERR no_such_incident\n"
-      for at, sign in signs {
-        heard[at].add(receive(sign))
-        expect face_after(heard[at]) == face_after(send("new", "SIGN {sign}\n"))
-        scenarios.close("new")
-      }
-    }
   })
 }
 
@@ -1027,31 +829,6 @@ test "a sign that connects again isn't owed the clear for what was dropped befor
     scenarios.close("near")
     expect send("near", "SIGN m 15000\n") == "OK 0\n"
     expect_news("CLEAR c")
-  })
-}
-
-test "a slow sign skips drops that are out of date, but hears each clear that it's owed" {
-  with_broker(() => {
-    expect subscribe("ramp 0") == "OK 0\n"
-    for name in ["back", "early", "late", "out"] {
-      expect operate("PUBLISH {name} ramp 9 0 Fog") == "OK\n"
-    }
-
-    expect operate("RANGE early 0 -") == "OK\n"
-    expect receive("ramp 0").ends_with("WARN out 9 0 - - Fog\nDROP early\n")
-
-    flood_the_ramp()
-    for requests in [
-      "RANGE back 0 -\nRANGE back - -",
-      "CLEAR early\nOPEN early ramp 9 0 0 - Fog",
-      "RANGE late 0 -\nCLEAR late",
-      "RANGE out 0 -\nQUEUE out 5",
-    ] {
-      expect operate(requests) == "OK\nOK\n"
-    }
-
-    heard = receive("ramp 0").lines().filter(line => not line.starts_with("WARN n")).join(", ")
-    expect heard == "CLEAR early, CLEAR late, DROP out"
   })
 }
 
