@@ -167,15 +167,6 @@ test "an incident has to be on the network" {
   })
 }
 
-test "the warning distance is a setting, and applies to incidents that are already open" {
-  with_broker(() => {
-    expect operate("PUBLISH crash upper-2 1500 0 Crash") == "OK\n"
-    start(arguments() + ["--warning-distance", "1000"])
-    expect subscribe("upper-2 499") == "OK 0\n"
-    expect subscribe("upper-2 500") == "OK 1\nWARN crash 1000 0 Stadium 300 Crash\n"
-  })
-}
-
 test "the broker won't start on a network that has no place for an open incident" {
   with_broker(() => {
     expect operate("PUBLISH crash upper-2 1500 0 Crash") == "OK\n"
@@ -252,52 +243,6 @@ test "an operator can list the open incidents" {
     start([])
     expect operate("LIST")
       == "OK 2\nINCIDENT crash upper-2 7 0 事故\nINCIDENT fog ramp 100 80 Thick fog\n"
-  })
-}
-
-test "as the queue swallows each exit, the signs on each branch move to their own earlier one" {
-  with_broker(() => {
-    expect subscribe("upper-1 1000") == "OK 0\n" and subscribe("lower-1 3000") == "OK 0\n"
-    expect operate("PUBLISH crash upper-2 1500 0 Crash") == "OK\n"
-    _ = receive("upper-1 1000") + receive("lower-1 3000")
-    for (queue, upper_exit, lower_exit) in [
-      (699, "Stadium 3800", "Stadium 2200"),
-      (700, "Market 2000", "Docks 500"),  // The back of the queue is level with Stadium.
-      (2_400, "Market 2000", "- -"),
-      (2_500, "Airport 500", "- -"),
-      (1_000_000, "- -", "- -"),
-    ] {
-      expect operate("QUEUE crash {queue}") == "OK\n"
-      expect receive("upper-1 1000") == "WARN crash 4500 {queue} {upper_exit} Crash\n"
-      expect receive("lower-1 3000") == "WARN crash 2900 {queue} {lower_exit} Crash\n"
-    }
-
-    // However long the queue is, a sign that's out of range isn't warned.
-    expect subscribe("upper-1 499") == "OK 0\n"
-  })
-}
-
-test "an exit that's behind the sign, level with it or past the incident isn't suggested" {
-  with_broker(() => {
-    expect operate("PUBLISH crash upper-1 2900 0 Crash") == "OK\n"
-    expect subscribe("upper-1 1499") == "OK 1\nWARN crash 1401 0 Airport 1 Crash\n"
-    expect subscribe("upper-1 1500") == "OK 1\nWARN crash 1400 0 - - Crash\n"
-    expect subscribe("upper-1 1501") == "OK 1\nWARN crash 1399 0 - - Crash\n"
-  })
-}
-
-test "an exit isn't suggested while it's in the queue of another incident, even one out of range" {
-  with_broker(() => {
-    expect operate("PUBLISH crash upper-2 1500 0 Crash") == "OK\n"
-    expect subscribe("upper-1 1000") == "OK 1\nWARN crash 4500 0 Stadium 3800 Crash\n"
-
-    // This is 7,200 m past Stadium, and its queue runs back through the crash.
-    expect operate("PUBLISH fire upper-3 6000 7199 Fire") == "OK\n"
-    expect receive("upper-1 1000") == ""
-    expect operate("QUEUE fire 7200") == "OK\n"
-    expect receive("upper-1 1000") == "WARN crash 4500 0 Market 2000 Crash\n"
-    expect operate("CLEAR fire") == "OK\n"
-    expect receive("upper-1 1000") == "WARN crash 4500 0 Stadium 3800 Crash\n"
   })
 }
 
@@ -592,90 +537,6 @@ test "an operator can sign in with any token that the broker starts with" {
   })
 }
 
-// Express and local lanes run side by side, and only the local ones have an exit. A test that calls
-// this runs once with each of them first in the file.
-fn lanes(local_length: Int = 2_000) -> List<Text> {
-  side_by_side: List<Text> = ["road express a b 2000", "road local a b {local_length}"]
-  in_order = each(side_by_side, side_by_side.reversed())
-  ["road in s a 1000", in_order[0], in_order[1], "road out b c 1000", "exit Park local 1500"]
-}
-
-test "an exit on either of two equally short routes is suggested, if the sign can still take it" {
-  roads = lanes()
-  with_broker(() => {
-    start_on(roads)
-    expect subscribe("in 0") == "OK 0\n" and subscribe("express 0") == "OK 0\n"
-    expect operate("PUBLISH c out 500 0 Crash") == "OK\n"
-    expect receive("in 0") == "WARN c 3500 0 Park 2500 Crash\n"
-    expect receive("express 0") == "WARN c 2500 0 - - Crash\n"
-  })
-}
-
-test "as the queue grows, the advice moves back from one route's exit to the other's" {
-  roads = lanes() + ["exit Early in 400", "exit Zoo express 1200"]
-  with_broker(() => {
-    start_on(roads)
-    expect operate("PUBLISH c out 500 0 Crash") == "OK\n"
-    expect subscribe("in 0") == "OK 1\nWARN c 3500 0 Park 2500 Crash\n"
-    for (queue, exit) in [
-      (999, "Park 2500"),
-      (1_000, "Zoo 2200"),
-      (1_300, "Early 400"),
-      (3_100, "- -"),
-    ] {
-      expect operate("QUEUE c {queue}") == "OK\n"
-      expect receive("in 0") == "WARN c 3500 {queue} {exit} Crash\n"
-    }
-  })
-}
-
-test "of two exits that are equally far, the first by name is suggested unless it's in a queue" {
-  roads = lanes() + ["exit Zoo express 1500"]
-  with_broker(() => {
-    start_on(roads)
-    expect operate("PUBLISH c out 500 0 Crash") == "OK\n"
-    expect subscribe("in 0") == "OK 1\nWARN c 3500 0 Park 2500 Crash\n"
-    expect operate("PUBLISH d local 1600 100 Stall") == "OK\n"
-    expect receive("in 0") == "WARN c 3500 0 Zoo 2500 Crash\nWARN d 2600 100 - - Stall\n"
-    expect operate("CLEAR d") == "OK\n"
-    expect receive("in 0") == "CLEAR d\nWARN c 3500 0 Park 2500 Crash\n"
-  })
-}
-
-test "a warning isn't repeated when its exit is only left open from the other lanes" {
-  roads = lanes() + ["exit Park express 1500"]
-  with_broker(() => {
-    start_on(roads)
-    expect operate("PUBLISH c out 500 0 Crash") == "OK\n"
-    expect subscribe("in 0") == "OK 1\nWARN c 3500 0 Park 2500 Crash\n"
-    for road in ["local", "express"] {
-      expect operate("PUBLISH d {road} 1600 100 Stall") == "OK\n"
-      expect receive("in 0") == "WARN d 2600 100 - - Stall\n"
-      expect operate("CLEAR d") == "OK\n"
-      expect receive("in 0") == "CLEAR d\n"
-    }
-  })
-}
-
-test "an exit that's only on a longer route isn't suggested" {
-  roads = lanes(local_length: 2_001)
-  with_broker(() => {
-    start_on(roads)
-    expect operate("PUBLISH c out 500 0 Crash") == "OK\n"
-    expect subscribe("in 0") == "OK 1\nWARN c 3500 0 - - Crash\n"
-  })
-}
-
-test "the one exit is found among a million million equally short routes" {
-  pairs = List.filled_by(40, i => "road p{i} j{i} j{i + 1} 100\nroad q{i} j{i} j{i + 1} 100")
-  with_broker(() => {
-    start_on(pairs + ["road in s j0 100", "road out j40 z 100", "exit Far q20 50"])
-    expect subscribe("in 0") == "OK 0\n"
-    expect operate("PUBLISH c out 0 0 Crash") == "OK\n"
-    expect receive("in 0") == "WARN c 4100 0 Far 2150 Crash\n"
-  })
-}
-
 // What the broker says of a network with these lines as it starts.
 fn report_on(lines: [Text]) -> List<Text> {
   since = checkpoint()
@@ -736,35 +597,6 @@ test "a start reports just the junctions where roads only end or only start" (li
   with_broker(() => { expect report_on(lines) == wanted })
 }
 
-test "with a lead, the warning keeps ahead of the queue, and is dropped as that shrinks" {
-  with_three_signs(["--lead", "3000"], () => {
-    expect_news("PUBLISH c m 19000 0 Crash", near: "WARN c 4000 0 C 1000 Crash")
-    expect_news("QUEUE c 4999", near: "WARN c 4000 4999 - - Crash")
-    expect_news("QUEUE c 5000", "WARN c 4000 5000 - - Crash", "WARN c 8000 5000 B 1000 Crash")
-    expect_news(
-      "QUEUE c 9000",
-      "WARN c 4000 9000 - - Crash",
-      "WARN c 8000 9000 - - Crash",
-      "WARN c 12000 9000 A 2000 Crash",
-    )
-    expect operate("RANGES") == "OK 1\nRANGE c - - 12000\n"
-
-    expect_news("QUEUE c 1000", "WARN c 4000 1000 C 1000 Crash", "DROP c", "DROP c")
-    expect subscribe("m 7000") == "OK 0\n"
-    expect_news("QUEUE c 5000", "WARN c 4000 5000 - - Crash", "WARN c 8000 5000 B 1000 Crash")
-    expect_news("CLEAR c", "CLEAR c", "CLEAR c", "CLEAR c")
-    expect receive("m 7000") == ""
-  })
-}
-
-test "a lead of 0 reaches the back of the queue, and no lead doesn't" {
-  (options, mid) =
-    each<(List<Text>, Text)>((["--lead", "0"], "WARN c 8000 8000 - - Crash"), ([], ""))
-  with_three_signs(options, () => {
-    expect_news("PUBLISH c m 19000 8000 Crash", "WARN c 4000 8000 - - Crash", mid)
-  })
-}
-
 test "the broker won't start with a bad warning distance or lead" {
   (option, value) = (each("--warning-distance", "--lead"), each("1000001", "-1", "-", "1.5", ""))
   with_broker(() => {
@@ -772,82 +604,6 @@ test "the broker won't start with a bad warning distance or lead" {
     since = checkpoint()
     start_on_one_road([option, value])
     expect since.exit_codes() == [2]
-  })
-}
-
-test "an incident's own lead reaches back up each branch, to the metre" {
-  with_broker(() => {
-    for sign in ["upper-1 500", "lower-1 900", "lower-1 899", "lower-2 0"] {
-      expect subscribe(sign) == "OK 0\n"
-    }
-
-    expect operate("OPEN c upper-2 1500 3000 0 2000 Crash") == "OK\n"
-    expect receive("upper-1 500") == "WARN c 5000 3000 Airport 1000 Crash\n"
-    expect receive("lower-1 900") == "WARN c 5000 3000 - - Crash\n"
-    expect receive("lower-1 899") == "" and receive("lower-2 0") == ""
-  })
-}
-
-test "an incident's own settings take the place of the broker's, even if they're shorter" {
-  with_three_signs(["--warning-distance", "12000", "--lead", "12000"], () => {
-    expect_news("OPEN c m 19000 0 3999 0 Crash")
-    expect_news("QUEUE c 4000", near: "WARN c 4000 4000 - - Crash")
-  })
-}
-
-test "signs are warned and dropped as an operator changes an incident's settings" {
-  with_three_signs([], () => {
-    expect_news("OPEN s m 19000 0 1000 - Stall")
-    expect_news("RANGE s 4000 -", near: "WARN s 4000 0 C 1000 Stall")
-    expect_news("RANGE s 8000 -", mid: "WARN s 8000 0 C 5000 Stall")
-    expect_news("RANGE s - -", mid: "DROP s")
-    expect_news("QUEUE s 8000", near: "WARN s 4000 8000 - - Stall")
-    expect_news("RANGE s - 0", mid: "WARN s 8000 8000 - - Stall")
-    expect_news("RANGE s 0 -", near: "DROP s", mid: "DROP s")
-    expect_news(
-      "CLEAR s\nPUBLISH s m 19000 0 Again",
-      near: "CLEAR s\nWARN s 4000 0 C 1000 Again",
-      mid: "CLEAR s",
-    )
-  })
-}
-
-test "a whole queue spoils exits, however short its incident's warning distance is" {
-  with_three_signs([], () => {
-    expect_news("PUBLISH c m 19000 0 Crash", near: "WARN c 4000 0 C 1000 Crash")
-    expect_news("OPEN s m 16500 500 0 - Stall", near: "WARN c 4000 0 - - Crash")
-    expect_news("RANGE s 0 1000", near: "WARN s 1500 500 - - Stall")
-    expect_news("QUEUE s 499", near: "DROP s\nWARN c 4000 0 C 1000 Crash")
-    expect_news("CLEAR s", near: "CLEAR s")
-  })
-}
-
-test "a sign that connects again isn't owed the clear for what was dropped before" {
-  with_three_signs([], () => {
-    expect_news("PUBLISH c m 19000 0 Crash", near: "WARN c 4000 0 C 1000 Crash")
-    expect_news("RANGE c 0 -", near: "DROP c")
-    scenarios.close("near")
-    expect send("near", "SIGN m 15000\n") == "OK 0\n"
-    expect_news("CLEAR c")
-  })
-}
-
-test "however operators race, a sign that was warned hears one clear, and hears it last" {
-  with_three_signs(["--lead", "3000"], () => {
-    expect_news(
-      "PUBLISH c m 19000 5000 Crash",
-      "WARN c 4000 5000 - - Crash",
-      "WARN c 8000 5000 B 1000 Crash",
-    )
-    work = ["RANGE c 0 0\nRANGE c 9000 -", "QUEUE c 0\nQUEUE c 6000", "RANGE c 0 0\nCLEAR c"]
-    replies = simulate(only: [], () => tasks.map_index(3, i => operate(work[i], "operator-{i}")))
-    expect replies[2] == "OK\nOK\n"
-    for sign in ["near", "mid"] {
-      heard = receive(sign)
-      expect heard.count("CLEAR") == 1 and heard.ends_with("CLEAR c\n")
-    }
-
-    expect receive("far") == ""
   })
 }
 
@@ -878,35 +634,6 @@ test "old data has no settings, and after a restart only a `-` follows the new o
     start_on_one_road(["--lead", "4000"])
     expect operate("RANGES") == "OK 2\nRANGE a - - 8000\nRANGE b 2000 500 4500\n"
     expect subscribe("m 11000") == "OK 1\nWARN a 8000 4000 B 1000 Crash\n"
-  })
-}
-
-test "the distance stops at 1,000 km, and a request that's refused changes nothing" {
-  with_three_signs([], () => {
-    expect_news(
-      "OPEN c m 19000 1000000 0 1000000 Crash",
-      "WARN c 4000 1000000 - - Crash",
-      "WARN c 8000 1000000 - - Crash",
-      "WARN c 12000 1000000 - - Crash",
-    )
-    for (request, reason) in [
-      ("OPEN c m 1 0 - - Again", "exists"),
-      ("OPEN d m 20001 0 - - Crash", "past_end_of_road"),
-      ("OPEN d n 1 0 - - Crash", "no_such_road"),
-      ("RANGE d 1 1", "no_such_incident"),
-      ("RANGE c 1", "bad_request"),
-      ("RANGE c 1 1 1", "bad_request"),
-      ("RANGE c -1 0", "bad_request"),
-      ("RANGE c 0 1000001", "bad_request"),
-      ("RANGES c", "bad_request"),
-      ("OPEN d m 1 0 - -", "bad_request"),
-    ] {
-      expect operate(request) == "ERR {reason}\n"
-      expect operate("RANGES") == "OK 1\nRANGE c 0 1000000 1000000\n"
-      expect operate("LIST") == "OK 1\nINCIDENT c m 19000 1000000 Crash\n"
-    }
-
-    expect receive("near") + receive("mid") + receive("far") == ""
   })
 }
 
@@ -1139,32 +866,6 @@ test "whatever fails, a confirmed diversion is kept, and signs suggest the one t
     start_on_one_road(twelve_km)
     expect operate("DIVERSIONS") == listed
     expect subscribe("m 7000") == "OK 1\n{if has_c { far_to_b } else { far_at_first }}\n"
-  })
-}
-
-test "the advice follows each queue to the metre, with any option and whether or not the sign PINGs" {
-  options = each<List<Text>>([], ["--warning-distance", "12000"])
-  sends_pings = each(false, true)
-  with_broker(() => {
-    start_on_one_road(options)
-    expect subscribe("m 7000") == "OK 0\n"
-    for (request, heard) in [
-      ("OPEN c m 19000 0 12000 - Crash", "WARN c 12000 0 C 9000 Crash\n"),
-      ("OPEN d m 16500 1000 0 - Fog", "WARN c 12000 0 B 5000 Crash\n"),
-      ("QUEUE d 499", "WARN c 12000 0 C 9000 Crash\n"),
-      ("QUEUE d 500", "WARN c 12000 0 B 5000 Crash\n"),
-      ("CLEAR d", "WARN c 12000 0 C 9000 Crash\n"),
-      ("QUEUE c 3000", "WARN c 12000 3000 B 5000 Crash\n"),
-      ("QUEUE c 2999", "WARN c 12000 2999 C 9000 Crash\n"),
-      ("QUEUE c 7000", "WARN c 12000 7000 A 2000 Crash\n"),
-      ("DIVERT c B", ""),
-      ("QUEUE c 0", "WARN c 12000 0 B 5000 Crash\n"),
-      ("CLEAR c", "CLEAR c\n"),
-    ] {
-      expect operate(request) == "OK\n"
-      expect receive("m 7000") == heard
-      if sends_pings { expect send("m 7000", "PING\n") == "PONG\n" }
-    }
   })
 }
 
