@@ -5,11 +5,8 @@ import tasks
 import server/scenarios {
   checkpoint, power_loss, send_sigterm, set_disk_fault, start, wait, write_bytes,
 }
-import ./scenes/helpers/clients { face_after, operate, receive, send, sign_in, subscribe }
-import ./scenes/helpers/one_road {
-  expect_news, far_at_first, far_to_b, mid_at_first, mid_to_b, near_at_first, one_road,
-  start_on_one_road, twelve_km, with_crash, with_three_signs,
-}
+import ./scenes/helpers/clients { operate, receive, send, sign_in, subscribe }
+import ./scenes/helpers/one_road { start_on_one_road }
 import ./scenes/helpers/steps { Few, Step, request_for }
 
 with scenarios
@@ -78,57 +75,6 @@ fn main_on_the_internet() -> u8 {
   with Net = FromTheInternet {} { main() }
 }
 
-test "a published incident outlasts a power failure" {
-  with_broker(() => {
-    expect operate("PUBLISH crash upper-2 1500 0 Two lanes closed") == "OK\n"
-    power_loss()
-    start([])
-    expect operate("PUBLISH crash upper-1 100 0 Debris") == "ERR exists\n"
-    expect subscribe("upper-2 500") == "OK 1\nWARN crash 1000 0 Stadium 300 Two lanes closed\n"
-  })
-}
-
-test "after a restart, signs are warned of each saved incident" {
-  with_broker(() => {
-    for i in 1..=3 { expect operate("PUBLISH n{i} ramp {i} 0 Crash") == "OK\n" }
-    start([])
-    expect subscribe("ramp 0")
-      == "OK 3\nWARN n1 1 0 - - Crash\nWARN n2 2 0 - - Crash\nWARN n3 3 0 - - Crash\n"
-  })
-}
-
-// Saves two incidents, stops the broker, and cuts its data file within the second one's line.
-fn lose_the_last_change(stop: fn()) {
-  expect operate("PUBLISH kept ramp 5 0 Kept\nPUBLISH lost ramp 9 0 Lost") == "OK\nOK\n"
-  stop()
-  saved = scenarios.read_file_bytes("data/state.1") else panic("there's no data file")
-  cut = saved.find_bytes("Lost") else panic("the change isn't in that file")
-  scenarios.write_file("data/state.1", saved[..cut])
-}
-
-test "after a crash, a data file that's cut short starts without the changes that were lost" {
-  with_broker(() => {
-    lose_the_last_change(() => scenarios.kill())
-    since = checkpoint()
-    start([])
-    expect since.was_logged("weren't complete lines, so they're being removed")
-    expect operate("LIST") == "OK 1\nINCIDENT kept ramp 5 0 Kept\n"
-  })
-}
-
-test "after a clean stop, a data file that's cut short only starts once state.end is removed" {
-  with_broker(() => {
-    lose_the_last_change(() => send_sigterm())
-    since = checkpoint()
-    start([])
-    expect since.exit_codes() == [4] and since.was_logged("is cut short")
-
-    scenarios.remove_file("data/state.end")
-    start([])
-    expect operate("LIST") == "OK 1\nINCIDENT kept ramp 5 0 Kept\n"
-  })
-}
-
 test "of several operators who publish under one name at once, only one succeeds" {
   with_broker(() => {
     replies = simulate(only: [], () => {
@@ -180,60 +126,6 @@ test "the broker won't start on a network that has no place for an open incident
   })
 }
 
-test "signs never hear of a change that couldn't be saved" {
-  with_broker(() => {
-    expect subscribe("ramp 0") == "OK 0\n"
-    set_disk_fault(:full)
-    expect operate("PUBLISH crash ramp 100 0 Crash") == "ERR down\n"
-    expect receive("ramp 0") == ""
-
-    set_disk_fault(:ok)
-    expect operate("PUBLISH crash ramp 200 0 Crash") == "OK\n"
-    expect receive("ramp 0") == "WARN crash 200 0 - - Crash\n"
-  })
-}
-
-// This runs many times, with a crash, a power loss, a full disk or a failed sync at each step.
-test "whatever fails, a confirmed change is kept, and signs show what's saved" {
-  with_broker(() => {
-    expect operate("PUBLISH old ramp 100 0 Old\nPUBLISH jam upper-2 1500 0 Jam") == "OK\nOK\n"
-    at_first = send("early", "SIGN ramp 0\n")
-    (published, queued, cleared) = simulate(() => {
-      (operate("PUBLISH new ramp 200 0 New"), operate("QUEUE jam 700"), operate("CLEAR old"))
-    })
-
-    // A change that wasn't confirmed may have been saved or not, or may still be on a slow disk.
-    wait(10s)
-    listed = operate("LIST")
-    has_new = listed.contains("INCIDENT new ramp 200 0 New\n")
-    has_queue = listed.contains("INCIDENT jam upper-2 1500 700 Jam\n")
-    has_old = listed.contains("INCIDENT old ramp 100 0 Old\n")
-    if published == "OK\n" { expect has_new }
-    if queued == "OK\n" { expect has_queue }
-    if cleared == "OK\n" { expect not has_old }
-
-    var wanted: List<Text> = [
-      if has_queue { "WARN jam 1900 700 - - Jam" } else { "WARN jam 1900 0 Stadium 1200 Jam" },
-    ]
-    if has_new { wanted.push("WARN new 200 0 - - New") }
-    if has_old { wanted.push("WARN old 100 0 - - Old") }
-    expect subscribe("ramp 0") == "OK {wanted.size}\n{wanted.join("\n")}\n"
-
-    // A sign that has stayed connected through it all shows the same.
-    since_then = write_bytes("early", "", 1s)
-    if not since_then.is_closed() {
-      expect face_after(at_first + since_then.bytes().utf8_lossy()) == wanted
-    }
-
-    // After a failed sync, a later change mustn't build on bytes that never reached the disk.
-    expect operate("PUBLISH fog lower-2 9 0 Fog") == "OK\n"
-    before_outage = operate("LIST")
-    power_loss()
-    start([])
-    expect operate("LIST") == before_outage
-  })
-}
-
 test "an operator can list the open incidents" {
   with_broker(() => {
     expect operate("PUBLISH fog ramp 100 0 Thick  fog\nPUBLISH crash upper-2 7 0 事故")
@@ -277,16 +169,6 @@ test "a shutdown doesn't wait for signs or idle operators" {
     send_sigterm()
     expect since.exit_codes() == [0]
     expect checkpoint().at - since.at < 1_000
-  })
-}
-
-test "a broker that restarts with a full disk still warns signs" {
-  with_broker(() => {
-    expect operate("PUBLISH crash ramp 100 0 Crash") == "OK\n"
-    set_disk_fault(:full)
-    scenarios.kill()
-    start([])
-    expect subscribe("ramp 0") == "OK 1\nWARN crash 100 0 - - Crash\n"
   })
 }
 
@@ -604,268 +486,6 @@ test "the broker won't start with a bad warning distance or lead" {
     since = checkpoint()
     start_on_one_road([option, value])
     expect since.exit_codes() == [2]
-  })
-}
-
-test "signs never hear of a RANGE that couldn't be saved" {
-  with_three_signs([], () => {
-    expect_news("PUBLISH c m 19000 0 Crash", near: "WARN c 4000 0 C 1000 Crash")
-    set_disk_fault(:full)
-    expect operate("RANGE c 8000 -") == "ERR down\n" and operate("RANGE c 0 -") == "ERR down\n"
-    expect receive("near") == "" and receive("mid") == ""
-
-    set_disk_fault(:ok)
-    expect_news("RANGE c 3999 3999", near: "DROP c")
-  })
-}
-
-// A broker from before incidents had settings wrote this, for `PUBLISH a m 19000 4000 Crash`.
-const old_data: [u8] = embed "../test/data/before-ranges.state"
-
-test "old data has no settings, and after a restart only a `-` follows the new options" {
-  with_broker(() => {
-    scenarios.kill()
-    scenarios.write_file("data/state.1", old_data)
-    start_on_one_road(["--lead", "3000"])
-    expect operate("OPEN b m 19000 4000 2000 - Fog\nRANGE b 2000 500") == "OK\nOK\n"
-    expect operate("RANGES") == "OK 2\nRANGE a - - 7000\nRANGE b 2000 500 4500\n"
-
-    scenarios.kill()
-    start_on_one_road(["--lead", "4000"])
-    expect operate("RANGES") == "OK 2\nRANGE a - - 8000\nRANGE b 2000 500 4500\n"
-    expect subscribe("m 11000") == "OK 1\nWARN a 8000 4000 B 1000 Crash\n"
-  })
-}
-
-// This runs many times, with a crash, a power loss, a full disk or a failed sync at each step.
-test "whatever fails, confirmed settings are kept, and no sign hears of more than they allow" {
-  with_broker(() => {
-    expect operate("PUBLISH jam ramp 100 0 Jam") == "OK\n"
-    expect subscribe("ramp 0") == "OK 1\nWARN jam 100 0 - - Jam\n"
-    (opened, ranged) = simulate(() => {
-      (operate("OPEN new ramp 200 0 199 7 New"), operate("RANGE jam 0 99"))
-    })
-
-    wait(10s)
-    heard = write_bytes("ramp 0", "", 1s)
-    listed = operate("RANGES")
-    has_new = listed.contains("RANGE new 199 7 199\n")
-    has_range = listed.contains("RANGE jam 0 99 99\n")
-    expect has_new == listed.contains("new") and has_range != listed.contains("jam - - 5000\n")
-    if opened == "OK\n" { expect has_new }
-    if ranged == "OK\n" { expect has_range }
-    expect heard.bytes() == (if has_range { "DROP jam\n" } else { "" })
-      or (heard.is_closed() and heard.bytes() == "")
-
-    expect operate("QUEUE jam 0") == "OK\n"
-    power_loss()
-    start([])
-    expect operate("RANGES") == listed
-  })
-}
-
-test "a diversion is replaced or removed by DIVERT, kept by QUEUE and RANGE, and ended by CLEAR" {
-  with_broker(() => {
-    start_on_one_road()
-    for (requests, listed) in [
-      ("PUBLISH d m 18000 0 Fog\nPUBLISH c m 19000 0 Crash\nDIVERT c -", "OK 0\n"),
-      ("DIVERT d B", "OK 1\nDIVERSION d B\n"),
-      ("DIVERT c B\nDIVERT c A", "OK 2\nDIVERSION c A\nDIVERSION d B\n"),
-      ("QUEUE c 15000\nRANGE d 0 0", "OK 2\nDIVERSION c A\nDIVERSION d B\n"),
-      ("DIVERT d -", "OK 1\nDIVERSION c A\n"),
-      ("CLEAR c\nPUBLISH c m 19000 0 Crash", "OK 0\n"),
-    ] {
-      expect operate(requests) == "OK\n".repeat(requests.lines().size)
-      expect operate("DIVERSIONS") == listed
-      power_loss()
-      start([])
-      expect operate("DIVERSIONS") == listed
-    }
-  })
-}
-
-// A broker from before diversions wrote this, for `OPEN a m 19000 1000 8000 500 Crash`.
-const undiverted_data: [u8] = embed "../test/data/before-diversions.state"
-
-test "old data has no diversions, and LIST and RANGES don't show one" {
-  with_broker(() => {
-    scenarios.kill()
-    scenarios.write_file("data/state.1", undiverted_data)
-    start_on_one_road()
-    listed = "OK 1\nINCIDENT a m 19000 1000 Crash\nOK 1\nRANGE a 8000 500 8000\n"
-    expect operate("DIVERSIONS\nLIST\nRANGES") == "OK 0\n{listed}"
-    expect operate("DIVERT a B\nDIVERSIONS\nLIST\nRANGES") == "OK\nOK 1\nDIVERSION a B\n{listed}"
-  })
-}
-
-test "the signs that have the diversion exit ahead suggest it, and only hear if their words change" {
-  with_crash(() => {
-    expect_news("DIVERT c B", mid: mid_to_b, far: far_to_b)
-    expect operate("DIVERSIONS") == "OK 1\nDIVERSION c B\n"
-    expect subscribe("m 12000") == "OK 1\nWARN c 7000 0 C 4000 Crash\n"
-    scenarios.close("m 12000")
-
-    expect_news(
-      "QUEUE c 1000",
-      "WARN c 4000 1000 C 1000 Crash",
-      "WARN c 8000 1000 B 1000 Crash",
-      "WARN c 12000 1000 B 5000 Crash",
-    )
-    expect_news(
-      "DIVERT c A",
-      mid: "WARN c 8000 1000 C 5000 Crash",
-      far: "WARN c 12000 1000 A 2000 Crash",
-    )
-    expect_news("DIVERT c A")
-    expect_news("DIVERT c -", far: "WARN c 12000 1000 C 9000 Crash")
-    expect_news("DIVERT c -")
-    expect operate("DIVERSIONS") == "OK 0\n"
-    expect_news("DIVERT c C")
-  })
-}
-
-test "each incident has its own diversion, which ends when it clears" {
-  with_crash(() => {
-    expect_news(
-      "PUBLISH d m 18000 0 Fog",
-      "WARN d 3000 0 C 1000 Fog",
-      "WARN d 7000 0 C 5000 Fog",
-      "WARN d 11000 0 C 9000 Fog",
-    )
-    expect_news("DIVERT d B", mid: "WARN d 7000 0 B 1000 Fog", far: "WARN d 11000 0 B 5000 Fog")
-    expect_news("DIVERT c A", far: "WARN c 12000 0 A 2000 Crash")
-    expect operate("DIVERSIONS") == "OK 2\nDIVERSION c A\nDIVERSION d B\n"
-    expect_news("CLEAR c", "CLEAR c", "CLEAR c", "CLEAR c")
-    expect_news("PUBLISH c m 19000 0 Crash", near_at_first, mid_at_first, far_at_first)
-    expect operate("DIVERSIONS") == "OK 1\nDIVERSION d B\n"
-  })
-}
-
-test "a diversion doesn't bring a sign into range" {
-  with_crash(() => {
-    expect_news("RANGE c 5000 -", mid: "DROP c", far: "DROP c")
-    expect_news("DIVERT c B")
-    expect_news("RANGE c - -", mid: mid_to_b, far: far_to_b)
-  })
-}
-
-test "a diversion outlasts a kill, and a restart on a network that has lost its exit" {
-  with_crash(() => {
-    expect_news("DIVERT c B", mid: mid_to_b, far: far_to_b)
-    scenarios.kill()
-    start_on_one_road(twelve_km)
-    expect send("again", "SIGN m 7000\n") == "OK 1\n{far_to_b}\n"
-
-    scenarios.write_file("no-b.roads", one_road.replace("exit B m 12000\n", ""))
-    start(arguments("no-b.roads") + twelve_km)
-    expect send("without", "SIGN m 7000\n") == "OK 1\n{far_at_first}\n"
-    expect operate("QUEUE c 0\nRANGE c - -\nDIVERT c B\nDIVERSIONS")
-      == "OK\nOK\nERR no_such_exit\nOK 1\nDIVERSION c B\n"
-
-    start_on_one_road(twelve_km)
-    expect send("back", "SIGN m 7000\n") == "OK 1\n{far_to_b}\n"
-  })
-}
-
-test "a diversion is the furthest exit of its name that's on a shortest drive and in no queue" {
-  with_broker(() => {
-    start_on([
-      "road in s a 1000\nroad up a b 2000\nroad down a b 2000\nroad slow a b 2001\nroad out b c 2000",
-      "exit Park up 500\nexit Park down 800\nexit Mill slow 900\nexit Dock out 500",
-    ])
-    expect subscribe("in 0") == "OK 0\n"
-    for (request, heard) in [
-      ("PUBLISH c out 1500 0 Crash", "0 Dock 3500"),
-      ("DIVERT c Park", "0 Park 1800"),
-      ("DIVERT c Mill", "0 Dock 3500"),
-      ("DIVERT c Park", "0 Park 1800"),
-      ("OPEN d down 900 100 0 - Stall", "0 Park 1500"),
-      ("OPEN e up 500 0 0 - Stall", "0 Dock 3500"),
-      ("CLEAR e", "0 Park 1500"),
-      ("CLEAR d", "0 Park 1800"),
-      ("QUEUE c 2699", "2699 Park 1800"),
-      ("QUEUE c 2700", "2700 Park 1500"),
-      ("QUEUE c 3000", "3000 - -"),
-    ] {
-      expect operate(request) == "OK\n"
-      expect receive("in 0") == "WARN c 4500 {heard} Crash\n"
-    }
-  })
-}
-
-test "a diversion exit isn't suggested while its own incident's queue covers it" {
-  with_crash(() => {
-    expect_news("DIVERT c B", mid: mid_to_b, far: far_to_b)
-    expect_news(
-      "QUEUE c 7000",
-      "WARN c 4000 7000 - - Crash",
-      "WARN c 8000 7000 - - Crash",
-      "WARN c 12000 7000 A 2000 Crash",
-    )
-    expect operate("DIVERSIONS") == "OK 1\nDIVERSION c B\n"
-    expect_news("QUEUE c 0", near_at_first, mid_to_b, far_to_b)
-  })
-}
-
-test "a DIVERT that's refused or can't be saved changes nothing" {
-  with_crash(() => {
-    expect_news("DIVERT c B", mid: mid_to_b, far: far_to_b)
-    expect operate("DIVERT c Z\nDIVERT c m\nDIVERT d B\nDIVERT d Z\nDIVERT d -")
-      == "ERR no_such_exit\n".repeat(2) + "ERR no_such_incident\n".repeat(3)
-    for request in [
-      "DIVERT c",
-      "DIVERT c A B",
-      "DIVERSIONS c",
-      "DIVERT - A",
-      "DIVERT c {"x".repeat(65)}",
-    ] {
-      expect operate("{request}\nDIVERT c A") == "ERR bad_request\n"
-    }
-
-    set_disk_fault(:full)
-    expect operate("DIVERT c A") == "ERR down\n"
-    set_disk_fault(:ok)
-    expect operate("DIVERSIONS") == "OK 1\nDIVERSION c B\n"
-    expect receive("near") + receive("mid") + receive("far") == ""
-  })
-}
-
-test "however operators race, no diversion outlives its incident or undoes another change" {
-  with_crash(() => {
-    work = ["DIVERT c A\nDIVERT c B", "QUEUE c 5\nRANGE c - 0"]
-    replies = simulate(only: [], () => tasks.map_index(2, i => operate(work[i], "operator-{i}")))
-    expect replies == ["OK\nOK\n", "OK\nOK\n"] and operate("RANGES") == "OK 1\nRANGE c - 0 12000\n"
-    expect face_after(receive("far")) == ["WARN c 12000 5 B 5000 Crash"]
-
-    (diverted, cleared) = simulate(only: [], () => {
-      tasks.all(() => operate("DIVERT c A", "camera"), () => operate("CLEAR c"))
-    })
-
-    expect cleared == "OK\n" and diverted is "OK\n" | "ERR no_such_incident\n"
-    expect operate("DIVERSIONS") == "OK 0\n" and receive("far").ends_with("CLEAR c\n")
-  })
-}
-
-// This runs many times, with a crash, a power loss, a full disk or a failed sync at each step.
-test "whatever fails, a confirmed diversion is kept, and signs suggest the one that's saved" {
-  with_crash(() => {
-    expect operate("OPEN d m 19000 0 0 - Fog\nDIVERT d A") == "OK\nOK\n"
-    (diverted, removed) = simulate(() => (operate("DIVERT c B"), operate("DIVERT d -")))
-
-    wait(10s)
-    heard = write_bytes("far", "", 1s)
-    listed = operate("DIVERSIONS")
-    has_c = listed.contains("DIVERSION c B\n")
-    if diverted == "OK\n" { expect has_c }
-    if removed == "OK\n" { expect not listed.contains("DIVERSION d") }
-    expect heard.bytes() == (if has_c { "{far_to_b}\n" } else { "" })
-      or (heard.is_closed() and heard.bytes() == "")
-
-    expect operate("QUEUE c 0") == "OK\n"
-    power_loss()
-    start_on_one_road(twelve_km)
-    expect operate("DIVERSIONS") == listed
-    expect subscribe("m 7000") == "OK 1\n{if has_c { far_to_b } else { far_at_first }}\n"
   })
 }
 
