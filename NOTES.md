@@ -37,8 +37,8 @@
 - A sign that reads slowly may never hear of a short incident. Once its connection can hold no more,
   it's disconnected if it reads nothing for a minute. Otherwise a subscribed sign may stay silent
   forever, but an operator is disconnected after 10 silent minutes.
-- When memory is very short, a sign may be refused before its `SIGN` is read. The log reports only the
-  first refusal, until another sign has got in.
+- When memory is very short, a sign may be refused before its `SIGN` is read, and may then see a reset
+  in place of `ERR full`. The log reports only the first refusal, until another sign has got in.
 - A dropped warning counts toward memory in full, until its incident clears or its sign leaves.
 - To change the network, restart the broker. It won't start (exit code 2) if an open incident's road
   is gone or is too short for it.

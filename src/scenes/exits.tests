@@ -96,6 +96,73 @@ test "the advice follows each queue to the metre, with any option and whether or
   })
 }
 
+test "an exit that two queues cover is only suggested again once both have left it" {
+  with_broker(() => {
+    start_on_one_road()
+    expect operate("OPEN c m 19000 0 12000 - Crash") == "OK\n"
+    expect subscribe("m 7000") == "OK 1\nWARN c 12000 0 C 9000 Crash\n"
+    for (request, heard) in [
+      ("OPEN d m 16500 500 0 - Fog", "WARN c 12000 0 B 5000 Crash\n"),
+      ("OPEN e m 17000 1000 0 - Stall", ""),
+      ("CLEAR d", ""),
+      ("QUEUE e 999", "WARN c 12000 0 C 9000 Crash\n"),
+    ] {
+      expect operate(request) == "OK\n"
+      expect receive("m 7000") == heard
+    }
+  })
+}
+
+test "the advice changes even while no sign is connected" {
+  with_broker(() => {
+    start_on_one_road()
+    for (request, exit) in [
+      ("OPEN c m 19000 0 12000 - Crash", "C 9000"),
+      ("OPEN d m 16500 500 0 - Fog", "B 5000"),
+      ("CLEAR d", "C 9000"),
+    ] {
+      expect operate(request) == "OK\n"
+      expect subscribe("m 7000") == "OK 1\nWARN c 12000 0 {exit} Crash\n"
+      scenarios.close("m 7000")
+    }
+  })
+}
+
+test "an exit at a junction is level with a sign at the end of the road before it" {
+  with_broker(() => {
+    start_on(["road in a b 1000", "road out b c 1000", "exit Gate out 0"])
+    expect subscribe("in 999") == "OK 0\n" and subscribe("in 1000") == "OK 0\n"
+    for (request, before, level) in [
+      ("PUBLISH c out 500 0 Crash", "WARN c 501 0 Gate 1 Crash\n", "WARN c 500 0 - - Crash\n"),
+      ("DIVERT c Gate", "", ""),
+      (
+        "PUBLISH d out 0 0 Stall",
+        "WARN c 501 0 - - Crash\nWARN d 1 0 - - Stall\n",
+        "WARN d 0 0 - - Stall\n",
+      ),
+    ] {
+      expect operate(request) == "OK\n"
+      expect receive("in 999") == before and receive("in 1000") == level
+    }
+  })
+}
+
+test "a queue that's longer than its ring covers every exit on it" {
+  with_broker(() => {
+    start_on(["road ring a a 3000", "exit P ring 500", "exit Q ring 2500"])
+    expect subscribe("ring 1200") == "OK 0\n"
+    for (request, heard) in [
+      ("PUBLISH c ring 1000 0 Crash", "0 P 2300"),
+      ("QUEUE c 500", "500 Q 1300"),
+      ("QUEUE c 5000", "5000 - -"),
+      ("QUEUE c 499", "499 P 2300"),
+    ] {
+      expect operate(request) == "OK\n"
+      expect receive("ring 1200") == "WARN c 2800 {heard} Crash\n"
+    }
+  })
+}
+
 test "an exit on either of two equally short routes is suggested, if the sign can still take it" {
   roads = lanes()
   with_broker(() => {

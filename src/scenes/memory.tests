@@ -33,3 +33,20 @@ test "when memory is short, a new sign is refused, and a connected one still hea
     expect subscribe("ramp 1") == "OK 0\n"
   })
 }
+
+// These callers are refused before they say anything. A SIGN that was left unread would reset the
+// connection, which may lose the reply.
+test "the log reports only the first refused sign, until another has got in" {
+  with_broker(() => {
+    for round in 0..2 {
+      since = checkpoint()
+      runtime.simulate_memory_shortage(true)
+      for i in 0..3 { expect receive("late {round} {i}") == "ERR full\n" }
+
+      expect since.log_lines().count(line => line.contains("can't take more signs")) == 1
+
+      runtime.simulate_memory_shortage(false)
+      expect subscribe("ramp {round}") == "OK 0\n"
+    }
+  })
+}

@@ -1,8 +1,9 @@
 // What an operator may send, and how requests take turns.
 import tasks
 import server/scenarios { power_loss, set_disk_fault, start, wait, write_bytes }
-import /src/main { arguments, with_broker }
+import /src/main { arguments, token, with_broker }
 import ./helpers/clients { operate, receive, send, sign_in, subscribe }
+import ./helpers/one_road { start_on_one_road }
 
 with scenarios
 
@@ -112,6 +113,17 @@ test "the longest request and the longest subscription fit in a line" {
     expect operate("CLEAR {name}\nOPEN {name} {road} 1000000 1000000 1000000 1000000 {message}")
       == "OK\nOK\n"
     expect subscribe("{road} 0") == "OK 1\nWARN {name} 1000000 1000000 - - {message}\n"
+  })
+}
+
+test "a sign's or an operator's lines may end in a carriage return, and the broker's never do" {
+  with_broker(() => {
+    start_on_one_road()
+    expect send("sign", "SIGN m 15000\r\n") == "OK 0\n"
+    expect sign_in("operator", "{token}\r") == "OK\n"
+    expect send("operator", "PUBLISH c m 19000 0 Crash\r\n") == "OK\n"
+    expect receive("sign") == "WARN c 4000 0 C 1000 Crash\n"
+    expect send("sign", "PING\r\n") == "PONG\n"
   })
 }
 

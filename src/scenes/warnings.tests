@@ -3,6 +3,7 @@ import tasks
 import server/scenarios { power_loss, start, wait, write_bytes }
 import /src/main { arguments, with_broker }
 import ./helpers/clients { face_after, lines_about, operate, receive, send, subscribe }
+import ./helpers/one_road { start_on_one_road }
 import ./helpers/steps { Step, request_for }
 
 with scenarios
@@ -34,6 +35,22 @@ test "signs follow the queue as it grows and shrinks, and hear nothing if it sta
 
     expect operate("QUEUE crash 100") == "OK\n"
     expect receive("upper-2 500") == ""
+  })
+}
+
+test "when one of two signs at a place leaves, the other still hears each change" {
+  with_broker(() => {
+    start_on_one_road()
+    signs = ["first", "second"]
+    for sign in signs { expect send(sign, "SIGN m 15000\n") == "OK 0\n" }
+    expect operate("PUBLISH c m 19000 0 Crash") == "OK\n"
+    for sign in signs { expect receive(sign) == "WARN c 4000 0 C 1000 Crash\n" }
+
+    scenarios.close("first")
+    expect operate("QUEUE c 3000") == "OK\n"
+    expect receive("second") == "WARN c 4000 3000 - - Crash\n"
+    expect operate("CLEAR c") == "OK\n"
+    expect receive("second") == "CLEAR c\n"
   })
 }
 
