@@ -1,5 +1,10 @@
 // What's different between two states, which may be several changes apart.
-part of state
+import ./approach
+import ./guide { Guide, Guides, are_up_to_date }
+import ./incidents { City, Mapped }
+import ./network { Place }
+import ./state { State }
+import ./words { Name }
 
 // The incidents that were opened, changed or cleared, and the exits that were jammed or freed.
 pub data Changes { incidents: List<Name>, exits: Set<Place> }
@@ -13,50 +18,50 @@ pub spec fn Changes.lead(self, before: State, after: State) -> Bool {
     }
 }
 
-pub fn State.changes_since(self, before: State) -> Changes {
+pub fn changes_between(before: State, after: State) -> Changes {
   claim every city: City {
-    if before.is_mapped_in(city) and @is_mapped_in(city) { result.lead(before, self) }
+    if before.is_mapped_in(city) and after.is_mapped_in(city) { result.lead(before, after) }
   } by {
-    if before.is_mapped_in(city) and @is_mapped_in(city) {
+    if before.is_mapped_in(city) and after.is_mapped_in(city) {
       prove every exit: Place {
-        result.exits.has(exit) or before.has_jam_at(exit) == @has_jam_at(exit)
+        result.exits.has(exit) or before.has_jam_at(exit) == after.has_jam_at(exit)
       } by {
-        jam_stays(before, self, city, result.incidents, exit)
-        jam_stays(self, before, city, result.incidents, exit)
+        jam_stays(before, after, city, result.incidents, exit)
+        jam_stays(after, before, city, result.incidents, exit)
       }
     }
   }
 
-  incidents = names_that_differ(before, self)
-  freed = before.exits_open_in(self, incidents)
-  jammed = @exits_open_in(before, incidents)
+  incidents = names_that_differ(before, after)
+  freed = exits_jammed_only_in(before, after, incidents)
+  jammed = exits_jammed_only_in(after, before, incidents)
   Changes { incidents, exits: freed.union(jammed) }
 }
 
-// The exits that those incidents jam here, and that nothing jams in the other state.
-fn State.exits_open_in(self, other: State, names: [Name]) -> Set<Place> {
+// The exits that those incidents jam in one state, and that nothing jams in the other.
+fn exits_jammed_only_in(one: State, other: State, names: [Name]) -> Set<Place> {
   claim every exit: Place {
-    if @is_jammed_by(names, exit) { result.has(exit) or other.has_jam_at(exit) }
+    if is_jammed_by(one, names, exit) { result.has(exit) or other.has_jam_at(exit) }
   }
 
-  var open = Set<Place>()
+  var found = Set<Place>()
   for name in names {
-    mapped = @mapped.get(name) else continue
-    spec earlier = open
+    mapped = one.mapped.get(name) else continue
+    spec earlier = found
     exits = mapped.exits_in_queue()
     for at, exit in exits {
-      invariant every passed in earlier { open.has(passed) }
-      invariant every passed in exits[..at] { open.has(passed) or other.has_jam_at(passed) }
+      invariant every passed in earlier { found.has(passed) }
+      invariant every passed in exits[..at] { found.has(passed) or other.has_jam_at(passed) }
 
-      if not other.is_jammed(exit) { open.add(exit) }
+      if not other.is_jammed(exit) { found.add(exit) }
     }
   }
 
-  open
+  found
 }
 
-spec fn State.is_jammed_by(self, names: [Name], exit: Place) -> Bool {
-  any name in names { @mapped.row(name) is some(mapped) and mapped.jams(exit) }
+spec fn is_jammed_by(state: State, names: [Name], exit: Place) -> Bool {
+  any name in names { state.mapped.row(name) is some(mapped) and mapped.jams(exit) }
 }
 
 // The rows are in order, so only those between the first difference and the last have to be looked
@@ -112,14 +117,16 @@ fn names_that_differ(before: State, after: State) -> List<Name> {
   differing
 }
 
+type Row = (Name, Frozen<Mapped>)
+
 fn is_same(a: Row, b: Row) -> Bool { a.0 == b.0 and a.1.incident == b.1.incident }
 
 // The incidents that have changed, and those whose guides depend on an exit that has.
 pub fn Changes.affected(self, guides: Guides) -> Set<Name> {
   // **Every other guide is still right afterward.**
   claim every city: City, before: State, after: State {
-    if before.is_guided_by(guides, city) and @lead(before, after) {
-      every name, guide in guides { result.has(name) or after.suits(guide, name, city) }
+    if are_up_to_date(guides, before, city) and @lead(before, after) {
+      every name, guide in guides { result.has(name) or guide.is_up_to_date(name, after, city) }
     }
   }
 
@@ -164,7 +171,7 @@ proof fn jam_stays(one: State, other: State, city: City, changed: [Name], exit: 
     changed.has(name) or one.mapped.row(name)?.incident == other.mapped.row(name)?.incident
   }
 
-  claim if one.has_jam_at(exit) { one.is_jammed_by(changed, exit) or other.has_jam_at(exit) }
+  claim if one.has_jam_at(exit) { is_jammed_by(one, changed, exit) or other.has_jam_at(exit) }
 
   prove every name: Name {
     if not changed.has(name) and one.mapped.row(name) is some(mapped) and mapped.jams(exit) {

@@ -1,8 +1,10 @@
 // Follows the saved incidents, and wakes the signs that a change may have news for. The store's own
 // watch isn't fine enough for that, since a change to a few hundred roads' keys ends every watch.
 import tasks
-import ./guide { Guide, Guides, roads_that_check }
-import ./incidents { City, Incident, Warning, Warnings }
+import ./changes { changes_between }
+import ./guide { Guide, Guides, are_up_to_date, roads_that_check }
+import ./incidents { City, Incident, Warnings }
+import ./lookup { warning_about, warnings_for }
 import ./network { Place, RoadId }
 import ./state { database, State }
 import ./words { Name }
@@ -38,15 +40,15 @@ pub port type Dispatcher {
 }
   // **No guide that's kept is out of date,** which is what promises.stet asks of them.
   claim every method {
-    if (old self).is_sound() and @state.is_mapped_in(@city) { @is_sound() }
+    if are_up_to_date(old @guides, old @state, old @city) and @state.is_mapped_in(@city) {
+      are_up_to_date(@guides, @state, @city)
+    }
   }
 
-pub spec fn Dispatcher.is_sound(self) -> Bool {
-  @state.is_mapped_in(@city) and @state.is_guided_by(@guides, @city)
-}
-
 pub fn Dispatcher.new(take city: City, take state: Frozen<State>) -> Dispatcher {
-  claim if (old state).is_mapped_in(old city) { result.is_sound() }
+  claim if (old state).is_mapped_in(old city) {
+    are_up_to_date(result.guides, result.state, result.city)
+  }
 
   Dispatcher { city, state }
 }
@@ -123,7 +125,7 @@ internal fn Dispatcher.is_due(self, sign: SignId) -> Bool { @due.has(sign) }
 internal fn Dispatcher.mark_told(edit self, sign: SignId) { @due.swap_remove(sign) }
 
 internal fn Dispatcher.warnings_for(self, sign: SignId) -> (Frozen<State>, Warnings) {
-  (@state, @state.warnings_for(@places[sign], @guides))
+  (@state, warnings_for(@state, @guides, @places[sign]))
 }
 
 // Returns false if each incident that's in range of that place already has its guide.
@@ -134,27 +136,27 @@ internal fn Dispatcher.add_guide_near(edit self, place: Place) -> Bool {
 }
 
 fn Dispatcher.add_guide(edit self, name: Name) {
-  if not @guides.has(name) and @state.mapped(name) is some(mapped) {
+  if not @guides.has(name) and @state.mapped.get(name) is some(mapped) {
     @guides[name] = Guide(mapped, @state)
   }
 }
 
 internal fn Dispatcher.move_to(edit self, take state: Frozen<State>) {
-  changes = state.changes_since(@state)
+  changes = changes_between(@state, state)
   affected = changes.affected(@guides)
   old_guides = take_guides(edit @guides, affected)
   before = replace(edit @state, state)
-  spec is_sound = @is_sound()
+  spec was_up_to_date = are_up_to_date(@guides, @state, @city)
   for name in changes.incidents {
-    invariant if is_sound { @is_sound() }
+    invariant if was_up_to_date { are_up_to_date(@guides, @state, @city) }
 
     @update_audience(name, before)
   }
 
   for name in affected {
-    invariant if is_sound { @is_sound() }
+    invariant if was_up_to_date { are_up_to_date(@guides, @state, @city) }
 
-    @wake_if_changed(name, before, old_guides.get(name))
+    @wake_if_changed(name, before, old_guides)
   }
 
   for exit in changes.exits {
@@ -186,7 +188,7 @@ fn Dispatcher.update_audience(edit self, name: Name, before: State) {
     for sign in owed.signs { wake(edit @due, sign) }
   }
 
-  mapped = @state.mapped(name) else return
+  mapped = @state.mapped.get(name) else return
   edit audience = @audiences.get_or_insert(name, Audience(name, mapped.incident))
   for road in mapped.approach.roads() {
     for sign in @on_road.get(road) else continue {
@@ -195,20 +197,18 @@ fn Dispatcher.update_audience(edit self, name: Name, before: State) {
   }
 }
 
-fn Dispatcher.wake_if_changed(edit self, name: Name, before: State, old_guide: read Guide?) {
-  claim if (old self).is_sound() { @is_sound() }
+fn Dispatcher.wake_if_changed(edit self, name: Name, before: State, old_guides: Guides) {
+  claim if are_up_to_date(old @guides, old @state, old @city) {
+    are_up_to_date(@guides, @state, @city)
+  }
 
   if @audiences.get(name)?.signs.is_empty() != false { return }
   @add_guide(name)
   for sign in @audiences[name].signs {
     if @due.has(sign) { continue }
-    was = warning_in(before, name, @places[sign], old_guide)
-    if warning_in(@state, name, @places[sign], @guides.get(name)) != was { wake(edit @due, sign) }
+    was = warning_about(before, old_guides, name, @places[sign])
+    if warning_about(@state, @guides, name, @places[sign]) != was { wake(edit @due, sign) }
   }
-}
-
-fn warning_in(state: State, name: Name, sign: Place, guide: read Guide?) -> Warning? {
-  state.warning_about(try state.mapped(name), sign, guide)
 }
 
 fn wake(edit due: Set<SignId>, sign: SignId) {

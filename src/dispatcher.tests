@@ -1,6 +1,7 @@
 // Which signs a change wakes, and that the guides which are kept stay right.
 import ./cities { city_of, crash_at, far_incident, long_city }
 import ./incidents { Range }
+import ./lookup { fresh_warnings }
 import ./state { empty_state, overwrite }
 import ./words { Metres, Position }
 
@@ -19,7 +20,7 @@ test "the guides that are kept never change a warning, and a sign is woken if on
   with Dispatch = Dispatcher(city, Frozen.of(copy state)) {
     subscription = Dispatch.join(sign)
     for (moves, name, road, kilometres, queue, exit) in steps {
-      if moves or state.id_of("n{name}") is none {
+      if moves or not state.incidents.has("n{name}") {
         on: Name = "{["in", "left", "right", "out"][road]}"
         overwrite(edit state, city, "n{name}", far_incident(on, kilometres * 2_500, 0))
       }
@@ -27,13 +28,13 @@ test "the guides that are kept never change a warning, and a sign is woken if on
       state.set_queue(city, "n{name}", queue * queue * 500)
       if exit is some(choice) {
         diversion = Name.of(["-", "Park", "right7000", "out21000"][choice])
-        was = state.mapped("n{name}")?.incident else panic("it was just saved")
+        was = state.incidents.get("n{name}") else panic("it was just saved")
         overwrite(edit state, city, "n{name}", Incident { ..was, diversion })
       }
 
       Dispatch.move_to(Frozen.of(copy state))
       if subscription.is_due() { shown = subscription.take_warnings().1 }
-      expect shown == state.warnings_for(sign)
+      expect shown == fresh_warnings(state, sign)
     }
   }
 }

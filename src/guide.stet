@@ -1,7 +1,7 @@
 // The exit to suggest for an incident, from each junction in its range. That's worked out once,
 // back from the incident, and shared by all its signs, so none of them has to follow its own drive.
 import ./exits { ExitAhead, ExitBefore, is_ahead, is_beyond, is_on_road, is_passed }
-import ./incidents { Mapped }
+import ./incidents { City, Mapped }
 import ./network { Exit, JunctionId, Network, Place, RoadId }
 import ./state { State }
 import ./words { Metres, Name }
@@ -32,6 +32,18 @@ pub type Guide {
 // They're kept under their incidents' names.
 pub type Guides = Map<Name, Guide>
 
+// Whether it's for the incident that's saved under that name, and still fits the queues.
+pub spec fn Guide.is_up_to_date(self, name: Name, state: State, city: City) -> Bool {
+  state.incidents.row(name) == @mapped.incident and @mapped.is_in(city) and @fits_queues(state)
+}
+
+// Whether each of the guides is, and so is the state's own map. The dispatcher keeps this true, and
+// the promises about exits rest on it.
+pub spec fn are_up_to_date(guides: Guides, state: State, city: City) -> Bool {
+  state.is_mapped_in(city)
+    and every name, guide in guides { guide.is_up_to_date(name, state, city) }
+}
+
 spec fn are_on_the_way(mapped: Mapped, choices: [Choice]) -> Bool {
   every junction: JunctionId {
     if choice_at(mapped, choices, junction) is some(exit) {
@@ -56,8 +68,9 @@ spec fn Guide.passes_over(self, place: Place) -> Bool {
 
 pub spec fn Guide.needs(self, place: Place) -> Bool { @picks(place) or @passes_over(place) }
 
-// Whether it's right about the queues, which include its own incident's.
-pub spec fn Guide.agrees_with(self, state: State) -> Bool {
+// Whether the exits that it picks are open, and those that it passes over are jammed. That's the
+// part of being up to date that any incident's queue can spoil.
+pub spec fn Guide.fits_queues(self, state: State) -> Bool {
   (every place: Place {
     if @picks(place) { not state.has_jam_at(place) }
   })
@@ -80,7 +93,7 @@ spec fn Guide.choice_before(self, place: Place) -> Choice {
 }
 
 pub fn Guide.new(mapped: Frozen<Mapped>, state: State) -> Guide {
-  claim identical(result.mapped, mapped) and result.agrees_with(state)
+  claim identical(result.mapped, mapped) and result.fits_queues(state)
 
   var choices = List.filled<Choice>(mapped.approach.slot_count(), none)
   junctions = mapped.approach.junctions_nearest_first()
@@ -163,27 +176,19 @@ pub fn roads_that_check(network: Network, exit: Place) -> List<RoadId> {
   feeders + [exit.road]
 }
 
-// Whether it's for that incident, which is `length` metres from the sign.
-pub fn Guide.fits(self, mapped: Mapped, sign: Place, length: Metres) -> Bool {
-  @mapped.approach.target == mapped.approach.target
-    and @mapped.incident.diversion == mapped.incident.diversion
-    and @mapped.approach.network.contains(sign)
-    and @mapped.approach.distance_from(sign) == length
-}
-
 // The incident is `length` metres from the sign.
 pub fn Guide.last_useful_exit(self, sign: Place, length: Metres, state: State) -> ExitAhead? {
   require @mapped.approach.network.contains(sign) and @mapped.approach.distance_from(sign) == length
 
   // **The exit is on a shortest drive,** and outside every queue.
-  claim if @agrees_with(state) and result is some(exit) {
+  claim if @fits_queues(state) and result is some(exit) {
     is_passed(@mapped.approach.network, sign, @mapped.approach.target, length, exit)
       and not state.has_jam_at(exit.place)
   }
 
   // If there are any such exits, it's the best of them.
   claim every other: ExitAhead {
-    if @agrees_with(state)
+    if @fits_queues(state)
         and is_passed(@mapped.approach.network, sign, @mapped.approach.target, length, other)
         and not state.has_jam_at(other.place) {
       result is some(exit)

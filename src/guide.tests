@@ -1,6 +1,7 @@
 // Which exit a guide gives, on networks that are too large for the model.
 import ./cities { city_of, crash_at, far_incident, long_city }
 import ./incidents { Advice, Incident, Range }
+import ./lookup { fresh_warnings }
 import ./state { empty_state }
 import ./words { Position }
 
@@ -63,7 +64,7 @@ test "of two exits that are equally far, on one road or at a junction, the first
   city = city_of(roads, warning_distance: 20)
   var state = empty_state()
   state.publish(city, "crash", crash_at("b", 5))
-  expect state.warnings_for(Place { road: 0, offset: 0 })["crash"].exit?.name == first
+  expect fresh_warnings(state, Place { road: 0, offset: 0 })["crash"].exit?.name == first
 }
 
 test "the advice goes back past all the exits in another incident's very long queue" {
@@ -71,7 +72,7 @@ test "the advice goes back past all the exits in another incident's very long qu
   var state = empty_state()
   state.publish(city, "far", far_incident("out", 29_000, 0))
   state.publish(city, "jam", far_incident("out", 30_000, 80_000))
-  expect state.warnings_for(Place { road: 0, offset: 0 })["far"].exit?.name == "in9900"
+  expect fresh_warnings(state, Place { road: 0, offset: 0 })["far"].exit?.name == "in9900"
 }
 
 test "a far diversion is suggested until another incident's queue covers it" {
@@ -81,10 +82,10 @@ test "a far diversion is suggested until another incident's queue covers it" {
   var state = empty_state()
   state.publish(city, "far", far_incident("out", 30_000, 10_000))
   state.set_diversion(city, "far", diversion)
-  expect state.warnings_for(sign)["far"].exit == Advice { name: diversion, distance: last }
+  expect fresh_warnings(state, sign)["far"].exit == Advice { name: diversion, distance: last }
 
   state.publish(city, "jam", Incident { ..far_incident("left", 20_000, 49_000), range: Range {} })
-  expect state.warnings_for(sign)["far"].exit?.name == "out19000"
+  expect fresh_warnings(state, sign)["far"].exit?.name == "out19000"
 }
 
 test "hundreds of exits may have the diversion's name, or none that's ahead" {
@@ -93,5 +94,5 @@ test "hundreds of exits may have the diversion's name, or none that's ahead" {
   var state = empty_state()
   state.publish(city, "far", far_incident("out", 30_000, 10_000))
   state.set_diversion(city, "far", diversion)
-  expect state.warnings_for(Place { road: 0, offset: 0 })["far"].exit?.name == suggested
+  expect fresh_warnings(state, Place { road: 0, offset: 0 })["far"].exit?.name == suggested
 }

@@ -1,8 +1,7 @@
-// An incident, and the rules for what one sign is told about it.
+// An incident, where its range and its queue reach, and the warning that a sign is given of it.
 import ./approach { Approach, walk_back }
-import ./drives { drive_length, is_drive }
 import ./exits { ExitAhead }
-import ./network { Network, Place, RoadId }
+import ./network { Network, Place }
 import ./words { Message, Metres, Name, Position, max_metres }
 
 // A name can be used again once its incident has cleared, but an id never is.
@@ -118,54 +117,4 @@ pub fn Mapped.exits_in_queue(self) -> List<Place> {
 
 pub spec fn Mapped.warns(self, sign: Place) -> Bool {
   @approach.network.contains(sign) and @approach.distance_from(sign) is not none
-}
-
-pub fn Mapped.warning_for(self, sign: Place, take exit: ExitAhead?) -> Warning? {
-  require @approach.network.contains(sign)
-
-  // **Only traffic that can get there is warned.** There's a real drive from the sign to the
-  // incident, of the length that the sign is told, and within the warning distance.
-  claim if result is some(warning) {
-    route = @approach.route_from(sign)
-    is_drive(@approach.network, sign, route, @approach.target)
-      and warning.distance == drive_length(@approach.network, sign, route, @approach.target)
-      and warning.distance <= @approach.limit
-  }
-
-  claim if result is some(warning) {
-    warning.id == @incident.id
-      and warning.queue == @incident.queue
-      and warning.message == @incident.message
-  }
-
-  claim result?.distance == @approach.distance_from(sign)
-  claim if result is some(warning) { warning.exit == advice_for(old exit) }
-
-  distance = try @approach.distance_from(sign)
-  Warning {
-    id: @incident.id,
-    distance,
-    queue: @incident.queue,
-    exit: advice_for(exit),
-    message: @incident.message,
-  }
-}
-
-fn advice_for(take exit: ExitAhead?) -> Advice? {
-  ExitAhead { name, distance, .. } = try exit
-  Advice { name, distance }
-}
-
-// **All traffic that can get there is warned,** and by no route is it nearer than it's told.
-pub proof fn no_sign_is_missed(mapped: Mapped, sign: Place, exit: ExitAhead?, route: [RoadId]) {
-  spec length = drive_length(mapped.approach.network, sign, route, mapped.approach.target)
-
-  require is_drive(mapped.approach.network, sign, route, mapped.approach.target)
-  require length <= mapped.approach.limit
-
-  claim if mapped.warning_for(sign, exit) returns found {
-    found is some(warning) and warning.distance <= length
-  }
-
-  approach.no_drive_is_shorter(mapped.approach, sign, route)
 }

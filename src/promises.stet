@@ -1,7 +1,7 @@
 // The rules of NOTES.md about warnings, proved of what a sign's connection looks up. They're stated
 // in terms of the saved incidents and real drives. The map only says which drive a warning is
-// about. They hold whatever guides the dispatcher has kept.
-part of state
+// about. Those about exits need the guides to be up to date, which the dispatcher proves.
+part of lookup
 
 // How far it is to the incident by that route, or none if traffic can't get there that way.
 spec fn distance_by(city: City, from: Place, route: [RoadId], incident: Incident) -> Int? {
@@ -22,32 +22,32 @@ spec fn is_in_range(city: City, incident: Incident, distance: Int) -> Bool {
 }
 
 // Whether some drive from that place to the incident is `onward` metres long, and within its queue.
-spec fn State.is_queued_by(self, city: City, place: Place, name: Name, onward: Int) -> Bool {
-  @incidents.row(name) is some(incident)
+spec fn is_queued_by(state: State, city: City, place: Place, name: Name, onward: Int) -> Bool {
+  state.incidents.row(name) is some(incident)
     and city.network.place_of(incident.position) is some(to)
     and has_drive(city.network, place, to, onward)
     and onward <= incident.queue
 }
 
-spec fn State.is_in_some_queue(self, city: City, place: Place) -> Bool {
-  any name: Name, onward: Int { @is_queued_by(city, place, name, onward) }
+spec fn is_in_some_queue(state: State, city: City, place: Place) -> Bool {
+  any name: Name, onward: Int { is_queued_by(state, city, place, name, onward) }
 }
 
 // Whether the exit is ahead of the sign on a drive of `length` metres to the incident, and by no
 // route is it in any queue. A warning's distance is the shortest, so with that it's a shortest
 // drive.
-spec fn State.is_useful(
-  self,
+spec fn is_useful(
+  state: State,
   city: City,
   sign: Place,
   name: Name,
   length: Int,
   exit: ExitAhead,
 ) -> Bool {
-  @incidents.row(name) is some(incident)
+  state.incidents.row(name) is some(incident)
     and city.network.place_of(incident.position) is some(to)
     and is_passed(city.network, sign, to, length, exit)
-    and not @is_in_some_queue(city, exit.place)
+    and not is_in_some_queue(state, city, exit.place)
 }
 
 // Whether an exit is suggested that's further on than the other, or as far and no later by name.
@@ -69,11 +69,11 @@ pub proof fn every_warning_is_true(
   state: State,
   city: City,
   sign: Place,
-  known: Guides,
+  guides: Guides,
   name: Name,
 ) {
   require state.is_mapped_in(city)
-  claim if state.warnings_for(sign, known).get(name) is some(warning) {
+  claim if warnings_for(state, guides, sign).get(name) is some(warning) {
     state.incidents.row(name) is some(incident)
       and warning.id == incident.id
       and warning.queue == incident.queue
@@ -89,12 +89,12 @@ pub proof fn no_incident_is_missed(
   state: State,
   city: City,
   sign: Place,
-  known: Guides,
+  guides: Guides,
   name: Name,
   route: [RoadId],
 ) {
   require state.is_mapped_in(city)
-  claim if state.warnings_for(sign, known) returns warnings
+  claim if warnings_for(state, guides, sign) returns warnings
       and state.incidents.row(name) is some(incident)
       and distance_by(city, sign, route, incident) is some(distance)
       and is_in_range(city, incident, distance) {
@@ -114,12 +114,12 @@ pub proof fn the_lead_is_kept(
   state: State,
   city: City,
   sign: Place,
-  known: Guides,
+  guides: Guides,
   name: Name,
   route: [RoadId],
 ) {
   require state.is_mapped_in(city)
-  claim if state.warnings_for(sign, known) returns warnings
+  claim if warnings_for(state, guides, sign) returns warnings
       and state.incidents.row(name) is some(incident)
       and (incident.range.lead else city.lead) is some(lead)
       and distance_by(city, sign, route, incident) is some(distance)
@@ -128,27 +128,27 @@ pub proof fn the_lead_is_kept(
     warnings.has(name)
   }
 
-  no_incident_is_missed(state, city, sign, known, name, route)
+  no_incident_is_missed(state, city, sign, guides, name, route)
 }
 
 // **The suggested exit is on a shortest drive and outside every queue.** By whatever route one
 // drives from it to any open incident, it's further than that incident's queue is long.
-pub proof fn the_exit_is_useful(state: State, city: City, sign: Place, known: Guides, name: Name) {
-  require state.is_mapped_in(city) and state.is_guided_by(known, city)
-  claim if state.warnings_for(sign, known).get(name) is some(warning)
+pub proof fn the_exit_is_useful(state: State, city: City, sign: Place, guides: Guides, name: Name) {
+  require are_up_to_date(guides, state, city)
+  claim if warnings_for(state, guides, sign).get(name) is some(warning)
       and warning.exit is some(advice) {
     any exit: ExitAhead {
-      advice.is_of(exit) and state.is_useful(city, sign, name, warning.distance, exit)
+      advice.is_of(exit) and is_useful(state, city, sign, name, warning.distance, exit)
     }
   }
 
-  if state.warnings_for(sign, known).get(name) is some(warning)
+  if warnings_for(state, guides, sign).get(name) is some(warning)
       and warning.exit is some(advice)
       and state.mapped.row(name) is some(mapped) {
     prove every exit: ExitAhead {
       if is_passed(city.network, sign, mapped.approach.target, warning.distance, exit)
           and not state.has_jam_at(exit.place) {
-        state.is_useful(city, sign, name, warning.distance, exit)
+        is_useful(state, city, sign, name, warning.distance, exit)
       }
     } by {
       jams_are_queues(state, city, exit.place)
@@ -162,22 +162,22 @@ pub proof fn the_exit_comes_first(
   state: State,
   city: City,
   sign: Place,
-  known: Guides,
+  guides: Guides,
   name: Name,
 ) {
-  require state.is_mapped_in(city) and state.is_guided_by(known, city)
-  claim if state.warnings_for(sign, known).get(name) is some(warning)
+  require are_up_to_date(guides, state, city)
+  claim if warnings_for(state, guides, sign).get(name) is some(warning)
       and warning.exit is some(advice) {
     0 < advice.distance < warning.distance - warning.queue
   }
 
-  if state.warnings_for(sign, known).get(name) is some(warning) and warning.exit is some(advice) {
-    the_exit_is_useful(state, city, sign, known, name)
+  if warnings_for(state, guides, sign).get(name) is some(warning) and warning.exit is some(advice) {
+    the_exit_is_useful(state, city, sign, guides, name)
 
     // The rest of the way is one of the drives from the exit, so it's longer than the queue.
     prove every exit: ExitAhead {
-      if state.is_useful(city, sign, name, warning.distance, exit) {
-        not state.is_queued_by(city, exit.place, name, warning.distance - exit.distance)
+      if is_useful(state, city, sign, name, warning.distance, exit) {
+        not is_queued_by(state, city, exit.place, name, warning.distance - exit.distance)
       }
     }
   }
@@ -189,13 +189,13 @@ pub proof fn no_exit_is_better(
   state: State,
   city: City,
   sign: Place,
-  known: Guides,
+  guides: Guides,
   name: Name,
   other: ExitAhead,
 ) {
-  require state.is_mapped_in(city) and state.is_guided_by(known, city)
-  claim if state.warnings_for(sign, known).get(name) is some(warning)
-      and state.is_useful(city, sign, name, warning.distance, other) {
+  require are_up_to_date(guides, state, city)
+  claim if warnings_for(state, guides, sign).get(name) is some(warning)
+      and is_useful(state, city, sign, name, warning.distance, other) {
     is_no_worse(warning.exit, other, state.incidents.row(name)?.diversion)
   }
 
@@ -207,24 +207,24 @@ pub proof fn the_diversion_is_suggested(
   state: State,
   city: City,
   sign: Place,
-  known: Guides,
+  guides: Guides,
   name: Name,
   exit: ExitAhead,
 ) {
-  require state.is_mapped_in(city) and state.is_guided_by(known, city)
-  claim if state.warnings_for(sign, known).get(name) is some(warning)
+  require are_up_to_date(guides, state, city)
+  claim if warnings_for(state, guides, sign).get(name) is some(warning)
       and state.incidents.row(name)?.diversion == exit.name
-      and state.is_useful(city, sign, name, warning.distance, exit) {
+      and is_useful(state, city, sign, name, warning.distance, exit) {
     warning.exit is some(advice) and advice.name == exit.name and advice.distance >= exit.distance
   }
 
-  no_exit_is_better(state, city, sign, known, name, exit)
+  no_exit_is_better(state, city, sign, guides, name, exit)
 }
 
 // Whether the same incidents are open in both, and differ in nothing but their diversions.
-spec fn State.is_alike(self, other: State) -> Bool {
+spec fn are_alike(one: State, other: State) -> Bool {
   every name: Name {
-    undiverted(@incidents.row(name)) == undiverted(other.incidents.row(name))
+    undiverted(one.incidents.row(name)) == undiverted(other.incidents.row(name))
   }
 }
 
@@ -239,15 +239,15 @@ pub proof fn a_diversion_only_changes_its_exit(
   after: State,
   city: City,
   sign: Place,
-  known_before: Guides,
-  known_after: Guides,
+  guides_before: Guides,
+  guides_after: Guides,
   name: Name,
 ) {
-  require before.is_mapped_in(city) and before.is_guided_by(known_before, city)
-  require after.is_mapped_in(city) and after.is_guided_by(known_after, city)
-  require before.is_alike(after)
-  claim if before.warnings_for(sign, known_before) returns were
-      and after.warnings_for(sign, known_after) returns are {
+  require are_up_to_date(guides_before, before, city)
+  require are_up_to_date(guides_after, after, city)
+  require are_alike(before, after)
+  claim if warnings_for(before, guides_before, sign) returns were
+      and warnings_for(after, guides_after, sign) returns are {
     were.has(name) == are.has(name)
       and if were.get(name) is some(was) and are.get(name) is some(now) {
         now == Warning { ..was, exit: now.exit }
@@ -258,12 +258,12 @@ pub proof fn a_diversion_only_changes_its_exit(
       }
   }
 
-  is_warned_as_near(before, after, city, sign, known_before, known_after, name)
-  is_warned_as_near(after, before, city, sign, known_after, known_before, name)
-  is_advised_as_well(before, after, city, sign, known_before, known_after, name)
-  is_advised_as_well(after, before, city, sign, known_after, known_before, name)
-  every_warning_is_true(before, city, sign, known_before, name)
-  every_warning_is_true(after, city, sign, known_after, name)
+  is_warned_as_near(before, after, city, sign, guides_before, guides_after, name)
+  is_warned_as_near(after, before, city, sign, guides_after, guides_before, name)
+  is_advised_as_well(before, after, city, sign, guides_before, guides_after, name)
+  is_advised_as_well(after, before, city, sign, guides_after, guides_before, name)
+  every_warning_is_true(before, city, sign, guides_before, name)
+  every_warning_is_true(after, city, sign, guides_after, name)
 }
 
 proof fn is_warned_as_near(
@@ -271,21 +271,21 @@ proof fn is_warned_as_near(
   other: State,
   city: City,
   sign: Place,
-  known: Guides,
-  other_known: Guides,
+  guides: Guides,
+  other_guides: Guides,
   name: Name,
 ) {
-  require one.is_mapped_in(city) and other.is_mapped_in(city) and one.is_alike(other)
-  claim if one.warnings_for(sign, known).get(name) is some(warning)
-      and other.warnings_for(sign, other_known) returns warnings {
+  require one.is_mapped_in(city) and other.is_mapped_in(city) and are_alike(one, other)
+  claim if warnings_for(one, guides, sign).get(name) is some(warning)
+      and warnings_for(other, other_guides, sign) returns warnings {
     warnings.get(name) is some(its) and its.distance <= warning.distance
   }
 
-  every_warning_is_true(one, city, sign, known, name)
-  if one.warnings_for(sign, known).has(name)
+  every_warning_is_true(one, city, sign, guides, name)
+  if warnings_for(one, guides, sign).has(name)
       and one.mapped.row(name) is some(mapped)
       and mapped.approach.route_from(sign) returns route {
-    no_incident_is_missed(other, city, sign, other_known, name, route)
+    no_incident_is_missed(other, city, sign, other_guides, name, route)
   }
 }
 
@@ -294,15 +294,15 @@ proof fn is_advised_as_well(
   other: State,
   city: City,
   sign: Place,
-  known: Guides,
-  other_known: Guides,
+  guides: Guides,
+  other_guides: Guides,
   name: Name,
 ) {
-  require one.is_mapped_in(city) and one.is_guided_by(known, city)
-  require other.is_mapped_in(city) and other.is_guided_by(other_known, city)
-  require one.is_alike(other)
-  claim if one.warnings_for(sign, known).get(name) is some(warning)
-      and other.warnings_for(sign, other_known).get(name) is some(its)
+  require are_up_to_date(guides, one, city)
+  require are_up_to_date(other_guides, other, city)
+  require are_alike(one, other)
+  claim if warnings_for(one, guides, sign).get(name) is some(warning)
+      and warnings_for(other, other_guides, sign).get(name) is some(its)
       and its.distance == warning.distance
       and warning.exit is some(advice) {
     any exit: ExitAhead {
@@ -310,20 +310,20 @@ proof fn is_advised_as_well(
     }
   }
 
-  the_exit_is_useful(one, city, sign, known, name)
-  if other.warnings_for(sign, other_known) returns warnings and warnings.get(name) is some(its) {
+  the_exit_is_useful(one, city, sign, guides, name)
+  if warnings_for(other, other_guides, sign) returns warnings and warnings.get(name) is some(its) {
     prove every exit: ExitAhead {
-      if one.is_useful(city, sign, name, its.distance, exit) {
+      if is_useful(one, city, sign, name, its.distance, exit) {
         is_no_worse(its.exit, exit, other.incidents.row(name)?.diversion)
       }
     } by {
       prove every queued: Name, onward: Int {
-        if other.is_queued_by(city, exit.place, queued, onward) {
-          one.is_queued_by(city, exit.place, queued, onward)
+        if is_queued_by(other, city, exit.place, queued, onward) {
+          is_queued_by(one, city, exit.place, queued, onward)
         }
       }
 
-      no_exit_is_better(other, city, sign, other_known, name, exit)
+      no_exit_is_better(other, city, sign, other_guides, name, exit)
     }
   }
 }
@@ -331,11 +331,11 @@ proof fn is_advised_as_well(
 // The index of jammed exits agrees with the real drives.
 proof fn jams_are_queues(state: State, city: City, place: Place) {
   require state.is_mapped_in(city) and city.network.has_exit_at(place)
-  claim state.has_jam_at(place) == state.is_in_some_queue(city, place)
+  claim state.has_jam_at(place) == is_in_some_queue(state, city, place)
 
   prove every name: Name {
     if state.mapped.row(name) is some(mapped) and mapped.jams(place) {
-      state.is_in_some_queue(city, place)
+      is_in_some_queue(state, city, place)
     }
   } by {
     if state.mapped.row(name) is some(mapped)
@@ -345,7 +345,7 @@ proof fn jams_are_queues(state: State, city: City, place: Place) {
   }
 
   prove every name: Name, onward: Int {
-    if state.is_queued_by(city, place, name, onward) { state.has_jam_at(place) }
+    if is_queued_by(state, city, place, name, onward) { state.has_jam_at(place) }
   } by {
     if state.mapped.row(name) is some(mapped) {
       approach.distance_is_least(mapped.queued, place, onward)

@@ -1,14 +1,8 @@
 // The open incidents, and the changes that operators make to them.
-part changes, promises
-
 import server/saved_state
 import server/store
-import ./approach
-import ./drives { drive_length, has_drive, is_drive }
-import ./exits { ExitAhead, is_passed }
-import ./guide { Guide, Guides }
-import ./incidents { Advice, City, Incident, IncidentId, Mapped, Range, Warning, Warnings }
-import ./network { Network, Place, RoadId }
+import ./incidents { City, Incident, IncidentId, Mapped, Range }
+import ./network { Place, RoadId }
 import ./rejection { Rejection }
 import ./words { Metres, Name }
 
@@ -43,8 +37,9 @@ ByPlace is store.Indexes<Name, Frozen<Mapped>> {
 
 // `mapped` depends on the network, so it isn't saved, and `map_next_incident` fills it at startup.
 pub type State {
-  incidents: store.Table<Name, Incident> = store.Table(max_history: 1),  // for `version`
-  mapped: store.Table<Name, Frozen<Mapped>, store.Unsaved, ByPlace> = store.Table(),
+  // for `version`
+  pub readonly incidents: store.Table<Name, Incident> = store.Table(max_history: 1),
+  pub readonly mapped: store.Table<Name, Frozen<Mapped>, store.Unsaved, ByPlace> = store.Table(),
 }
 
 pub State is store.Tables
@@ -219,104 +214,27 @@ pub fn State.id_of(self, name: Name) -> IncidentId? {
 
 pub fn State.open_incidents(self) -> List<(Name, Incident)> { @incidents.all().to_list() }
 
-pub type Row = (Name, Frozen<Mapped>)
+// Whether that incident is open, and a sign at that place is in its range.
+pub spec fn State.warns(self, name: Name, sign: Place) -> Bool {
+  @mapped.row(name) is some(mapped) and mapped.warns(sign)
+}
 
-pub fn State.mapped(self, name: Name) -> Frozen<Mapped>? { @mapped.get(name) }
+// The incidents whose range may reach some of that road, in the order of their names.
+pub fn State.incidents_near(self, road: RoadId) -> List<Name> {
+  claim every name: Name, sign: Place {
+    if sign.road == road and @warns(name, sign) { result.has(name) }
+  }
 
-pub fn State.incidents_in_range(self, place: Place) -> List<Row> {
+  @mapped.all_with_key(it => it.road, road).keys()
+}
+
+pub fn State.incidents_in_range(self, place: Place) -> List<(Name, Frozen<Mapped>)> {
   near = @mapped.all_with_key(it => it.road, place.road).to_list()
   near.filter(((_, mapped)) => mapped.approach.distance_from(place) is not none)
 }
 
 // It's different after each change that's saved.
 pub fn State.version(self) -> Int { @incidents.watch_position() }
-
-// Each guide is for its incident as it's saved, and is right about the exits that it depends on.
-pub spec fn State.is_guided_by(self, guides: Guides, city: City) -> Bool {
-  every name, guide in guides { @suits(guide, name, city) }
-}
-
-pub spec fn State.suits(self, guide: Guide, name: Name, city: City) -> Bool {
-  @incidents.row(name) == guide.mapped.incident
-    and guide.mapped.is_in(city)
-    and guide.agrees_with(self)
-}
-
-spec fn State.can_trust(self, known: Guide?, network: Frozen<Network>) -> Bool {
-  guide = known else return true
-  identical(guide.mapped.approach.network, network) and guide.agrees_with(self)
-}
-
-// What a sign at this place should be showing, in the order of the incidents' names. The guides
-// only save time.
-pub fn State.warnings_for(self, sign: Place, guides: Guides = Map()) -> Warnings {
-  // Each warning is for an incident that's on the map now.
-  claim every name, warning in result {
-    @mapped.row(name) is some(mapped)
-      and mapped.approach.network.contains(sign)
-      and @warning_about(mapped, sign, guides.get(name)) == warning
-  }
-
-  // The index leaves out none that's in range.
-  claim every name: Name {
-    if @mapped.row(name) is some(mapped) and mapped.warns(sign) { result.has(name) }
-  }
-
-  near = @mapped.all_with_key(it => it.road, sign.road).to_list()
-  prove every name: Name {
-    if @mapped.row(name) is some(mapped) and mapped.warns(sign) {
-      any row in near { row.0 == name }
-    }
-  }
-
-  var warnings: Warnings = Map()
-  for done, (name, mapped) in near {
-    invariant every i in 0..done { not near[i].1.warns(sign) or warnings.has(near[i].0) }
-
-    if @warning_about(mapped, sign, guides.get(name)) is some(warning) { warnings[name] = warning }
-  }
-
-  warnings
-}
-
-pub fn State.warning_about(
-  self,
-  mapped: Frozen<Mapped>,
-  sign: Place,
-  known: read Guide?,
-) -> Warning? {
-  require mapped.approach.network.contains(sign)
-  claim (result is not none) == mapped.warns(sign)
-  claim if @can_trust(known, mapped.approach.network)
-      and result is some(warning)
-      and warning.exit is some(advice) {
-    any exit: ExitAhead {
-      advice.is_of(exit)
-        and is_passed(mapped.approach.network, sign, mapped.approach.target, warning.distance, exit)
-        and not @has_jam_at(exit.place)
-    }
-  }
-
-  claim every other: ExitAhead {
-    if @can_trust(known, mapped.approach.network)
-        and result is some(warning)
-        and is_passed(
-          mapped.approach.network, sign, mapped.approach.target, warning.distance, other,
-        )
-        and not @has_jam_at(other.place) {
-      is_no_worse(warning.exit, other, mapped.incident.diversion)
-    }
-  }
-
-  length = try mapped.approach.distance_from(sign)
-  exit = if known is some(guide) and guide.fits(mapped, sign, length) {
-    guide.last_useful_exit(sign, length, self)
-  } else {
-    Guide(mapped, self).last_useful_exit(sign, length, self)
-  }
-
-  mapped.warning_for(sign, exit)
-}
 
 pub spec fn State.has_jam_at(self, exit: Place) -> Bool {
   opaque

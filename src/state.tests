@@ -3,6 +3,7 @@ import error
 import system { FakeDisk }
 import server/rules
 import ./cities { city_of, crash_at }
+import ./lookup { fresh_warnings }
 import ./words { Position }
 
 pub fn empty_state() -> State { State {} }
@@ -33,7 +34,7 @@ test "there's room for another incident once one has cleared" {
   var state = State {}
   for i in 0..1_000 { state.publish(city, "n{i}", crash) }
   expect state.publish(city, "extra", crash) fails Rejection.too_many
-  expect state.warnings_for(Place { road: 0, offset: 0 }).size == 1_000  // They all have one id.
+  expect fresh_warnings(state, Place { road: 0, offset: 0 }).size == 1_000  // They all have one id.
 
   state.set_queue(city, "n7", 3)
   state.clear("n7")
@@ -85,14 +86,14 @@ test "the store refuses to map an incident that isn't saved, and no sign hears o
   with saved_state.Store = database.open_in("data") {
     database.upkeep().run(() => {
       database.change(rules.no_caller(), (state, _) => state.publish(city, "crash", crash))
-      shown = database.state().warnings_for(sign)
-      watch = database.watch(state => state.warnings_for(sign) != shown)
+      shown = fresh_warnings(database.state(), sign)
+      watch = database.watch(state => fresh_warnings(state, sign) != shown)
 
       expect database.change(rules.no_caller(), (state, _) => {
         state.mapped.put("ghost", Frozen.of(Mapped(city, crash)))
       }) fails error.Error { status: 500, .. }
 
-      expect not watch.is_due() and database.state().warnings_for(sign).keys() == ["crash"]
+      expect not watch.is_due() and fresh_warnings(database.state(), sign).keys() == ["crash"]
     })
   }
 }
