@@ -39,6 +39,8 @@
   forever, but an operator is disconnected after 10 silent minutes.
 - When memory is very short, a sign may be refused before its `SIGN` is read, and may then see a reset
   in place of `ERR full`. The log reports only the first refusal, until another sign has got in.
+- If the disk is full, or memory is far past the broker's limits, a `CLEAR`, a `DIVERT` or a `RANGE`
+  that doesn't lengthen the distance may use the store's small reserve. A shorter `QUEUE` may not.
 - A dropped warning counts toward memory in full, until its incident clears or its sign leaves.
 - To change the network, restart the broker. It won't start (exit code 2) if an open incident's road
   is gone or is too short for it.

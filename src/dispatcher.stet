@@ -11,19 +11,19 @@ import ./words { Name }
 
 const news = tasks.Notify.new()
 
-// What a sign's connection was measured to hold when it's busy, besides the long-lived part that
-// the runtime counts. Each update builds all its warnings afresh, and the old ones are freed late.
-const bytes_per_sign = 6_000
-const bytes_per_warning = 1_200
-
 type SignId = Int
 
 // The signs that have been in an open incident's range, and so may be owed its clear.
-data Audience { signs: Set<SignId> = Set(), bytes_each: Size }
+// `text_size` is that of its name and message.
+data Audience { signs: Set<SignId> = Set(), text_size: Size }
 
 fn Audience.new(name: Name, incident: Incident) -> Audience {
-  Audience { bytes_each: bytes_per_warning + 3 * (name.size + incident.message.size) }
+  Audience { text_size: name.size + incident.message.size }
 }
+
+// The connected signs, the warnings that they're due or owed a clear for, and all of those
+// warnings' names and messages.
+pub data Totals { signs: Int, warnings: Int = 0, text_size: Int = 0 }
 
 pub shared port Dispatch = Dispatcher
 
@@ -36,7 +36,6 @@ pub port type Dispatcher {
   audiences: Map<Name, Audience> = Map(),
   due: Set<SignId> = Set(),
   last_id: SignId = 0,
-  is_refusing: Bool = false,
 }
   // **No guide that's kept is out of date,** which is what promises.stet asks of them.
   claim every method {
@@ -90,7 +89,6 @@ pub fn follow_changes() {
 internal fn Dispatcher.version(self) -> Int { @state.version() }
 
 internal fn Dispatcher.join(edit self, place: Place) -> Subscription {
-  @is_refusing = false
   @last_id += 1
   @places[@last_id] = place
   @on_road.get_or_insert(place.road, Set()).add(@last_id)
@@ -102,14 +100,14 @@ internal fn Dispatcher.join(edit self, place: Place) -> Subscription {
   Subscription { id: @last_id }
 }
 
-// Returns true for the first since a sign last joined.
-internal fn Dispatcher.note_refusal(edit self) -> Bool { not replace(edit @is_refusing, true) }
+internal fn Dispatcher.totals(self) -> Totals {
+  var totals = Totals { signs: @places.size }
+  for _, audience in @audiences {
+    totals.warnings += audience.signs.size
+    totals.text_size += audience.signs.size * audience.text_size
+  }
 
-// What the connected signs will hold once they've all caught up.
-internal fn Dispatcher.bytes_for_signs(self) -> Int {
-  var total = @places.size * bytes_per_sign
-  for _, audience in @audiences { total += audience.signs.size * audience.bytes_each }
-  total
+  totals
 }
 
 internal fn Dispatcher.leave(edit self, sign: SignId) {

@@ -12,6 +12,7 @@ import server/rules
 import server/saved_state
 import ./dispatcher { Dispatcher }
 import ./incidents { City, Mapped }
+import ./memory
 import ./network { Network }
 import ./network_file
 import ./operators
@@ -146,7 +147,8 @@ fn main() {
   with saved_state.Store = database.open_in(data), operators.Turns = semaphore.Semaphore.new(1) {
     database.upkeep().run(() => {
       map_saved_incidents(city)
-      with dispatcher.Dispatch = Dispatcher(city, database.state()) {
+      with dispatcher.Dispatch = Dispatcher(city, database.state()),
+          memory.Refusals = memory.RefusalLog() {
         _ = tasks.all(
           () => serve_signs(options.signs, city),
           () => serve_operators(options.operators, city, tokens),

@@ -12,8 +12,9 @@ import ./incidents { City, Incident, Range }
 import ./memory
 import ./network { PlaceError }
 import ./rejection { Rejection }
+import ./requests { Change, Request, parse_request }
 import ./state { database }
-import ./words { Message, Metres, Name, Position, parse_metres, parse_position }
+import ./words { Metres, Name }
 
 const max_line_size = 1_024
 const max_token_size = 16_384  // the longest that OPERATOR_TOKENS may hold
@@ -30,58 +31,6 @@ pub const options: listener.Options = listener.Options {
 // Requests take turns, or many could pass the check on memory before any of them had used it.
 // That also makes LIST, RANGES and DIVERSIONS wait for a change whose reply was lost.
 pub shared port Turns = semaphore.Semaphore
-
-type Request = change(Change) | list | ranges | diversions
-
-type Change =
-  | publish(name: Name, position: Position, queue: Metres, range: Range, message: Message)
-  | set_queue(name: Name, queue: Metres)
-  | set_range(name: Name, range: Range)
-  | set_diversion(name: Name, exit: Name?)
-  | clear(name: Name)
-
-fn parse_request(line: [u8]) -> Request? {
-  parts = (try line.utf8()).words().list()
-  match parts {
-    ["LIST"] => :list
-    ["RANGES"] => :ranges
-    ["DIVERSIONS"] => :diversions
-    else => :change(try parse_change(parts))
-  }
-}
-
-fn parse_change(parts: [Str]) -> Change? {
-  match parts {
-    ["PUBLISH", _, _, _, _, ..] => parse_publish(parts[1..5], Range {}, parts[5..])
-    ["OPEN", _, _, _, _, least, lead, ..] => {
-      parse_publish(parts[1..5], try parse_range(least, lead), parts[7..])
-    }
-    ["QUEUE", name, queue] => :set_queue(try Name.of(name), try parse_metres(queue))
-    ["RANGE", name, least, lead] => :set_range(try Name.of(name), try parse_range(least, lead))
-    ["DIVERT", name, "-"] => :set_diversion(try Name.of(name), none)
-    ["DIVERT", name, exit] => :set_diversion(try Name.of(name), try Name.of(exit))
-    ["CLEAR", name] => :clear(try Name.of(name))
-    else => none
-  }
-}
-
-fn parse_publish(head: [Str], range: Range, message: [Str]) -> Change? {
-  [name, road, offset, queue] = head else return none
-  :publish(
-    try Name.of(name),
-    try parse_position(road, offset),
-    try parse_metres(queue),
-    range,
-    try Message.of(message.join(" ")),
-  )
-}
-
-fn parse_range(least: Str, lead: Str) -> Range? {
-  var range = Range {}
-  if least != "-" { range.least = try parse_metres(least) }
-  if lead != "-" { range.lead = try parse_metres(lead) }
-  range
-}
 
 // Returns the operator's name. If there's none, the client has been told why.
 fn sign_in(edit connection: listener.Connection, tokens: config.Tokens) -> Text? {
@@ -198,39 +147,23 @@ fn setting_word(setting: Metres?) -> Text {
   if setting is some(metres) { "{metres}" } else { "-" }
 }
 
-fn needs_more_memory(change: Change, city: City) -> Bool {
-  match change {
-    :publish(_, _, _, _, _) => true
-    :set_queue(name, queue) => database.state().queue_of(name) is some(was) and queue > was
-    :set_range(name, range) => database.state().is_lengthened_by(city, name, range)
-    :set_diversion(_, _) | :clear(_) => false
-  }
-}
-
 fn save(change: Change, city: City, operator: Str) {
   dispatcher.refresh()  // so that the signs' share of the last change is counted
-  if needs_more_memory(change, city) and not memory.has_room_for_change(city) {
-    fail error.new(507, "memory is nearly full")
-  }
-
-  database.change(rules.no_caller(), (state, tx) => match change {
-    :publish(name, position, queue, range, message) => {
-      state.publish(city, name, Incident { id: tx.new_id(), position, queue, message, range })
-      tx.log_after_commit("{operator} published {name} at {position.road} {position.offset}")
-    }
-    :set_queue(name, queue) => state.set_queue(city, name, queue)
-    :set_range(name, range) => {
-      if not state.is_lengthened_by(city, name, range) { tx.allow_when_full() }
-      state.set_range(city, name, range)
-    }
-    :set_diversion(name, exit) => {
-      tx.allow_when_full()
-      state.set_diversion(city, name, exit)
-    }
-    :clear(name) => {
-      tx.allow_when_full()
-      state.clear(name)
-      tx.log_after_commit("{operator} cleared {name}")
+  if not memory.has_room_for_change(change, city) { fail error.new(507, "memory is nearly full") }
+  database.change(rules.no_caller(), (state, tx) => {
+    if memory.may_use_reserve(change, state, city) { tx.allow_when_full() }
+    match change {
+      :publish(name, position, queue, range, message) => {
+        state.publish(city, name, Incident { id: tx.new_id(), position, queue, message, range })
+        tx.log_after_commit("{operator} published {name} at {position.road} {position.offset}")
+      }
+      :set_queue(name, queue) => state.set_queue(city, name, queue)
+      :set_range(name, range) => state.set_range(city, name, range)
+      :set_diversion(name, exit) => state.set_diversion(city, name, exit)
+      :clear(name) => {
+        state.clear(name)
+        tx.log_after_commit("{operator} cleared {name}")
+      }
     }
   })
 }

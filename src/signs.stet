@@ -73,13 +73,16 @@ fn subscribe(city: City, place: Place) -> Subscription? {
   loop {
     dispatcher.refresh()
     if not memory.has_room_for_sign(city) { return none }
-    if not Dispatch.add_guide_near(place) or not tasks.yield_now() { return Dispatch.join(place) }
+    if not Dispatch.add_guide_near(place) or not tasks.yield_now() { break }
   }
+
+  memory.note_admitted_sign()
+  Dispatch.join(place)
 }
 
 // The listener would keep the connection for seconds, and a crowd of those would take memory too.
 fn refuse(edit connection: listener.Connection) {
-  if Dispatch.note_refusal() { Log.line("can't take more signs: memory is nearly full") }
+  memory.note_refused_sign()
   connection.send("ERR full\n")
   connection.flush()
   Net.close(connection.socket)
