@@ -9,7 +9,8 @@ import ./words { Name }
 // The incidents that were opened, changed or cleared, and the exits that were jammed or freed.
 pub data Changes { incidents: List<Name>, exits: Set<Place> }
 
-pub spec fn Changes.lead(self, before: State, after: State) -> Bool {
+// Whether they leave out nothing that differs between those states.
+pub spec fn Changes.are_complete(self, before: State, after: State) -> Bool {
   (every name: Name {
     @incidents.has(name) or before.incidents.row(name) == after.incidents.row(name)
   })
@@ -20,7 +21,7 @@ pub spec fn Changes.lead(self, before: State, after: State) -> Bool {
 
 pub fn changes_between(before: State, after: State) -> Changes {
   claim every city: City {
-    if before.is_mapped_in(city) and after.is_mapped_in(city) { result.lead(before, after) }
+    if before.is_mapped_in(city) and after.is_mapped_in(city) { result.are_complete(before, after) }
   } by {
     if before.is_mapped_in(city) and after.is_mapped_in(city) {
       prove every exit: Place {
@@ -125,7 +126,7 @@ fn is_same(a: Row, b: Row) -> Bool { a.0 == b.0 and a.1.incident == b.1.incident
 pub fn Changes.affected(self, guides: Guides) -> Set<Name> {
   // **Every other guide is still right afterward.**
   claim every city: City, before: State, after: State {
-    if are_up_to_date(guides, before, city) and @lead(before, after) {
+    if are_up_to_date(guides, before, city) and @are_complete(before, after) {
       every name, guide in guides { result.has(name) or guide.is_up_to_date(name, after, city) }
     }
   }
@@ -137,16 +138,16 @@ pub fn Changes.affected(self, guides: Guides) -> Set<Name> {
       _rest.has(other) or affected.has(other) or every exit in @exits { not its.needs(exit) }
     }
 
-    if @upset(guide) { affected.add(name) }
+    if depends_on_any(guide, @exits) { affected.add(name) }
   }
 
   affected
 }
 
-fn Changes.upset(self, guide: Guide) -> Bool {
-  claim result or every exit in @exits { not guide.needs(exit) }
+fn depends_on_any(guide: Guide, exits: Set<Place>) -> Bool {
+  claim result or every exit in exits { not guide.needs(exit) }
 
-  for exit in @exits {
+  for exit in exits {
     if guide.depends_on(exit) { return true }
   }
 

@@ -1,29 +1,16 @@
 // Follows the saved incidents, and wakes the signs that a change may have news for. The store's own
 // watch isn't fine enough for that, since a change to a few hundred roads' keys ends every watch.
 import tasks
+import ./audiences { Audiences, SignId, Totals }
 import ./changes { changes_between }
-import ./guide { Guide, Guides, are_up_to_date, roads_that_check }
-import ./incidents { City, Incident, Warnings }
+import ./guide { Guide, Guides, are_up_to_date }
+import ./incidents { City, Warnings }
 import ./lookup { warning_about, warnings_for }
-import ./network { Place, RoadId }
+import ./network { Place }
 import ./state { database, State }
 import ./words { Name }
 
 const news = tasks.Notify.new()
-
-type SignId = Int
-
-// The signs that have been in an open incident's range, and so may be owed its clear.
-// `text_size` is that of its name and message.
-data Audience { signs: Set<SignId> = Set(), text_size: Size }
-
-fn Audience.new(name: Name, incident: Incident) -> Audience {
-  Audience { text_size: name.size + incident.message.size }
-}
-
-// The connected signs, the warnings that they're due or owed a clear for, and all of those
-// warnings' names and messages.
-pub data Totals { signs: Int, warnings: Int = 0, text_size: Int = 0 }
 
 pub shared port Dispatch = Dispatcher
 
@@ -31,9 +18,7 @@ pub port type Dispatcher {
   city: City,
   state: Frozen<State>,
   guides: Guides = Map(),  // An incident needs none until it has an audience.
-  places: Map<SignId, Place> = Map(),
-  on_road: Map<RoadId, Set<SignId>> = Map(),
-  audiences: Map<Name, Audience> = Map(),
+  audiences: Audiences = Audiences(),
   due: Set<SignId> = Set(),
   last_id: SignId = 0,
 }
@@ -90,40 +75,28 @@ internal fn Dispatcher.version(self) -> Int { @state.version() }
 
 internal fn Dispatcher.join(edit self, place: Place) -> Subscription {
   @last_id += 1
-  @places[@last_id] = place
-  @on_road.get_or_insert(place.road, Set()).add(@last_id)
+  @audiences.connect(@last_id, place)
   for (name, mapped) in @state.incidents_in_range(place) {
-    @audiences.get_or_insert(name, Audience(name, mapped.incident)).signs.add(@last_id)
+    @audiences.add(name, mapped.incident, @last_id)
     @add_guide(name)
   }
 
   Subscription { id: @last_id }
 }
 
-internal fn Dispatcher.totals(self) -> Totals {
-  var totals = Totals { signs: @places.size }
-  for _, audience in @audiences {
-    totals.warnings += audience.signs.size
-    totals.text_size += audience.signs.size * audience.text_size
-  }
-
-  totals
-}
-
 internal fn Dispatcher.leave(edit self, sign: SignId) {
-  place = @places.swap_remove(sign) else return
-  @on_road[place.road].swap_remove(sign)
-  if @on_road[place.road].is_empty() { @on_road.swap_remove(place.road) }
+  @audiences.disconnect(sign)
   @due.swap_remove(sign)
-  for _, edit audience in @audiences { audience.signs.swap_remove(sign) }
 }
+
+internal fn Dispatcher.totals(self) -> Totals { @audiences.totals() }
 
 internal fn Dispatcher.is_due(self, sign: SignId) -> Bool { @due.has(sign) }
 
 internal fn Dispatcher.mark_told(edit self, sign: SignId) { @due.swap_remove(sign) }
 
 internal fn Dispatcher.warnings_for(self, sign: SignId) -> (Frozen<State>, Warnings) {
-  (@state, warnings_for(@state, @guides, @places[sign]))
+  (@state, warnings_for(@state, @guides, @audiences.places[sign]))
 }
 
 // Returns false if each incident that's in range of that place already has its guide.
@@ -144,24 +117,10 @@ internal fn Dispatcher.move_to(edit self, take state: Frozen<State>) {
   affected = changes.affected(@guides)
   old_guides = take_guides(edit @guides, affected)
   before = replace(edit @state, state)
-  spec was_up_to_date = are_up_to_date(@guides, @state, @city)
-  for name in changes.incidents {
-    invariant if was_up_to_date { are_up_to_date(@guides, @state, @city) }
-
-    @update_audience(name, before)
-  }
-
-  for name in affected {
-    invariant if was_up_to_date { are_up_to_date(@guides, @state, @city) }
-
-    @wake_if_changed(name, before, old_guides)
-  }
-
-  for exit in changes.exits {
-    for road in roads_that_check(@city.network, exit) {
-      for sign in @on_road.get(road) else continue { wake(edit @due, sign) }
-    }
-  }
+  @update_audiences(changes.incidents, before)
+  @add_guides_for_audiences(affected)
+  @wake_if_warning_differs(affected, before, old_guides)
+  @wake_beside(changes.exits)
 }
 
 fn take_guides(edit guides: Guides, names: Set<Name>) -> Guides {
@@ -181,31 +140,53 @@ fn take_guides(edit guides: Guides, names: Set<Name>) -> Guides {
   taken
 }
 
-fn Dispatcher.update_audience(edit self, name: Name, before: State) {
-  if @state.id_of(name) != before.id_of(name) and @audiences.swap_remove(name) is some(owed) {
-    for sign in owed.signs { wake(edit @due, sign) }
-  }
+// An incident that has cleared wakes its whole audience, even if its name is in use again.
+fn Dispatcher.update_audiences(edit self, names: [Name], before: State) {
+  for name in names {
+    if @state.id_of(name) != before.id_of(name) and @audiences.dismiss(name) is some(owed) {
+      for sign in owed.signs { wake(edit @due, sign) }
+    }
 
-  mapped = @state.mapped.get(name) else return
-  edit audience = @audiences.get_or_insert(name, Audience(name, mapped.incident))
-  for road in mapped.approach.roads() {
-    for sign in @on_road.get(road) else continue {
-      if mapped.approach.distance_from(@places[sign]) is not none { audience.signs.add(sign) }
+    if @state.mapped.get(name) is some(mapped) { @audiences.add_all_in_range(name, mapped) }
+  }
+}
+
+fn Dispatcher.add_guides_for_audiences(edit self, names: Set<Name>) {
+  for name in names {
+    if @audiences.has_anyone(name) { @add_guide(name) }
+  }
+}
+
+// This finds all the news that comes from an incident itself or from its guide.
+fn Dispatcher.wake_if_warning_differs(
+  edit self,
+  names: Set<Name>,
+  before: State,
+  old_guides: Guides,
+) {
+  for name in names {
+    audience = @audiences.by_incident.get(name) else continue
+    for sign in audience.signs {
+      if @due.has(sign) { continue }
+      place = @audiences.places[sign]
+      was = warning_about(before, old_guides, name, place)
+      if warning_about(@state, @guides, name, place) != was { wake(edit @due, sign) }
     }
   }
 }
 
-fn Dispatcher.wake_if_changed(edit self, name: Name, before: State, old_guides: Guides) {
-  claim if are_up_to_date(old @guides, old @state, old @city) {
-    are_up_to_date(@guides, @state, @city)
-  }
-
-  if @audiences.get(name)?.signs.is_empty() != false { return }
-  @add_guide(name)
-  for sign in @audiences[name].signs {
-    if @due.has(sign) { continue }
-    was = warning_about(before, old_guides, name, @places[sign])
-    if warning_about(@state, @guides, name, @places[sign]) != was { wake(edit @due, sign) }
+// A guide only has the best exits from junctions, and a sign looks at the nearest ones for itself.
+// So it may suggest an exit that no guide depends on, and the rule above would miss it if:
+// - it's past the exit that's best from the start of its road, or level with that
+// - its road's start is out of range, or has a shorter way to the incident
+// - it's at the very end of a road, level with the exit that's best from that junction.
+// In each case its exit is on its own road, or on one that starts where that ends. There are few
+// such signs, so they're all woken, and those with no news are sent nothing.
+fn Dispatcher.wake_beside(edit self, exits: Set<Place>) {
+  for exit in exits {
+    for road in @city.network.road_and_feeders(exit.road) {
+      for sign in @audiences.on_road.get(road) else continue { wake(edit @due, sign) }
+    }
   }
 }
 

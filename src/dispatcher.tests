@@ -1,6 +1,6 @@
 // Which signs a change wakes, and that the guides which are kept stay right.
 import ./cities { city_of, crash_at, far_incident, long_city }
-import ./incidents { Range }
+import ./incidents { Incident, Range }
 import ./lookup { fresh_warnings }
 import ./state { empty_state, overwrite }
 import ./words { Metres, Position }

@@ -2,7 +2,7 @@
 // back from the incident, and shared by all its signs, so none of them has to follow its own drive.
 import ./exits { ExitAhead, ExitBefore, is_ahead, is_beyond, is_on_road, is_passed }
 import ./incidents { City, Mapped }
-import ./network { Exit, JunctionId, Network, Place, RoadId }
+import ./network { Exit, JunctionId, Place, RoadId }
 import ./state { State }
 import ./words { Metres, Name }
 
@@ -168,12 +168,6 @@ pub fn Guide.depends_on(self, place: Place) -> Bool {
           @mapped.incident.diversion,
         ))
   })
-}
-
-// The roads whose signs may check that exit for themselves, though no guide depends on it.
-pub fn roads_that_check(network: Network, exit: Place) -> List<RoadId> {
-  feeders = network.roads_into.get(network.roads[exit.road].from) else return [exit.road]
-  feeders + [exit.road]
 }
 
 // The incident is `length` metres from the sign.

@@ -73,6 +73,12 @@ fn number_of(edit ids: Map<Name, JunctionId>, junction: Name) -> JunctionId {
   ids.get_or_insert(junction, next_id)
 }
 
+// The roads that end where this one starts, and then this one.
+pub fn Network.road_and_feeders(self, road: RoadId) -> List<RoadId> {
+  feeders = @roads_into.get(@roads[road].from) else return [road]
+  feeders + [road]
+}
+
 pub fn Network.exit_count(self) -> Int { @roads.sum(road => road.exits.size) }
 
 pub fn Network.has_exit_named(self, name: Name) -> Bool {
