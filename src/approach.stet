@@ -165,6 +165,13 @@ pub fn Approach.junction_after(self, start: Place) -> JunctionId? {
   @network.roads[start.road].to
 }
 
+// The same, if the place is at the very end of its road, and otherwise none.
+pub fn Approach.junction_at(self, place: Place) -> JunctionId? {
+  require @network.contains(place)
+
+  if place.offset == @network.roads[place.road].length { @junction_after(place) } else { none }
+}
+
 // The junctions within the limit are numbered from 0, so a list can hold something for each.
 pub fn Approach.slot_of(self, junction: JunctionId) -> Int? { @turns.position(junction) }
 

@@ -1,11 +1,35 @@
 // The exits that a driver can pass on the way to an incident, by any of the shortest drives.
 import ./approach as approaches { Approach }
 import ./drives { Route, drive_length, has_drive, is_drive }
-import ./network { Exit, JunctionId, Network, Place, RoadId }
+import ./network { JunctionId, Network, Place, RoadId }
 import ./words { Name }
 
-// An exit that's `distance` metres from where the driver starts.
+// An exit takes three forms on its way to a sign, since each stage has to leave something out.
+// 1. A guide's has no sign in it, so that all of an incident's signs can share it. It's `left`
+//    metres before the incident.
+pub data ExitBefore { name: Name, place: Place, left: Int }
+
+// 2. For one sign, that becomes `distance` metres ahead. It keeps its place, by which the claims
+//    say that it's on the sign's drive and in no queue.
 pub data ExitAhead { name: Name, place: Place, distance: Int }
+
+// 3. What the sign is told has no place. Exits of one name may be equally far along two lanes, and
+//    a switch between them mustn't count as a new warning.
+pub data Advice { name: Name, distance: Int }
+
+// The same exit, on a drive that's `length` metres long.
+pub spec fn ExitAhead.before(self, length: Int) -> ExitBefore {
+  ExitBefore { name: @name, place: @place, left: length - @distance }
+}
+
+pub fn advice_for(take exit: ExitAhead?) -> Advice? {
+  ExitAhead { name, distance, .. } = try exit
+  Advice { name, distance }
+}
+
+pub spec fn Advice.is_of(self, exit: ExitAhead) -> Bool {
+  @name == exit.name and @distance == exit.distance
+}
 
 // Whether the network has that exit, and a drive of `length` metres from `start` to `end` comes to
 // it after setting out and before it ends.
@@ -16,31 +40,15 @@ pub spec fn is_passed(
   length: Int,
   exit: ExitAhead,
 ) -> Bool {
-  network.contains(exit.place)
-    and network.roads[exit.place.road].exits.has(Exit {
-      name: exit.name,
-      offset: exit.place.offset,
-    })
+  network.has_exit(exit.name, exit.place)
     and 0 < exit.distance < length
     and has_drive(network, start, exit.place, exit.distance)
     and has_drive(network, exit.place, end, length - exit.distance)
 }
 
-// An exit that's `left` metres before the target, which is the same for every driver.
-pub data ExitBefore { name: Name, place: Place, left: Int }
-
-// The same exit, on a drive that's `length` metres long.
-pub spec fn ExitAhead.before(self, length: Int) -> ExitBefore {
-  ExitBefore { name: @name, place: @place, left: length - @distance }
-}
-
+// Whether the network has it, and it isn't level with the target.
 spec fn is_real(approach: Approach, exit: ExitBefore) -> Bool {
-  approach.network.contains(exit.place)
-    and approach.network.roads[exit.place.road].exits.has(Exit {
-      name: exit.name,
-      offset: exit.place.offset,
-    })
-    and exit.left > 0
+  approach.network.has_exit(exit.name, exit.place) and exit.left > 0
 }
 
 // Whether it's on a shortest drive from `start`, even if it's level with that.

@@ -21,7 +21,7 @@ pub type Guide {
   // A junction's choice is no worse than that of the next one on a shortest drive.
   claim every junction: JunctionId, road: RoadId {
     if @mapped.approach.is_best_road(junction, road) {
-      is_no_worse(
+      matches_or_beats(
         choice_at(@mapped, @choices, junction),
         choice_after(@mapped, @choices, start_of(road)),
         @mapped.incident.diversion,
@@ -53,8 +53,8 @@ spec fn are_on_the_way(mapped: Mapped, choices: [Choice]) -> Bool {
 }
 
 // Whether some junction's choice is at that place.
-spec fn Guide.picks(self, place: Place) -> Bool {
-  any junction: JunctionId { choice_at(@mapped, @choices, junction)?.place == place }
+spec fn is_chosen(mapped: Mapped, choices: [Choice], place: Place) -> Bool {
+  any junction: JunctionId { choice_at(mapped, choices, junction)?.place == place }
 }
 
 // Whether an exit at that place would beat the choice at the start of its road.
@@ -66,13 +66,15 @@ spec fn Guide.passes_over(self, place: Place) -> Bool {
   }
 }
 
-pub spec fn Guide.needs(self, place: Place) -> Bool { @picks(place) or @passes_over(place) }
+pub spec fn Guide.needs(self, place: Place) -> Bool {
+  is_chosen(@mapped, @choices, place) or @passes_over(place)
+}
 
-// Whether the exits that it picks are open, and those that it passes over are jammed. That's the
-// part of being up to date that any incident's queue can spoil.
+// Whether the exits that it has chosen are open, and those that it passes over are jammed. That's
+// the part of being up to date that any incident's queue can spoil.
 pub spec fn Guide.fits_queues(self, state: State) -> Bool {
   (every place: Place {
-    if @picks(place) { not state.has_jam_at(place) }
+    if is_chosen(@mapped, @choices, place) { not state.has_jam_at(place) }
   })
     and every place: Place {
       if @passes_over(place) { state.has_jam_at(place) }
@@ -110,14 +112,14 @@ pub fn Guide.new(mapped: Frozen<Mapped>, state: State) -> Guide {
           mapped,
           choices,
           start_of(road),
-          0,
+          :junction,
           state,
         )
       }
     }
 
     slot = mapped.approach.slot_of(junction) else panic("the junction was just listed")
-    choices[slot] = best_from_junction(mapped, choices, junction, 0, state)
+    choices[slot] = best_from_junction(mapped, choices, junction, :junction, state)
   }
 
   Guide { mapped, choices }
@@ -142,7 +144,7 @@ pub fn Guide.depends_on(self, place: Place) -> Bool {
   prove every junction: JunctionId {
     if choice_at(@mapped, @choices, junction) is some(exit) {
       @is_first(exit)
-        and is_no_worse(
+        and matches_or_beats(
           choice_at(@mapped, @choices, junction),
           @choice_before(exit.place),
           @mapped.incident.diversion,
@@ -150,7 +152,7 @@ pub fn Guide.depends_on(self, place: Place) -> Bool {
     }
   } by {
     if choice_at(@mapped, @choices, junction) is some(exit) {
-      choice_is_no_worse(self, junction, exit)
+      choices_only_worsen(self, junction, exit)
     }
   }
 
@@ -202,7 +204,7 @@ fn Guide.best_past(self, sign: Place, length: Metres, state: State) -> Choice {
   claim if result is some(exit) {
     is_ahead(@mapped.approach, sign, exit)
       and exit.left < length
-      and (not state.has_jam_at(exit.place) or @picks(exit.place))
+      and (not state.has_jam_at(exit.place) or is_chosen(@mapped, @choices, exit.place))
   }
 
   claim every other: ExitBefore {
@@ -212,70 +214,49 @@ fn Guide.best_past(self, sign: Place, length: Metres, state: State) -> Choice {
         and not @passes_over(other.place) {
       not beats(other, result, @mapped.incident.diversion)
     }
-  }
-
-  // A junction's own choice may be level with a sign that's right at it.
-  if @mapped.approach.junction_after(sign) is some(junction)
-      and sign.offset == @mapped.approach.network.roads[sign.road].length {
-    best = best_from_junction(@mapped, @choices, junction, 1, state)
-    prove every other: ExitBefore {
-      if is_ahead(@mapped.approach, sign, other)
-          and other.left < length
-          and not state.has_jam_at(other.place)
-          and not @passes_over(other.place) {
-        not beats(other, best, @mapped.incident.diversion)
-      }
-    } by {
-      exits.ahead_by_steps(@mapped.approach, sign, other)
-      prove every road: RoadId {
-        if @mapped.approach.is_best_road(junction, road)
-            and is_ahead(@mapped.approach, start_of(road), other) {
-          not beats(other, best, @mapped.incident.diversion)
-        }
-      } by {
-        none_ahead_is_better(self, best, start_of(road), 1, state, other)
-      }
-    }
-
-    return best
-  }
-
-  best = best_from(@mapped, @choices, sign, length, 1, none, state)
-  prove every other: ExitBefore {
-    if is_ahead(@mapped.approach, sign, other)
-        and other.left < length
-        and not state.has_jam_at(other.place)
-        and not @passes_over(other.place) {
-      not beats(other, best, @mapped.incident.diversion)
-    }
   } by {
-    none_ahead_is_better(self, best, sign, 1, state, other)
+    if @mapped.approach.junction_at(sign) is some(junction) {
+      none_beyond_is_better(self, result, sign, junction, state, other)
+    } else {
+      none_ahead_is_better(self, result, sign, state, other)
+    }
   }
 
-  best
+  // A sign looks along its own road, and leaves the rest to the choice at the end of that. But if
+  // it's right at that junction, the choice may be level with it, so it looks along the next roads.
+  if @mapped.approach.junction_at(sign) is some(junction) {
+    best_from_junction(@mapped, @choices, junction, :sign, state)
+  } else {
+    best_from(@mapped, @choices, sign, length, :sign, none, state)
+  }
 }
 
-type Gap = Int where 0 <= it <= 1
+// Who an exit is being chosen for, and how far ahead it has to be. A junction chooses for the signs
+// before it, so an exit that's level with it will do. A sign can't suggest one that's level.
+table Chooser | gap: Metres {
+  junction    | 0
+  sign        | 1
+}
 
-// The best exit that's at least `gap` metres past the junction.
+// The best exit that's far enough past the junction.
 fn best_from_junction(
   mapped: Mapped,
   choices: [Choice],
   junction: JunctionId,
-  gap: Gap,
+  chooser: Chooser,
   state: State,
 ) -> Choice {
   proved require choices.size == mapped.approach.slot_count() and are_on_the_way(mapped, choices)
   claim if result is some(exit) {
     is_beyond(mapped.approach, junction, exit)
       and mapped.approach.distance_at(junction) is some(length)
-      and exit.left <= length - gap
-      and (not state.has_jam_at(exit.place) or is_chosen(mapped, choices, exit))
+      and exit.left <= length - chooser.gap
+      and (not state.has_jam_at(exit.place) or is_chosen(mapped, choices, exit.place))
   }
 
   claim every road: RoadId {
     if mapped.approach.is_best_road(junction, road) {
-      is_unbeaten(result, mapped, choices, start_of(road), gap, state)
+      is_unbeaten(result, mapped, choices, start_of(road), chooser, state)
     }
   }
 
@@ -285,46 +266,41 @@ fn best_from_junction(
   for at, road in roads {
     invariant if best is some(exit) {
       is_beyond(mapped.approach, junction, exit)
-        and exit.left <= length - gap
-        and (not state.has_jam_at(exit.place) or is_chosen(mapped, choices, exit))
+        and exit.left <= length - chooser.gap
+        and (not state.has_jam_at(exit.place) or is_chosen(mapped, choices, exit.place))
     }
 
     invariant every taken in roads[..at] {
-      is_unbeaten(best, mapped, choices, start_of(taken), gap, state)
+      is_unbeaten(best, mapped, choices, start_of(taken), chooser, state)
     }
 
-    best = best_from(mapped, choices, start_of(road), length, gap, best, state)
+    best = best_from(mapped, choices, start_of(road), length, chooser, best, state)
   }
 
   best
 }
 
-spec fn is_chosen(mapped: Mapped, choices: [Choice], exit: ExitBefore) -> Bool {
-  any junction: JunctionId { choice_at(mapped, choices, junction)?.place == exit.place }
-}
-
-// The best of `known` and the exits that are at least `gap` metres past `start`.
+// The best of `known` and the exits that are far enough past `start`.
 fn best_from(
   mapped: Mapped,
   choices: [Choice],
   start: Place,
   length: Metres,
-  gap: Gap,
+  chooser: Chooser,
   known: Choice,
   state: State,
 ) -> Choice {
   proved require choices.size == mapped.approach.slot_count() and are_on_the_way(mapped, choices)
   proved require mapped.approach.network.contains(start)
     and mapped.approach.distance_from(start) == length
-  proved require mapped.approach.junction_after(start) is none
-    or start.offset < mapped.approach.network.roads[start.road].length
-  claim is_no_worse(result, known, mapped.incident.diversion)
-  claim is_unbeaten(result, mapped, choices, start, gap, state)
+  proved require mapped.approach.junction_at(start) is none
+  claim matches_or_beats(result, known, mapped.incident.diversion)
+  claim is_unbeaten(result, mapped, choices, start, chooser, state)
   claim result == known
       or (result is some(exit)
         and is_ahead(mapped.approach, start, exit)
-        and exit.left <= length - gap
-        and (not state.has_jam_at(exit.place) or is_chosen(mapped, choices, exit))) by {
+        and exit.left <= length - chooser.gap
+        and (not state.has_jam_at(exit.place) or is_chosen(mapped, choices, exit.place))) by {
     if result is some(exit) { exits.ahead_by_steps(mapped.approach, start, exit) }
   }
 
@@ -336,23 +312,23 @@ fn best_from(
   // The far ones mostly come last, so going backward saves looking the rest up in the queues.
   exits_here = mapped.approach.network.roads[start.road].exits
   for at, Exit { name, offset } in reverse exits_here {
-    invariant is_no_worse(best, known, diversion) and is_no_worse(best, onward, diversion)
+    invariant matches_or_beats(best, known, diversion) and matches_or_beats(best, onward, diversion)
     invariant best == known
       or best == onward
       or (best is some(exit)
         and is_on_road(mapped.approach, start, exit)
-        and exit.left <= length - gap
+        and exit.left <= length - chooser.gap
         and not state.has_jam_at(exit.place))
     invariant every other: ExitBefore {
       if is_on_road(mapped.approach, start, other)
           and exits_here[at..].has(Exit { name: other.name, offset: other.place.offset })
-          and other.place.offset >= start.offset + gap {
+          and other.place.offset >= start.offset + chooser.gap {
         state.has_jam_at(other.place) or not beats(other, best, diversion)
       }
     }
 
     distance = offset - start.offset
-    if distance < gap or distance >= length { continue }
+    if distance < chooser.gap or distance >= length { continue }
     exit = ExitBefore { name, place: Place { road: start.road, offset }, left: length - distance }
     if beats(exit, best, diversion) and not state.is_jammed(exit.place) { best = Frozen.of(exit) }
   }
@@ -367,12 +343,13 @@ spec fn is_unbeaten(
   mapped: Mapped,
   choices: [Choice],
   start: Place,
-  gap: Int,
+  chooser: Chooser,
   state: State,
 ) -> Bool {
-  is_no_worse(best, choice_after(mapped, choices, start), mapped.incident.diversion)
+  matches_or_beats(best, choice_after(mapped, choices, start), mapped.incident.diversion)
     and every other: ExitBefore {
-      if is_on_road(mapped.approach, start, other) and other.place.offset >= start.offset + gap {
+      if is_on_road(mapped.approach, start, other)
+          and other.place.offset >= start.offset + chooser.gap {
         state.has_jam_at(other.place) or not beats(other, best, mapped.incident.diversion)
       }
     }
@@ -387,15 +364,15 @@ fn beats(exit: ExitBefore, choice: Choice, diversion: Name?) -> Bool {
   is_better(exit, choice else return true, diversion)
 }
 
-spec fn is_no_worse(choice: Choice, other: Choice, diversion: Name?) -> Bool {
+spec fn matches_or_beats(choice: Choice, other: Choice, diversion: Name?) -> Bool {
   if other is some(exit) { not beats(exit, choice, diversion) } else { true }
 }
 
 // The choices only get worse along a shortest drive, as the exits run out.
-proof fn choice_is_no_worse(guide: Guide, junction: JunctionId, exit: ExitBefore) {
+proof fn choices_only_worsen(guide: Guide, junction: JunctionId, exit: ExitBefore) {
   spec choice = choice_at(guide.mapped, guide.choices, junction)
   spec holds = guide.is_first(exit)
-    and is_no_worse(choice, guide.choice_before(exit.place), guide.mapped.incident.diversion)
+    and matches_or_beats(choice, guide.choice_before(exit.place), guide.mapped.incident.diversion)
 
   require is_beyond(guide.mapped.approach, junction, exit)
 
@@ -412,7 +389,7 @@ proof fn choice_is_no_worse(guide: Guide, junction: JunctionId, exit: ExitBefore
     exits.ahead_by_steps(guide.mapped.approach, start_of(road), exit)
     if not is_on_road(guide.mapped.approach, start_of(road), exit)
         and guide.mapped.approach.junction_after(start_of(road)) is some(next) {
-      choice_is_no_worse(guide, next, exit)
+      choices_only_worsen(guide, next, exit)
     }
   }
 }
@@ -422,13 +399,12 @@ proof fn none_ahead_is_better(
   guide: Guide,
   best: Choice,
   start: Place,
-  gap: Gap,
   state: State,
   other: ExitBefore,
 ) {
   require is_ahead(guide.mapped.approach, start, other)
-  require is_unbeaten(best, guide.mapped, guide.choices, start, gap, state)
-  require guide.mapped.approach.distance_from(start) is some(length) and other.left <= length - gap
+  require is_unbeaten(best, guide.mapped, guide.choices, start, :sign, state)
+  require guide.mapped.approach.distance_from(start) is some(length) and other.left < length
   claim state.has_jam_at(other.place)
     or guide.passes_over(other.place)
     or not beats(other, best, guide.mapped.incident.diversion)
@@ -436,6 +412,38 @@ proof fn none_ahead_is_better(
   exits.ahead_by_steps(guide.mapped.approach, start, other)
   if not is_on_road(guide.mapped.approach, start, other)
       and guide.mapped.approach.junction_after(start) is some(next) {
-    choice_is_no_worse(guide, next, other)
+    choices_only_worsen(guide, next, other)
+  }
+}
+
+// For a sign that's right at a junction, it's enough to do that for each best road from there.
+proof fn none_beyond_is_better(
+  guide: Guide,
+  best: Choice,
+  sign: Place,
+  junction: JunctionId,
+  state: State,
+  other: ExitBefore,
+) {
+  spec approach = guide.mapped.approach
+  spec holds = state.has_jam_at(other.place)
+    or guide.passes_over(other.place)
+    or not beats(other, best, guide.mapped.incident.diversion)
+
+  require is_ahead(approach, sign, other) and approach.junction_at(sign) == junction
+  require approach.distance_from(sign) is some(length) and other.left < length
+  require every road: RoadId {
+    if approach.is_best_road(junction, road) {
+      is_unbeaten(best, guide.mapped, guide.choices, start_of(road), :sign, state)
+    }
+  }
+
+  claim holds
+
+  exits.ahead_by_steps(approach, sign, other)
+  prove every road: RoadId {
+    if approach.is_best_road(junction, road) and is_ahead(approach, start_of(road), other) { holds }
+  } by {
+    none_ahead_is_better(guide, best, start_of(road), state, other)
   }
 }

@@ -1,6 +1,7 @@
 // Which exit a guide gives, on networks that are too large for the model.
 import ./cities { city_of, crash_at, far_incident, long_city }
-import ./incidents { Advice, Incident, Range }
+import ./exits { Advice }
+import ./incidents { Incident, Range }
 import ./lookup { fresh_warnings }
 import ./state { empty_state }
 import ./words { Position }

@@ -1,6 +1,6 @@
 // An incident, where its range and its queue reach, and the warning that a sign is given of it.
 import ./approach { Approach, walk_back }
-import ./exits { ExitAhead }
+import ./exits { Advice }
 import ./network { Network, Place }
 import ./words { Message, Metres, Name, Position, max_metres }
 
@@ -29,13 +29,6 @@ pub fn City.warning_distance_of(self, incident: Incident) -> Metres {
   least = incident.range.least else @warning_distance
   lead = (incident.range.lead else @lead) else return least
   min(max(least, incident.queue + lead), max_metres)
-}
-
-// All that a sign is told of an exit. It may be reached from several roads.
-pub data Advice { name: Name, distance: Int }
-
-pub spec fn Advice.is_of(self, exit: ExitAhead) -> Bool {
-  @name == exit.name and @distance == exit.distance
 }
 
 pub data Warning {

@@ -5,9 +5,9 @@ part promises
 
 import ./approach
 import ./drives { drive_length, has_drive, is_drive }
-import ./exits { ExitAhead, is_passed }
+import ./exits { Advice, ExitAhead, advice_for, is_passed }
 import ./guide { Guides, are_up_to_date }
-import ./incidents { Advice, City, Incident, Warning, Warnings }
+import ./incidents { City, Incident, Warning, Warnings }
 import ./network { Place, RoadId }
 import ./state { State }
 import ./words { Name }
@@ -88,9 +88,4 @@ pub fn warning_about(state: State, guides: Guides, name: Name, sign: Place) -> W
     exit: advice_for(guide.last_useful_exit(sign, distance, state)),
     message: mapped.incident.message,
   }
-}
-
-fn advice_for(take exit: ExitAhead?) -> Advice? {
-  ExitAhead { name, distance, .. } = try exit
-  Advice { name, distance }
 }

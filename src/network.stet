@@ -101,6 +101,10 @@ pub fn Network.contains(self, place: Place) -> Bool {
   place.road < @roads.size and place.offset <= @roads[place.road].length
 }
 
+pub spec fn Network.has_exit(self, name: Name, place: Place) -> Bool {
+  @contains(place) and @roads[place.road].exits.has(Exit { name, offset: place.offset })
+}
+
 pub spec fn Network.has_exit_at(self, place: Place) -> Bool {
   @contains(place) and any exit in @roads[place.road].exits { exit.offset == place.offset }
 }
