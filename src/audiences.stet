@@ -36,6 +36,11 @@ pub fn Audiences.connect(edit self, sign: SignId, place: Place) {
 }
 
 pub fn Audiences.disconnect(edit self, sign: SignId) {
+  claim every other, place in @places { other != sign and (old @places).get(other) == place }
+  claim every name: Name, other: SignId {
+    if other != sign and (old self).has(name, other) { @has(name, other) }
+  }
+
   place = @places.swap_remove(sign) else return
   @on_road[place.road].swap_remove(sign)
   if @on_road[place.road].is_empty() { @on_road.swap_remove(place.road) }
@@ -47,9 +52,33 @@ pub fn Audiences.add(edit self, name: Name, incident: Incident, sign: SignId) {
 }
 
 pub fn Audiences.add_all_in_range(edit self, name: Name, mapped: Mapped) {
+  claim every sign, place in @places {
+    if mapped.warns(place) { @has(name, sign) }
+  }
+
+  claim every other: Name, sign: SignId {
+    if (old self).has(other, sign) { @has(other, sign) }
+  }
+
   edit audience = @by_incident.get_or_insert(name, Audience(name, mapped.incident))
-  for road in mapped.approach.roads() {
-    for sign in @on_road.get(road) else continue {
+  spec at_first = audience.signs
+  roads = mapped.approach.roads()
+  for road in roads {
+    invariant every sign in at_first { audience.signs.has(sign) }
+    invariant every sign, place in @places {
+      if mapped.warns(place) { audience.signs.has(sign) or _rest.has(place.road) }
+    }
+
+    spec earlier = audience.signs
+    signs = @on_road.get(road) else continue
+    for sign in signs {
+      invariant every other in earlier { audience.signs.has(other) }
+      invariant every other, place in @places {
+        if signs.has(other) and mapped.warns(place) {
+          audience.signs.has(other) or _rest.has(other)
+        }
+      }
+
       if mapped.approach.distance_from(@places[sign]) is not none { audience.signs.add(sign) }
     }
   }

@@ -33,6 +33,19 @@ pub fn changes_between(before: State, after: State) -> Changes {
     }
   }
 
+  // Only an incident that has changed has new places in its range.
+  claim every city: City, name: Name, sign: Place {
+    if before.is_mapped_in(city) and after.is_mapped_in(city) and after.warns(name, sign) {
+      result.incidents.has(name) or before.warns(name, sign)
+    }
+  } by {
+    if before.mapped.row(name) is some(was)
+        and after.mapped.row(name) is some(now)
+        and was.incident == now.incident {
+      is_mapped_alike(now, was, city, sign)
+    }
+  }
+
   incidents = names_that_differ(before, after)
   freed = exits_jammed_only_in(before, after, incidents)
   jammed = exits_jammed_only_in(after, before, incidents)
@@ -124,6 +137,8 @@ fn is_same(a: Row, b: Row) -> Bool { a.0 == b.0 and a.1.incident == b.1.incident
 
 // The incidents that have changed, and those whose guides depend on an exit that has.
 pub fn Changes.affected(self, guides: Guides) -> Set<Name> {
+  claim every name in @incidents { result.has(name) }
+
   // **Every other guide is still right afterward.**
   claim every city: City, before: State, after: State {
     if are_up_to_date(guides, before, city) and @are_complete(before, after) {
@@ -154,14 +169,21 @@ fn depends_on_any(guide: Guide, exits: Set<Place>) -> Bool {
   false
 }
 
-// Two maps of one incident have the same queue, since each distance on one is that of a real drive.
+// Two maps of one incident have the same queue and range, since each distance on one is that of a
+// real drive.
 proof fn is_mapped_alike(one: Mapped, other: Mapped, city: City, place: Place) {
   require one.is_in(city) and other.is_in(city) and one.incident == other.incident
   claim if one.jams(place) { other.jams(place) }
+  claim if one.warns(place) { other.warns(place) }
 
   if city.network.contains(place) and one.queued.distance_from(place) is some(distance) {
     approach.distance_is_real(one.queued, place)
     approach.distance_is_least(other.queued, place, distance)
+  }
+
+  if city.network.contains(place) and one.approach.distance_from(place) is some(distance) {
+    approach.distance_is_real(one.approach, place)
+    approach.distance_is_least(other.approach, place, distance)
   }
 }
 

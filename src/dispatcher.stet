@@ -29,7 +29,25 @@ pub port type Dispatcher {
     }
   }
 
+  // **No guide that a lookup needs is missing.**
+  claim every method except [update_audiences, add_guides_for_audiences] {
+    if (old self).serves_every_sign()
+        and (old @state).is_mapped_in(@city)
+        and @state.is_mapped_in(@city) {
+      @serves_every_sign()
+    }
+  }
+
+// Whether each incident that's in range of a connected sign has that sign in its audience, and has
+// a guide.
+pub spec fn Dispatcher.serves_every_sign(self) -> Bool {
+  every sign, place in @audiences.places, name: Name {
+    if @state.warns(name, place) { @audiences.has(name, sign) and @guides.has(name) }
+  }
+}
+
 pub fn Dispatcher.new(take city: City, take state: Frozen<State>) -> Dispatcher {
+  claim result.serves_every_sign()
   claim if (old state).is_mapped_in(old city) {
     are_up_to_date(result.guides, result.state, result.city)
   }
@@ -76,7 +94,18 @@ internal fn Dispatcher.version(self) -> Int { @state.version() }
 internal fn Dispatcher.join(edit self, place: Place) -> Subscription {
   @last_id += 1
   @audiences.connect(@last_id, place)
-  for (name, mapped) in @state.incidents_in_range(place) {
+  rows = @state.incidents_in_range(place)
+  for done, (name, mapped) in rows {
+    invariant every other, _ in old @guides { @guides.has(other) }
+    invariant every other: Name, sign: SignId {
+      if (old @audiences).has(other, sign) { @audiences.has(other, sign) }
+    }
+
+    invariant every i in 0..done {
+      not @state.warns(rows[i].0, place)
+        or (@audiences.has(rows[i].0, @last_id) and @guides.has(rows[i].0))
+    }
+
     @audiences.add(name, mapped.incident, @last_id)
     @add_guide(name)
   }
@@ -107,6 +136,11 @@ internal fn Dispatcher.add_guide_near(edit self, place: Place) -> Bool {
 }
 
 fn Dispatcher.add_guide(edit self, name: Name) {
+  claim every other: Name {
+    @guides.has(other)
+      == ((old @guides).has(other) or (other == name and @state.mapped.row(name) is not none))
+  }
+
   if not @guides.has(name) and @state.mapped.get(name) is some(mapped) {
     @guides[name] = Guide(mapped, @state)
   }
@@ -128,10 +162,18 @@ fn take_guides(edit guides: Guides, names: Set<Name>) -> Guides {
     not names.has(name) and identical((old guides).get(name), guide)
   }
 
+  claim every name, _ in old guides {
+    guides.has(name) != names.has(name) and result.has(name) == names.has(name)
+  }
+
   var taken: Guides = Map()
   for name in names {
     invariant every other, guide in guides {
       (_rest.has(other) or not names.has(other)) and identical((old guides).get(other), guide)
+    }
+
+    invariant every other, _ in old guides {
+      guides.has(other) != taken.has(other) and (names.has(other) or guides.has(other))
     }
 
     if take guides.swap_remove(name) is some(guide) { taken[name] = guide }
@@ -142,7 +184,20 @@ fn take_guides(edit guides: Guides, names: Set<Name>) -> Guides {
 
 // An incident that has cleared wakes its whole audience, even if its name is in use again.
 fn Dispatcher.update_audiences(edit self, names: [Name], before: State) {
-  for name in names {
+  claim every sign, place in @audiences.places, name: Name {
+    if @state.warns(name, place) and (names.has(name) or (old @audiences).has(name, sign)) {
+      @audiences.has(name, sign)
+    }
+  }
+
+  for done, name in names {
+    invariant every sign, place in @audiences.places, other: Name {
+      if @state.warns(other, place)
+          and (names[..done].has(other) or (old @audiences).has(other, sign)) {
+        @audiences.has(other, sign)
+      }
+    }
+
     if @state.id_of(name) != before.id_of(name) and @audiences.dismiss(name) is some(owed) {
       for sign in owed.signs { wake(edit @due, sign) }
     }
@@ -152,7 +207,23 @@ fn Dispatcher.update_audiences(edit self, names: [Name], before: State) {
 }
 
 fn Dispatcher.add_guides_for_audiences(edit self, names: Set<Name>) {
+  claim every name: Name, sign: SignId {
+    if (old @guides).has(name)
+        or (names.has(name)
+          and @audiences.has(name, sign)
+          and @state.mapped.row(name) is not none) {
+      @guides.has(name)
+    }
+  }
+
   for name in names {
+    invariant every other, _ in old @guides { @guides.has(other) }
+    invariant every other in names, sign: SignId {
+      if @audiences.has(other, sign) and @state.mapped.row(other) is not none {
+        @guides.has(other) or _rest.has(other)
+      }
+    }
+
     if @audiences.has_anyone(name) { @add_guide(name) }
   }
 }

@@ -229,6 +229,12 @@ pub fn State.incidents_near(self, road: RoadId) -> List<Name> {
 }
 
 pub fn State.incidents_in_range(self, place: Place) -> List<(Name, Frozen<Mapped>)> {
+  claim every name: Name {
+    if @warns(name, place) {
+      any row in result { row.0 == name }
+    }
+  }
+
   near = @mapped.all_with_key(it => it.road, place.road).to_list()
   near.filter(((_, mapped)) => mapped.approach.distance_from(place) is not none)
 }
