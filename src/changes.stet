@@ -182,6 +182,7 @@ proof fn is_mapped_alike(one: Mapped, other: Mapped, city: City, place: Place) {
   }
 
   if city.network.contains(place) and one.approach.distance_from(place) is some(distance) {
+    // One map has a real drive of that length, so the other's distance is no longer.
     approach.distance_is_real(one.approach, place)
     approach.distance_is_least(other.approach, place, distance)
   }

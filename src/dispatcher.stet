@@ -29,7 +29,7 @@ pub port type Dispatcher {
     }
   }
 
-  // **No guide that a lookup needs is missing.**
+  // **No guide that a lookup needs is missing.** Those two methods are only steps of `move_to`.
   claim every method except [update_audiences, add_guides_for_audiences] {
     if (old self).serves_every_sign()
         and (old @state).is_mapped_in(@city)

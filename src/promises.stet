@@ -262,8 +262,6 @@ pub proof fn a_diversion_only_changes_its_exit(
   is_warned_as_near(after, before, city, sign, guides_after, guides_before, name)
   is_advised_as_well(before, after, city, sign, guides_before, guides_after, name)
   is_advised_as_well(after, before, city, sign, guides_after, guides_before, name)
-  every_warning_is_true(before, city, sign, guides_before, name)
-  every_warning_is_true(after, city, sign, guides_after, name)
 }
 
 proof fn is_warned_as_near(
