@@ -1,8 +1,8 @@
 // Fills 512 MB with incidents and 9,025 signs, on a grid of 99,224 roads.
 import io
-import ./broker { is_skipped_for_few_files, start_broker, stop }
-import ./grid
-import ./load { Load }
+import ./helpers/broker { is_skipped_for_few_files, start_broker, stop }
+import ./helpers/grid
+import ./helpers/load { Load }
 
 fn crowd() -> List<Text> {
   List.filled_by(95 * 95, i => "e{30 + i / 95}_{30 + i % 95} 0")

@@ -2,9 +2,9 @@
 import io
 import random
 import tasks
-import ./broker { Client, is_skipped_for_few_files, sign_in, sign_port, start_broker, stop }
-import ./grid
-import ./load { Load }
+import ./helpers/broker { Client, is_skipped_for_few_files, sign_in, sign_port, start_broker, stop }
+import ./helpers/grid
+import ./helpers/load { Load }
 
 const side = 50
 
