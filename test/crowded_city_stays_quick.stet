@@ -2,25 +2,17 @@
 // together. The limits on time leave room for a slow machine. README.md has the usual times.
 import io
 import ./helpers/broker { Client, is_skipped_for_few_files, sign_in, sign_port, start_broker, stop }
-import ./helpers/grid
+import ./helpers/grid { Spot, crowd }
+import ./helpers/signs { Sign }
 
-// It's at the start of the road that runs east from that junction.
-type Sign { x: Int, y: Int, client: Client }
-
+// They subscribe one at a time, and each reads its first warnings.
 fn connect_crowd() -> List<Sign> {
-  var signs = List<Sign>()
-  for x in 30..=124 {
-    for y in 30..=124 {
-      var sign = Sign { x, y, client: Client.connect(sign_port()) }
-      sign.client.say("SIGN e{x}_{y} 0")
-      reply = sign.client.next_line()
-      count = reply.trim_prefix("OK ").to_int() else panic("a sign got `{reply}`")
-      for _ in 0..count { _ = sign.client.next_line() }
-      signs.push(sign)
-    }
-  }
-
-  signs
+  crowd().map(spot => {
+    var sign = Sign.subscribe(spot)
+    count = sign.read_reply() else panic("a sign was refused")
+    for _ in 0..count { _ = sign.client.next_line() }
+    sign
+  })
 }
 
 fn publish_hundred(edit operator: Client) {
@@ -74,13 +66,13 @@ fn check_pings(edit signs: List<Sign>) {
   })
 }
 
-// How far the sign is from 100 m along the road that runs east from that junction.
-fn Sign.distance_to(self, x: Int, y: Int) -> Int {
-  if (@x, @y) == (x, y) { 100 } else { 300 + 200 * ((@x + 1 - x).abs() + (@y - y).abs()) }
-}
-
 // An incident that's 100 m along the road that runs east from X_Y.
 data Incident { name: Text, x: Int, y: Int, range: Int }
+
+fn Incident.distance_from(self, sign: Spot) -> Int {
+  if (sign.x, sign.y) == (@x, @y) { return 100 }
+  300 + 200 * ((sign.x + 1 - @x).abs() + (sign.y - @y).abs())
+}
 
 // Makes a request, and has each sign in range hear its new warning. Returns them by position.
 fn warnings_after(
@@ -94,14 +86,14 @@ fn warnings_after(
   expect_within(limit, request, () => {
     operator.ask(request, "OK")
     for edit sign in signs {
-      distance = sign.distance_to(incident.x, incident.y)
+      distance = incident.distance_from(sign.spot)
       if distance > incident.range { continue }
       line = sign.client.next_line()
       if not line.starts_with("WARN {incident.name} {distance} {queue} ") {
         panic("a sign heard `{line}`")
       }
 
-      heard[(sign.x, sign.y)] = line
+      heard[(sign.spot.x, sign.spot.y)] = line
     }
   })
 

@@ -1,12 +1,9 @@
-// Fills 512 MB with incidents and 9,025 signs, on a grid of 99,224 roads.
+// Fills 512 MB with incidents and 9,025 signs, on a grid of 99,224 roads. Whichever come first,
+// no sign is cut off, and every incident can be cleared.
 import io
 import ./helpers/broker { is_skipped_for_few_files, start_broker, stop }
-import ./helpers/grid
+import ./helpers/grid { crowd }
 import ./helpers/load { Load }
-
-fn crowd() -> List<Text> {
-  List.filled_by(95 * 95, i => "e{30 + i / 95}_{30 + i % 95} 0")
-}
 
 fn incidents(count: Size) -> List<(Text, Text)> {
   List.filled_by(count, i => {

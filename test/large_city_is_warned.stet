@@ -2,7 +2,7 @@
 // It starts in an empty folder, with the program's path in PROGRAM and a free port in PORT.
 import exec
 import io
-import ./helpers/broker { Client, sign_in, sign_port, start_broker }
+import ./helpers/broker { Client, sign_in, sign_port, start_broker, stop }
 
 // The city is a stack of rings. Each road is 200 m long, and every fifth has an exit halfway along.
 const decks = 20
@@ -132,6 +132,5 @@ fn main() {
 
   operator = sign_in()
   check_far_incident(edit operator)
-
-  if exec.stop(restarted, :term, 10s) is not :exited(0) { panic("the broker didn't stop cleanly") }
+  stop(restarted)
 }

@@ -1,14 +1,15 @@
-// Fills a small broker's memory in many ways.
+// Fills a small broker's memory in many ways. After each, no sign has been cut off, and every
+// incident can be cleared.
 import io
 import random
 import tasks
 import ./helpers/broker { Client, is_skipped_for_few_files, sign_in, sign_port, start_broker, stop }
-import ./helpers/grid
+import ./helpers/grid { Spot }
 import ./helpers/load { Load }
 
 const side = 50
 
-fn draw_road(edit rng: random.Rng) -> Text { "e{rng.below(side - 1)}_{rng.below(side)}" }
+fn draw_spot(edit rng: random.Rng) -> Spot { Spot { x: rng.below(side - 1), y: rng.below(side) } }
 
 // Some of these have the longest name and message allowed, and some reach the whole city.
 fn draw_incidents(edit rng: random.Rng, first: Int, count: Size) -> List<(Text, Text)> {
@@ -16,7 +17,8 @@ fn draw_incidents(edit rng: random.Rng, first: Int, count: Size) -> List<(Text, 
   message = "x".repeat([5, 256][rng.below(2)])
   least = [3_000, 8_000, 1_000_000][rng.below(3)]
   List.filled_by(count, i => {
-    ("{prefix}{first + i}", "{draw_road(edit rng)} 100 {rng.below(2_000)} {least} - {message}")
+    road = draw_spot(edit rng).road()
+    ("{prefix}{first + i}", "{road} 100 {rng.below(2_000)} {least} - {message}")
   })
 }
 
@@ -34,7 +36,7 @@ fn check_drawn_load(seed: u64) {
   _ = load.open_all(draw_incidents(edit rng, 0, 4), false)
   for _ in 0..12 {
     match rng.below(6) {
-      0 | 1 => load.connect(List.filled_by(rng.below(1_000), _ => "{draw_road(edit rng)} 0"))
+      0 | 1 => load.connect(List.filled_by(rng.below(1_000), _ => draw_spot(edit rng)))
       2 | 3 => {
         drawn = draw_incidents(edit rng, load.open.size, rng.below(80))
         _ = load.open_all(drawn, is_batch: rng.below(2) == 0)

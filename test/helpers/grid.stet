@@ -17,3 +17,13 @@ pub fn network_text(side: Int) -> Text {
 
   text
 }
+
+// The start of the road that runs east from junction X_Y.
+pub data Spot { x: Int, y: Int }
+
+pub fn Spot.road(self) -> Text { "e{@x}_{@y}" }
+
+// The places of 9,025 signs that are close together, on a grid whose side is 158.
+pub fn crowd() -> List<Spot> {
+  List.filled_by(95 * 95, i => Spot { x: 30 + i / 95, y: 30 + i % 95 })
+}

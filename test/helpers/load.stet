@@ -1,46 +1,18 @@
 // Loads the built broker with incidents and signs. Whatever it has accepted, no sign may be cut
 // off, and every incident can be cleared.
-import ./broker { Client, sign_in, sign_port }
-
-// `owed` is the incidents that it was warned of, and hasn't heard the clear for.
-pub type Sign { client: Client, owed: Set<Text> = Set() }
-
-// The sign acts on all that it has been sent. This panics if it has been cut off.
-fn Sign.read_to_pong(edit self) {
-  loop {
-    line = @client.next_line()
-    match line.words().list() {
-      ["WARN", name, ..] => @owed.add(name)
-      ["DROP", _] => {}
-      ["CLEAR", name] => if not @owed.swap_remove(name) { panic("a clear wasn't owed") }
-      ["PONG"] => return
-      else => panic("a sign heard `{line}`")
-    }
-  }
-}
+import ./broker { sign_in }
+import ./grid { Spot }
+import ./signs { Sign }
 
 // What the broker has accepted, and the places of the signs that it has refused.
-pub data Load { open: List<Text> = [], signs: List<Sign> = [], refused: List<Text> = [] }
+pub data Load { open: List<Text> = [], signs: List<Sign> = [], refused: List<Spot> = [] }
 
 // They all connect at once, as after a restart.
-pub fn Load.connect(edit self, places: [Text]) {
-  var clients = List<Client>()
-  for place in places {
-    client = Client.connect(sign_port())
-    client.say("SIGN {place}")
-    clients.push(client)
-  }
-
-  for at, client in take clients {
-    var sign = Sign { client }
-    reply = sign.client.next_line()
-    if reply.starts_with("OK ") {
-      @signs.push(sign)
-    } else if reply == "ERR full" {
-      @refused.push(places[at])
-    } else {
-      panic("a new sign got `{reply}`")
-    }
+pub fn Load.connect(edit self, spots: [Spot]) {
+  signs = spots.map(spot => Sign.subscribe(spot))
+  for connected in take signs {
+    var sign = connected
+    if sign.read_reply() is none { @refused.push(sign.spot) } else { @signs.push(sign) }
   }
 }
 
@@ -87,5 +59,6 @@ pub fn Load.expect_all_can_be_cleared(edit self) {
 }
 
 pub fn Load.expect_room_for_a_refused_sign(self) {
-  if @refused.first() is some(place) { _ = Client(sign_port(), "SIGN {place}", "OK 0") }
+  var sign = Sign.subscribe(@refused.first() else return)
+  sign.client.hear("OK 0")
 }
