@@ -21,8 +21,8 @@
     rule 4 still holds.
 12. A `PING` while nothing changes, or a change that's near no sign, doesn't make any warning late, and
     one incident's long warning distance doesn't slow changes elsewhere. The one exception is a queue
-    that jams or frees incidents' last exits. It waits for each of those incidents, so with many of
-    them it may hold up the city, as README.md measures, even if it's near no sign.
+    that jams or frees incidents' last exits. Each of those has its exits searched again, so with
+    many of them it may hold up the city, as README.md measures, even if it's near no sign.
 
 ## Other rules
 - A sign that's level with an incident is warned, at distance 0. One that's past it is warned only if
@@ -51,6 +51,3 @@
   holds up the whole broker, so replies and warnings may be late, and so may that `ERR down`.
 - A public address that has sent 30 wrong tokens gets `try_later`, and one more try every 2 seconds.
   A token of 16 bytes or more is always checked. Local and private addresses aren't limited.
-- There may be 1,000 open incidents and 256 operators' connections. A distance is at most 1,000 km.
-  A name is at most 64 bytes and isn't `-`, and a message is 1 to 256 bytes, with runs of spaces
-  closed up. Neither may have control characters, or marks that change the direction of text.

@@ -1,5 +1,5 @@
 // Runs the built broker on a grid of 99,224 roads where all drives tie, with 9,025 signs close
-// together. The limits on time leave room for a slow machine. README.md has the usual times.
+// together. The limits on time leave room for a slow machine. OPERATING.md has the usual times.
 import io
 import ./helpers/broker { Client, is_skipped_for_few_files, sign_in, sign_port, start_broker, stop }
 import ./helpers/grid { Spot, crowd }

@@ -28,7 +28,7 @@ for _ in $(seq 456); do
   signs+=("$sign")
 done
 
-# README.md says to allow two files for each sign, and 200 more.
+# OPERATING.md says to allow two files for each sign, and 200 more.
 if [ "$reply" != "ERR full" ] || [ "${#signs[@]}" -lt 128 ]; then
   echo "after ${#signs[@]} signs, the reply was '$reply'" >&2
   exit 1
